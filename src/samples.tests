@@ -1,0 +1,41 @@
+// Mail for the other tests.
+import random
+import ./mail { Mail }
+
+const alphabet: [u8; 7] = [0, 255, '\n', 'a', 'b', ' ', 'c']
+
+pub fn mail_of(messages: [Str]) -> Mail {
+  var mail = Mail.new()
+  for message in messages { mail.add_message(message) }
+  mail
+}
+
+// Makes messages that quote, repeat and cut up earlier ones. They're written with few letters, so
+// that there are many repeats by chance too. Two of those are the lowest and the highest byte.
+pub fn tangled_mail(seed: u16) -> Mail {
+  var rng = random.new(u64(seed)), mail = Mail.new()
+  letters = alphabet.first_items(1 + rng.below(alphabet.size))
+  for _ in 0..rng.below(9) {
+    var message = List<u8>()
+    for _ in 0..rng.below(6) {
+      earlier = if rng.below(4) == 0 { copy message } else { copy mail.text.last_items(300) }
+      start = rng.below(earlier.size + 1)
+      stretch = earlier[start..].first_items(rng.below(150))
+      match rng.below(4) {
+        0 => for _ in 0..rng.below(60) { message.push(letters[rng.below(letters.size)]) }
+        1 => message.extend(stretch.replace("\n", "\n> "))
+        else => message.extend(stretch)
+      }
+    }
+
+    mail.add_message(message)
+  }
+
+  mail
+}
+
+// Bytes with no repeats worth a reference.
+pub fn noise(size: Size, seed: u64) -> List<u8> {
+  var rng = random.new(seed)
+  List.filled_by(size, _ => u8(rng.below(256)))
+}
