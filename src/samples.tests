@@ -1,6 +1,7 @@
 // Mail for the other tests.
 import random
 import ./mail { Mail }
+import ./pages { Pages, seal, signature }
 
 const alphabet: [u8; 7] = [0, 255, '\n', 'a', 'b', ' ', 'c']
 
@@ -38,4 +39,14 @@ pub fn tangled_mail(seed: u16) -> Mail {
 pub fn noise(size: Size, seed: u64) -> List<u8> {
   var rng = random.new(seed)
   List.filled_by(size, _ => u8(rng.below(256)))
+}
+
+// Where the first column starts in the pages that `pages_of` makes.
+pub const first_column: Size = signature.size
+
+pub fn pages_of(write: fn(edit List<u8>)) -> Pages {
+  var file = copy signature.bytes
+  write(edit file)
+  seal(edit file)
+  Pages.in_memory(file)
 }

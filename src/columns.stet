@@ -1,0 +1,86 @@
+// Lists of numbers in the archive, packed into as few bits as the largest needs.
+//
+// A column is its count and its width in bits, in 8 bytes each, and then the numbers, lowest bit
+// first. It ends with 8 spare bytes, so that any number can be read with a single load.
+import io
+import ./pages { Pages, Unreadable }
+
+const max_width = 56
+const header_size = 16
+const spare_size = 8
+
+type Width = Int where 1 <= it <= max_width
+
+pub type Column { start: Size, pub readonly count: Size, width: Width }
+
+pub fn write(edit out: List<u8>, numbers: [Size]) {
+  width = max(u64(numbers.max() else 0).bit_width(), 1)
+  out.put_le64(u64(numbers.size))
+  out.put_le64(u64(width))
+  start = out.size
+  out.grow_by(packed_size(numbers.size, width), 0)
+
+  var at = start, pending = u64(0), pending_bits = 0
+  for number in numbers {
+    pending |= u64(number) << pending_bits
+    pending_bits += width
+    out.store_le64(at, pending)
+    at += pending_bits / 8
+    pending >>= pending_bits / 8 * 8
+    pending_bits %= 8
+  }
+}
+
+// Writes a column whose numbers are whole bytes.
+pub fn write_bytes(edit out: List<u8>, bytes: [u8]) {
+  out.put_le64(u64(bytes.size))
+  out.put_le64(8)
+  out.extend(bytes)
+  out.grow_by(spare_size, 0)
+}
+
+// Opens the column at `at`, and moves `at` past it.
+pub fn Column.open(edit pages: Pages, edit at: Size) -> Column {
+  count = Size.of(pages.word(at)) else fail Unreadable.damaged
+  width = Width.of(pages.word(at + 8)) else fail Unreadable.damaged
+  start = at + header_size
+  if packed_size(count, width) > pages.size() - start { fail Unreadable.damaged }
+  at = start + packed_size(count, width)
+  Column { start, count, width }
+}
+
+// An index that's out of range has come from another column, and so is damage.
+pub inline fn Column.get(self, edit pages: Pages, index: Size) -> Size {
+  if index >= @count { fail Unreadable.damaged }
+  bit = index * @width
+  Int((pages.word(@start + bit / 8) >> (bit % 8)) & ((u64(1) << @width) - 1))
+}
+
+// Returns part of a column that `write_bytes` wrote.
+pub fn read_bytes(edit pages: Pages, column: Column, from: Size, size: Size) -> edit [u8]
+    fails Unreadable | io.Error {
+  if column.width != 8 or from + size > column.count { fail Unreadable.damaged }
+  pages.bytes(column.start + from, size)
+}
+
+// Returns how many numbers of a sorted column are at most `limit`.
+pub fn Column.count_up_to(self, edit pages: Pages, limit: Int) -> Size {
+  partition_point(0, @count, index => @get(edit pages, index) <= limit)
+}
+
+// Returns the first index from `start` to `end` that isn't `is_before`, or `end` if they all are.
+pub inline fn partition_point<E>(
+  start: Size,
+  end: Size,
+  is_before: fn(Size) -> Bool fails E,
+) -> Size {
+  var low = start, high = end
+  while low < high {
+    middle = (low + high) / 2
+    if is_before(middle) { low = middle + 1 } else { high = middle }
+  }
+
+  low
+}
+
+fn packed_size(count: Size, width: Int) -> Int { (count * width).ceil_div(8) + spare_size }
