@@ -1,0 +1,146 @@
+// The mail as it's kept in the archive: the fresh bytes, and the references in the text's order.
+//
+// After the depth limit, in 8 bytes, come five columns:
+//
+//   bounds        where each message starts, and then the size of the text
+//   starts        where each reference starts, and then the size of the text
+//   fresh_before  how many fresh bytes come before each of those places
+//   sources       where each reference's source starts
+//   fresh         the fresh bytes
+//
+// A reference's size isn't stored. It's the distance to the next one, less the fresh bytes between.
+import io
+import ./columns { Column }
+import ./mail { Mail }
+import ./pages { Pages, Unreadable }
+import ./pieces { Depth, Reference }
+
+pub type StoredText {
+  pub readonly max_depth: Depth,
+  pub readonly size: Size,
+  bounds: Column,
+  starts: Column,
+  fresh_before: Column,
+  sources: Column,
+  fresh: Column,
+} where bounds.count > 0
+
+// A reference, or all the fresh text between two. It's a copy of what starts at `source`, which is
+// an offset in the fresh bytes if `is_fresh`, and otherwise a position in the text.
+pub data Stretch { start: Size, end: Size, source: Size, is_fresh: Bool }
+
+pub fn write(edit out: List<u8>, mail: Mail, references: [Reference], max_depth: Depth) {
+  var fresh = List<u8>(), starts = List<Size>(), fresh_before = List<Size>(), done = 0
+  for reference in references {
+    fresh.extend(mail.text[done..reference.start])
+    starts.push(reference.start)
+    fresh_before.push(fresh.size)
+    done = reference.end()
+  }
+
+  fresh.extend(mail.text[done..])
+  starts.push(mail.text.size)
+  fresh_before.push(fresh.size)
+
+  out.put_le64(u64(max_depth))
+  columns.write(edit out, mail.bounds)
+  columns.write(edit out, starts)
+  columns.write(edit out, fresh_before)
+  columns.write(edit out, references.map(reference => reference.source))
+  columns.write_bytes(edit out, fresh)
+}
+
+// Opens the columns at `at`, and moves `at` past them.
+pub fn StoredText.open(edit pages: Pages, edit at: Size) -> StoredText {
+  max_depth = Depth.of(pages.word(at)) else fail Unreadable.damaged
+  at += 8
+  bounds = Column.open(edit pages, edit at)
+  starts = Column.open(edit pages, edit at)
+  fresh_before = Column.open(edit pages, edit at)
+  sources = Column.open(edit pages, edit at)
+  fresh = Column.open(edit pages, edit at)
+  if bounds.count == 0 or starts.count != sources.count + 1 { fail Unreadable.damaged }
+  size = starts.get(edit pages, sources.count)
+  StoredText { max_depth, size, bounds, starts, fresh_before, sources, fresh }
+}
+
+pub fn StoredText.message_count(self) -> Size { @bounds.count - 1 }
+
+pub fn StoredText.reference_count(self) -> Size { @sources.count }
+
+pub fn StoredText.fresh_size(self) -> Size { @fresh.count }
+
+// A message's position among the others, from 0, and its place in the text.
+pub data Message { index: Size, start: Size, end: Size } where start <= end
+
+pub fn StoredText.message(self, edit pages: Pages, index: Size) -> Message {
+  require index < @message_count()
+
+  (start, end) = (@bounds.get(edit pages, index), @bounds.get(edit pages, index + 1))
+  if not (start <= end <= @size) { fail Unreadable.damaged }
+  Message { index, start, end }
+}
+
+// Returns the message that has the byte at `at`.
+pub fn StoredText.message_at(self, edit pages: Pages, at: Size) -> Message {
+  next = @bounds.count_up_to(edit pages, at)
+  if not (0 < next < @bounds.count) { fail Unreadable.damaged }
+  @message(edit pages, next - 1)
+}
+
+pub fn StoredText.reference(self, edit pages: Pages, index: Size) -> Reference {
+  (start, source) = (@starts.get(edit pages, index), @sources.get(edit pages, index))
+  gap = @fresh_before.get(edit pages, index + 1) - @fresh_before.get(edit pages, index)
+  size = @starts.get(edit pages, index + 1) - gap - start
+  if gap < 0 or size <= 0 or source + size > start or start + size > @size {
+    fail Unreadable.damaged
+  }
+
+  Reference { start, source, size }
+}
+
+// Returns the stretch that has the byte at `at`.
+pub fn StoredText.stretch_at(self, edit pages: Pages, at: Size) -> Stretch {
+  next = @starts.count_up_to(edit pages, at)
+  var start = 0, offset = 0
+  if next > 0 {
+    last = @reference(edit pages, next - 1)
+    if at < last.end() {
+      return Stretch { start: last.start, end: last.end(), source: last.source, is_fresh: false }
+    }
+
+    (start, offset) = (last.end(), @fresh_before.get(edit pages, next - 1))
+  }
+
+  end = @starts.get(edit pages, next)
+  if offset + (end - start) > @fresh.count { fail Unreadable.damaged }
+  Stretch { start, end, source: offset, is_fresh: true }
+}
+
+// Appends the text from `start` to `end`.
+pub fn StoredText.read(self, edit pages: Pages, start: Size, end: Size, edit out: List<u8>) {
+  @read_within(edit pages, start, end, @max_depth, edit out)
+}
+
+fn StoredText.read_within(
+  self,
+  edit pages: Pages,
+  start: Size,
+  end: Size,
+  depth_left: Depth,
+  edit out: List<u8>,
+) fails Unreadable | io.Error {
+  var at = start
+  while at < end {
+    stretch = @stretch_at(edit pages, at)
+    (source, size) = (stretch.source + (at - stretch.start), min(stretch.end, end) - at)
+    if stretch.is_fresh {
+      out.extend(columns.read_bytes(edit pages, @fresh, source, size))
+    } else {
+      if depth_left == 0 { fail Unreadable.damaged }
+      @read_within(edit pages, source, source + size, depth_left - 1, edit out)
+    }
+
+    at += size
+  }
+}
