@@ -1,0 +1,43 @@
+fn messages_of(file: [u8]) -> List<Text> {
+  var mail = Mail.new()
+  mail.add_file(file)
+  List.filled_by(
+    mail.message_count(),
+    i => mail.text[mail.bounds[i]..mail.bounds[i + 1]].utf8_lossy(),
+  )
+}
+
+const ann = "From ann@club Tue Mar  4 09:00:00 1997\nSubject: a\n\nFrom here on\n>From there\n\n"
+const bob = "From bob@club Wed Mar  5 09:00:00 1997\r\nSubject: b\r\n\r\nno last newline"
+
+test "an mbox file is cut at its separator lines, and nothing in it is changed" {
+  expect messages_of(ann + ann + bob) == [ann, ann, bob]
+  expect messages_of(ann) == [ann]
+}
+
+test "a message may be longer than the chunks that are read" {
+  long = ann + "x".repeat(chunk_size) + "\n\n"
+  expect messages_of(long + ann) == [long, ann]
+}
+
+test "any other file is one message, unless it's empty" {
+  expect messages_of("Subject: a\n\n{ann}") == ["Subject: a\n\n{ann}"]
+  expect messages_of("\n") == ["\n"]
+  expect messages_of("") == []
+}
+
+table Line  | text: Str {
+  separator | "From ann@club Tue Mar  4 09:00:00 1997\n"
+  bare_from | "From "
+  length    | "Content-Length: 5\n"
+  blank     | "\n"
+  old_mac   | "body\r"
+  body      | "body\n"
+}
+
+test "the messages always make up the file" (lines: List<Line>) {
+  file = lines.map(line => line.text).join("")
+  messages = messages_of(file)
+  expect messages.join("") == file
+  expect not messages.has("")
+}
