@@ -50,3 +50,22 @@ pub fn pages_of(write: fn(edit List<u8>)) -> Pages {
   seal(edit file)
   Pages.in_memory(file)
 }
+
+// A short thread, as the messages of an mbox file.
+pub const thread: List<Text> = [
+  letter("Ann", 4, "Backups", "Bad news: the tape drive eats every third backup.\n"),
+  letter(
+    "Bob",
+    5,
+    "Re: Backups",
+    "> Bad news: the tape drive eats every third backup.\nWhich third?\n",
+  ),
+  letter("Cy", 6, "Re: Backups", "> > Bad news: the tape drive eats every third backup.\nMine.\n"),
+  letter("Di", 7, "Fwd: Backups", "| Bad news: the tape drive eats every third backup.\n"),
+  letter("Ed", 8, "For sale", "One tape drive, hungry.\n"),
+]
+
+fn letter(name: Str, day: Int, subject: Str, body: Str) -> Text {
+  "From {name}@club Mon Mar  {day} 09:00:00 1997\nFrom: {name} <{name}@club>\n"
+    + "Date: {day} Mar 1997 09:00 +0000\nSubject: {subject}\n\n{body}\n"
+}
