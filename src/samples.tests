@@ -69,3 +69,27 @@ fn letter(name: Str, day: Int, subject: Str, body: Str) -> Text {
   "From {name}@club Mon Mar  {day} 09:00:00 1997\nFrom: {name} <{name}@club>\n"
     + "Date: {day} Mar 1997 09:00 +0000\nSubject: {subject}\n\n{body}\n"
 }
+
+// Phrases of many lengths to look for in a text: parts of it, some of them with one byte changed.
+pub fn phrases_from(text: [u8], seed: u16) -> List<List<u8>> {
+  if text.is_empty() { return [copy "a".bytes, copy "a long phrase".bytes] }
+  var rng = random.new(u64(seed))
+  [1, 2, 3, 7, 8, 9, 16, 17, 24, 33, 70, 140].map(size => {
+    var phrase = copy text[rng.below(text.size)..].first_items(size)
+    if rng.below(4) == 0 {
+      phrase[rng.below(phrase.size)] = alphabet[rng.below(alphabet.size)]
+    }
+
+    phrase
+  })
+}
+
+// The plain search, which looks at every position.
+pub fn positions_of(text: [u8], phrase: [u8]) -> List<Size> {
+  var found = List<Size>()
+  for at in 0..text.size {
+    if text[at..].starts_with(phrase) { found.push(at) }
+  }
+
+  found
+}

@@ -29,6 +29,10 @@ pub type StoredText {
 // an offset in the fresh bytes if `is_fresh`, and otherwise a position in the text.
 pub data Stretch { start: Size, end: Size, source: Size, is_fresh: Bool }
 
+pub fn Stretch.has_offset(self, offset: Size) -> Bool {
+  @is_fresh and @source <= offset < @source + (@end - @start)
+}
+
 pub fn write(edit out: List<u8>, mail: Mail, references: [Reference], max_depth: Depth) {
   var fresh = List<u8>(), starts = List<Size>(), fresh_before = List<Size>(), done = 0
   for reference in references {
@@ -115,6 +119,29 @@ pub fn StoredText.stretch_at(self, edit pages: Pages, at: Size) -> Stretch {
   end = @starts.get(edit pages, next)
   if offset + (end - start) > @fresh.count { fail Unreadable.damaged }
   Stretch { start, end, source: offset, is_fresh: true }
+}
+
+// Returns the stretch that has the fresh byte at `offset`.
+pub fn StoredText.stretch_at_offset(self, edit pages: Pages, offset: Size) -> Stretch {
+  next = @fresh_before.count_up_to(edit pages, offset)
+  last_byte = Size.of(@starts.get(edit pages, next) - 1) else fail Unreadable.damaged
+  stretch = @stretch_at(edit pages, last_byte)
+  if not stretch.has_offset(offset) { fail Unreadable.damaged }
+  stretch
+}
+
+// Returns the offset of each place where the fresh bytes have `phrase`, even if those overlap.
+pub fn StoredText.scan_fresh(self, edit pages: Pages, phrase: [u8]) -> List<Size> {
+  require not phrase.is_empty()
+
+  fresh = columns.read_bytes(edit pages, @fresh, 0, @fresh.count)
+  var offsets = List<Size>(), from = 0
+  while fresh[from..].find_bytes(phrase) is some(distance) {
+    offsets.push(from + distance)
+    from += distance + 1
+  }
+
+  offsets
 }
 
 // Appends the text from `start` to `end`.
