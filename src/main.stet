@@ -54,7 +54,9 @@ fn build(options: Build) {
   Console.print(
     "{count(built.fresh_size, "fresh byte")} and {count(built.reference_count, "reference")}"
   )
-  Console.print("{count(built.file.size, "byte")} in the archive")
+  Console.print(
+    "{count(built.seam_count, "seam")} indexed, in an archive of {count(built.file.size, "byte")}"
+  )
 }
 
 // This keeps a slip such as `-o *.mbox` from destroying mail.
