@@ -2,10 +2,11 @@
 import cli
 import io
 import system
-import ./archive { Archive }
+import ./archive { Archive, Phrase }
 import ./mail { Mail }
 import ./pages { Pages, Unreadable, has_signature }
 import ./pieces { Depth }
+import ./report { Report, count }
 
 const output_chunk_size = 1 << 20
 
@@ -13,12 +14,17 @@ const output_chunk_size = 1 << 20
 // later quotation.
 type Command =
   | build(Build)  // make an archive from mbox files or single messages, oldest first
+  | search(archive: cli.File, phrase: cli.AnyText, Search)  // print each original with its repeats
   | show(archive: cli.File, messages: List<Int>)  // print these messages, counting from 1, or all
 
 data Build {
   mailboxes: Mailboxes,
   out: cli.File,      // the archive to write
   depth: Depth = 16,  // the longest chain of references to allow, from 0 to 255
+}
+
+data Search {
+  count: Bool,  // print only the totals
 }
 
 type Mailboxes = List<cli.FileOrDash> where it.size > 0
@@ -28,6 +34,8 @@ Command is cli.Cli
 Build is cli.Cli {
   mailboxes as "MAILBOX", out as "-o --out ARCHIVE", depth as "-d --depth N"
 }
+
+Search is cli.Cli { count as "-c --count" }
 
 // A request that can't be carried out, with the message for the user.
 type Refused { message: Text }
@@ -65,7 +73,22 @@ fn is_replaceable(path: Path) -> Bool {
   stat.kind == :file and (stat.size == 0 or has_signature(io.open(path)))
 }
 
-fn count(n: Int, noun: Str) -> Text { "{n.with_commas()} {noun}{if n == 1 { "" } else { "s" }}" }
+// Returns the exit code, which is 1 if there's no occurrence.
+fn search(edit archive: Archive, phrase: Phrase, options: Search) -> u8 {
+  originals = archive.originals(phrase)
+  var drawing = Report.new(), occurrences = 0
+  io.with_stdout(print => {
+    for original in originals {
+      tree = archive.tree(phrase, original)
+      occurrences += tree.size
+      if not options.count { drawing.draw(edit archive, phrase, tree, print) }
+    }
+
+    print("{report.totals(originals.size, occurrences)}\n")
+  })
+
+  if originals.is_empty() { 1 } else { 0 }
+}
 
 fn show(edit archive: Archive, numbers: [Int]) {
   message_count = archive.text.message_count()
@@ -84,7 +107,10 @@ fn show(edit archive: Archive, numbers: [Int]) {
   })
 }
 
-fn with_archive(file: cli.File, use: fn(edit Archive) fails Refused | Unreadable | io.Error) {
+fn with_archive<T: Owned>(
+  file: cli.File,
+  use: fn(edit Archive) -> T fails Refused | Unreadable | io.Error,
+) -> T {
   {
     var archive = Archive.open(Pages.open(io.open(file.path())))
     use(edit archive)
@@ -96,6 +122,11 @@ fn with_archive(file: cli.File, use: fn(edit Archive) fails Refused | Unreadable
 fn run(command: Command) -> u8 {
   match command {
     :build(options) => build(options)
+    :search(file, words, options) => {
+      phrase = Phrase.of(system.raw_name_bytes(words.text()))
+        else fail Refused { message: "the phrase is empty" }
+      return with_archive(file, (edit archive) => search(edit archive, phrase, options))
+    }
     :show(file, numbers) => with_archive(file, (edit archive) => show(edit archive, numbers))
   }
 

@@ -28,6 +28,49 @@ test "messages read back byte for byte" with scenarios {
   })
 }
 
+const tape_drive = """
+  message 1, byte 121 · 4 Mar 1997 · Ann · Backups
+  │  Bad news: the [tape drive] eats every third backup.
+  ├─ message 2, byte 127 · 5 Mar 1997 · Bob
+  │  └─ message 3, byte 126 · 6 Mar 1997 · Cy
+  └─ message 4, byte 125 · 7 Mar 1997 · Di
+
+  message 5, byte 109 · 8 Mar 1997 · Ed · For sale
+     One [tape drive], hungry.
+
+  5 occurrences: 2 originals and 3 repeats
+
+  """
+
+test "a search draws each original with its tree of repeats" with scenarios {
+  with_tool(() => {
+    expect run_command("search club 'tape drive'") == CommandResult { stdout: tape_drive }
+    expect run_command("search club 'tape drive' --count")
+      == CommandResult { stdout: "5 occurrences: 2 originals and 3 repeats\n" }
+    expect run_command("search club '-- floppy'")
+      == CommandResult { exit_code: 1, stdout: "0 occurrences: 0 originals and 0 repeats\n" }
+    expect run_command("search club ''") == refusal("the phrase is empty")
+  })
+}
+
+test "mail can't control the terminal, and long lines are cut between characters" with scenarios {
+  with_tool(() => {
+    long = "é".repeat(50)
+    write_file("odd", "Subject: \u{1b}[2Jx{long}\r\n\r\n\u{7}a\tkey\u{1b}\r\n{long} key {long}\n")
+    expect run_command("build odd -o club").exit_code == 0
+    subject = "\u{fffd}[2Jx{"é".repeat(37)}…"
+    expect run_command("search club key").stdout.lines() == [
+      "message 1, byte 121 · {subject}",
+      "   \u{fffd}a [key]\u{fffd}",
+      "",
+      "message 1, byte 228 · {subject}",
+      "   …{"é".repeat(29)} [key] {"é".repeat(29)}…",
+      "",
+      "2 occurrences: 2 originals and 0 repeats",
+    ]
+  })
+}
+
 test "files are numbered on in the order given, and may be empty" with scenarios {
   with_tool(() => {
     write_file("empty", "")

@@ -27,6 +27,11 @@ expect_text out '2 messages'
 expect_exit 0 "$PROGRAM" show club 2
 cmp second out
 
+# A phrase is any bytes, whether or not they're UTF-8.
+expect_exit 0 "$PROGRAM" search club "$(printf '\377\r')"
+expect_text out '2 occurrences: 1 original and 1 repeat'
+expect_exit 1 "$PROGRAM" search club absent
+
 # Mail may come through a pipe, as from zcat.
 cat mbox | expect_exit 0 "$PROGRAM" build - -o piped
 cmp club piped
