@@ -52,7 +52,7 @@ pub fn Archive.open(take pages: Pages) -> Archive {
   text = StoredText.open(edit pages, edit at)
   seams = Seams.open(edit pages, edit at)
   copies = Copies.open(edit pages, edit at)
-  if at != pages.size() { fail Unreadable.damaged }
+  if at != pages.size { fail Unreadable.damaged }
   Archive { pages, text, seams, copies }
 }
 

@@ -2,7 +2,6 @@
 //
 // A column is its count and its width in bits, in 8 bytes each, and then the numbers, lowest bit
 // first. It ends with 8 spare bytes, so that any number can be read with a single load.
-import io
 import ./pages { Pages, Unreadable }
 
 const max_width = 56
@@ -44,7 +43,7 @@ pub fn Column.open(edit pages: Pages, edit at: Size) -> Column {
   count = Size.of(pages.word(at)) else fail Unreadable.damaged
   width = Width.of(pages.word(at + 8)) else fail Unreadable.damaged
   start = at + header_size
-  if packed_size(count, width) > pages.size() - start { fail Unreadable.damaged }
+  if packed_size(count, width) > pages.size - start { fail Unreadable.damaged }
   at = start + packed_size(count, width)
   Column { start, count, width }
 }
@@ -56,11 +55,10 @@ pub inline fn Column.get(self, edit pages: Pages, index: Size) -> Size {
   Int((pages.word(@start + bit / 8) >> (bit % 8)) & ((u64(1) << @width) - 1))
 }
 
-// Returns part of a column that `write_bytes` wrote.
-pub fn read_bytes(edit pages: Pages, column: Column, from: Size, size: Size) -> edit [u8]
-    fails Unreadable | io.Error {
-  if column.width != 8 or from + size > column.count { fail Unreadable.damaged }
-  pages.bytes(column.start + from, size)
+// Returns where in the pages to read part of a column that `write_bytes` wrote.
+pub fn Column.locate_bytes(self, from: Size, size: Size) -> Size {
+  if @width != 8 or from + size > @count { fail Unreadable.damaged }
+  @start + from
 }
 
 // Returns how many numbers of a sorted column are at most `limit`.

@@ -11,7 +11,7 @@ test "numbers of every width read back" (raw: List<u64>, width: Width) {
   numbers = (raw + [~u64(0), 0, ~u64(0)]).map(n => Size(Int(n % (u64(1) << width))))
   var pages = pages_of((edit out) => write(edit out, numbers)), at = first_column
   column = Column.open(edit pages, edit at)
-  expect at == pages.size()
+  expect at == pages.size
   expect List.filled_by(column.count, i => column.get(edit pages, i)) == numbers
   expect column.get(edit pages, column.count) fails Unreadable.damaged
 }
@@ -20,7 +20,7 @@ test "a sorted column is searched" (raw: List<u8>, limit: u8) {
   numbers = raw.sorted()
   var pages = pages_of((edit out) => write_bytes(edit out, numbers)), at = first_column
   column = Column.open(edit pages, edit at)
-  expect read_bytes(edit pages, column, 0, numbers.size) == numbers[..]
+  expect pages.read_uncached(column.locate_bytes(0, numbers.size), numbers.size) == numbers
   expect column.count_up_to(edit pages, limit) == numbers.count(n => n <= limit)
 }
 

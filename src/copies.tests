@@ -19,7 +19,7 @@ test "the table finds the same copies as a look at every reference" {
 
   text = StoredText.open(edit pages, edit at)
   copies = Copies.open(edit pages, edit at)
-  expect at == pages.size()
+  expect at == pages.size
   for start in 0..100 + count {
     end = start + 1 + rng.below(12)
     expected = references

@@ -11,23 +11,32 @@ pub const signature = "QUOTES\t1"  // The last byte is the format's version.
 
 const page_size = 4096
 const checksum_size = 4
+const not_cached = -1
 
 pub table Unreadable | message: Str {
   not_archive        | "this isn't an archive made by this version of quotes"
   damaged            | "the archive is damaged"
 }
 
+type Medium = file(io.File) | memory(List<u8>)
+
 pub type Pages {
-  file: io.File?,      // This is none if `contents` was complete from the start.
-  contents: List<u8>,  // A page that's never read stays untouched, and takes no memory.
+  medium: Medium,
+  pub readonly size: Size,
   checksums: List<u8>,
-  is_checked: List<Bool>,
+  // The pages that have been checked, side by side in the order that they were needed. If each were
+  // at its own offset, the system's huge pages would cost 2 MB for every one that's read.
+  cache: List<u8> = [],
+  places: List<Int>,  // Where each page is in the cache.
 }
 
 // Appends the checksums, which makes the contents a whole file.
 pub fn seal(edit contents: List<u8>) {
   var checksums = List<u8>()
-  for page in 0..contents.size.ceil_div(page_size) { checksums.put_le32(checksum(contents, page)) }
+  for page in 0..contents.size.ceil_div(page_size) {
+    checksums.put_le32(checksum(page, contents.chunk_up_to(page, page_size)))
+  }
+
   contents.append(checksums)
 }
 
@@ -37,70 +46,92 @@ pub fn has_signature(file: io.File) -> Bool {
 
 pub fn Pages.open(take file: io.File) -> Pages {
   if not has_signature(file) { fail Unreadable.not_archive }
-  file_size = file.size()
-  (size, page_count) = layout(file_size)
-  checksums = file.read_exact(size, file_size - size) else fail Unreadable.damaged
-  Pages {
-    file,
-    contents: List.filled(size, u8(0)),
-    checksums,
-    is_checked: List.filled(page_count, false),
-  }
+  size = file.size()
+  Pages.on(:file(file), size)
 }
 
 pub fn Pages.in_memory(take sealed: List<u8>) -> Pages {
   if not sealed.starts_with(signature) { fail Unreadable.not_archive }
-  (size, page_count) = layout(sealed.size)
-  checksums = sealed.split_off(size)
-  Pages { file: none, contents: sealed, checksums, is_checked: List.filled(page_count, false) }
+  size = sealed.size
+  Pages.on(:memory(sealed), size)
 }
 
-// Returns the size of the contents, and the number of pages.
-fn layout(file_size: Size) -> (Size, Size) {
+fn Pages.on(take medium: Medium, file_size: Size) -> Pages {
   page_count = file_size.ceil_div(page_size + checksum_size)
   size = file_size - page_count * checksum_size
   if size.ceil_div(page_size) != page_count { fail Unreadable.damaged }
-  (size, page_count)
+  var checksums = List.filled(file_size - size, u8(0))
+  medium.fill(size, edit checksums)
+  Pages { medium, size, checksums, places: List.filled(page_count, not_cached) }
 }
 
-pub fn Pages.size(self) -> Size { @contents.size }
+fn Medium.fill(self, at: Size, edit into: [u8]) {
+  match self {
+    :file(file) => if file.read_at(at, edit into) < into.size { fail Unreadable.damaged }
+    :memory(bytes) => into.copy_from(bytes[at..at + into.size])
+  }
+}
 
-pub fn Pages.bytes(edit self, at: Size, size: Size) -> edit [u8] fails Unreadable | io.Error {
-  if at + size > @contents.size { fail Unreadable.damaged }
-  @load(at, at + size)
-  @contents[at..at + size]
+// Appends the `size` bytes at `at`.
+pub fn Pages.read(edit self, at: Size, size: Size, edit out: List<u8>) {
+  end = at + size
+  if end > @size { fail Unreadable.damaged }
+  var from = at
+  while from < end {
+    (place, part) = (@place_of(from), min(page_size - from % page_size, end - from))
+    out.extend(@cache[place..place + part])
+    from += part
+  }
 }
 
 // Reads 8 bytes, lowest first.
 pub inline fn Pages.word(edit self, at: Size) -> u64 {
-  if at + 8 > @contents.size { fail Unreadable.damaged }
-  if not (@is_checked[at / page_size] & @is_checked[(at + 7) / page_size]) { @load(at, at + 8) }
-  @contents.load_le64(at)
+  if at + 8 > @size or at % page_size > page_size - 8 { return @word_at_edge(at) }
+  place = @place_of(at)
+  @cache.load_le64(place)
 }
 
-// Reads and checks the pages between two offsets, with one read for each run of missing pages.
-fn Pages.load(edit self, start: Size, end: Size) {
+fn Pages.word_at_edge(edit self, at: Size) -> u64 {
   hint.no_inline()
-  end_page = end.ceil_div(page_size)
-  for page in start / page_size..end_page {
-    if @is_checked[page] { continue }
-    run = @is_checked[page..end_page].find(true) else end_page - page
-    if @file is some(file) {
-      (from, to) = (page * page_size, min((page + run) * page_size, @contents.size))
-      if file.read_at(from, edit @contents[from..to]) < to - from { fail Unreadable.damaged }
-    }
+  var bytes = List<u8>()
+  @read(at, 8, edit bytes)
+  bytes.load_le64(0)
+}
 
-    for loaded in page..page + run {
-      if checksum(@contents, loaded) != @checksums.load_le32(loaded * checksum_size) {
-        fail Unreadable.damaged
-      }
+// Returns the `size` bytes at `at` without keeping their pages, for one pass over many of them.
+pub fn Pages.read_uncached(self, at: Size, size: Size) -> List<u8> {
+  if at + size > @size { fail Unreadable.damaged }
+  var bytes = @fetch(at / page_size, (at + size).ceil_div(page_size))
+  bytes.remove_range(0, at % page_size)
+  bytes.truncate(size)
+  bytes
+}
 
-      @is_checked[loaded] = true
-    }
+// Returns where a byte is in the cache, after loading its page if need be.
+inline fn Pages.place_of(edit self, at: Size) -> Int {
+  page = at / page_size
+  if @places[page] == not_cached { @load(page) }
+  @places[page] + at % page_size
+}
+
+fn Pages.load(edit self, page: Size) {
+  hint.no_inline()
+  bytes = @fetch(page, page + 1)
+  @places[page] = @cache.size
+  @cache.extend(bytes)
+}
+
+// Reads and checks the pages from `first` up to `end`.
+fn Pages.fetch(self, first: Size, end: Size) -> List<u8> {
+  var bytes = List.filled(min(end * page_size, @size) - first * page_size, u8(0))
+  @medium.fill(first * page_size, edit bytes)
+  for page in first..end {
+    found = checksum(page, bytes.chunk_up_to(page - first, page_size))
+    if found != @checksums.load_le32(page * checksum_size) { fail Unreadable.damaged }
   }
+
+  bytes
 }
 
 // The page's number is the seed, so that a good page in the wrong place is noticed.
-fn checksum(contents: [u8], page: Size) -> u32 {
-  crc.crc32c(u32.wrap(page), contents.chunk_up_to(page, page_size))
-}
+fn checksum(page: Size, bytes: [u8]) -> u32 { crc.crc32c(u32.wrap(page), bytes) }

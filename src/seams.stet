@@ -112,7 +112,7 @@ pub fn Seams.find(self, edit pages: Pages, text: StoredText, phrase: [u8]) -> Li
 fn find_inside_fresh_pieces(edit pages: Pages, text: StoredText, phrase: [u8]) -> List<Size> {
   if phrase.size > fresh_piece_size { return [] }
   var found = List<Size>(), stretch = Stretch { start: 0, end: 0, source: 0, is_fresh: true }
-  for offset in text.scan_fresh(edit pages, phrase) {
+  for offset in text.scan_fresh(pages, phrase) {
     if not stretch.has_offset(offset) { stretch = text.stretch_at_offset(edit pages, offset) }
     start = stretch.start + (offset - stretch.source)
     piece_end = min(piece_start(stretch, start) + fresh_piece_size, stretch.end)

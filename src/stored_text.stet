@@ -15,6 +15,8 @@ import ./mail { Mail }
 import ./pages { Pages, Unreadable }
 import ./pieces { Depth, Reference }
 
+const scan_size = 1 << 17
+
 pub type StoredText {
   pub readonly max_depth: Depth,
   pub readonly size: Size,
@@ -131,14 +133,19 @@ pub fn StoredText.stretch_at_offset(self, edit pages: Pages, offset: Size) -> St
 }
 
 // Returns the offset of each place where the fresh bytes have `phrase`, even if those overlap.
-pub fn StoredText.scan_fresh(self, edit pages: Pages, phrase: [u8]) -> List<Size> {
+pub fn StoredText.scan_fresh(self, pages: Pages, phrase: [u8]) -> List<Size> {
   require not phrase.is_empty()
 
-  fresh = columns.read_bytes(edit pages, @fresh, 0, @fresh.count)
-  var offsets = List<Size>(), from = 0
-  while fresh[from..].find_bytes(phrase) is some(distance) {
-    offsets.push(from + distance)
-    from += distance + 1
+  var offsets = List<Size>()
+  for start in 0..@fresh.count by scan_size {
+    // This reads on just far enough for a phrase that starts at the chunk's last byte.
+    size = min(scan_size + phrase.size - 1, @fresh.count - start)
+    chunk = pages.read_uncached(@fresh.locate_bytes(start, size), size)
+    var from = 0
+    while chunk[from..].find_bytes(phrase) is some(distance) {
+      offsets.push(start + from + distance)
+      from += distance + 1
+    }
   }
 
   offsets
@@ -162,7 +169,7 @@ fn StoredText.read_within(
     stretch = @stretch_at(edit pages, at)
     (source, size) = (stretch.source + (at - stretch.start), min(stretch.end, end) - at)
     if stretch.is_fresh {
-      out.extend(columns.read_bytes(edit pages, @fresh, source, size))
+      pages.read(@fresh.locate_bytes(source, size), size, edit out)
     } else {
       if depth_left == 0 { fail Unreadable.damaged }
       @read_within(edit pages, source, source + size, depth_left - 1, edit out)

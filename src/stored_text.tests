@@ -53,3 +53,8 @@ test "a chain that's deeper than the archive says is refused" {
   var (text, pages) = store(mail_of(["ab-ab-ab!"]), chain, 1)
   expect read_all(text, edit pages, 0, 9) fails Unreadable.damaged
 }
+
+test "a scan finds a phrase once at each offset, across the edge of a chunk" {
+  (text, pages) = store(mail_of(["-".repeat(scan_size - 3) + "aaaaaa-"]), [], 0)
+  expect text.scan_fresh(pages, "aaa") == [scan_size - 3, scan_size - 2, scan_size - 1, scan_size]
+}
