@@ -1,10 +1,11 @@
 // The mail as it's kept in the archive: the fresh bytes, and the references in the text's order.
 //
-// After the depth limit, in 8 bytes, come five columns:
+// After the depth limit and the block size's logarithm, in 8 bytes each, come six columns:
 //
 //   bounds        where each message starts, and then the size of the text
 //   starts        where each reference starts, and then the size of the text
-//   fresh_before  how many fresh bytes come before each of those places
+//   directory     how many references start before each block of the text
+//   fresh_before  how many fresh bytes come before each place in `starts`
 //   sources       where each reference's source starts
 //   fresh         the fresh bytes
 //
@@ -17,11 +18,18 @@ import ./pieces { Depth, Reference }
 
 const scan_size = 1 << 17
 
+// Blocks are sized by the references, so that the directory doesn't grow with the repeated text.
+const references_per_block = 4
+
+type BlockBits = Int where 0 <= it < 60
+
 pub type StoredText {
   pub readonly max_depth: Depth,
   pub readonly size: Size,
+  block_bits: BlockBits,
   bounds: Column,
   starts: Column,
+  directory: Column,
   fresh_before: Column,
   sources: Column,
   fresh: Column,
@@ -48,9 +56,16 @@ pub fn write(edit out: List<u8>, mail: Mail, references: [Reference], max_depth:
   starts.push(mail.text.size)
   fresh_before.push(fresh.size)
 
+  block_bits = u64(mail.text.size * references_per_block / starts.size).bit_width()
+  var directory = List<Size>()
+  for i, start in starts { directory.grow_to((start >> block_bits) + 1, i) }
+  directory.push(starts.size)
+
   out.put_le64(u64(max_depth))
+  out.put_le64(u64(block_bits))
   columns.write(edit out, mail.bounds)
   columns.write(edit out, starts)
+  columns.write(edit out, directory)
   columns.write(edit out, fresh_before)
   columns.write(edit out, references.map(reference => reference.source))
   columns.write_bytes(edit out, fresh)
@@ -59,15 +74,27 @@ pub fn write(edit out: List<u8>, mail: Mail, references: [Reference], max_depth:
 // Opens the columns at `at`, and moves `at` past them.
 pub fn StoredText.open(edit pages: Pages, edit at: Size) -> StoredText {
   max_depth = Depth.of(pages.word(at)) else fail Unreadable.damaged
-  at += 8
+  block_bits = BlockBits.of(pages.word(at + 8)) else fail Unreadable.damaged
+  at += 16
   bounds = Column.open(edit pages, edit at)
   starts = Column.open(edit pages, edit at)
+  directory = Column.open(edit pages, edit at)
   fresh_before = Column.open(edit pages, edit at)
   sources = Column.open(edit pages, edit at)
   fresh = Column.open(edit pages, edit at)
   if bounds.count == 0 or starts.count != sources.count + 1 { fail Unreadable.damaged }
   size = starts.get(edit pages, sources.count)
-  StoredText { max_depth, size, bounds, starts, fresh_before, sources, fresh }
+  StoredText {
+    max_depth,
+    size,
+    block_bits,
+    bounds,
+    starts,
+    directory,
+    fresh_before,
+    sources,
+    fresh,
+  }
 }
 
 pub fn StoredText.message_count(self) -> Size { @bounds.count - 1 }
@@ -107,10 +134,13 @@ pub fn StoredText.reference(self, edit pages: Pages, index: Size) -> Reference {
 
 // Returns the stretch that has the byte at `at`.
 pub fn StoredText.stretch_at(self, edit pages: Pages, at: Size) -> Stretch {
-  next = @starts.count_up_to(edit pages, at)
+  block = at >> @block_bits
+  (low, high) = (@directory.get(edit pages, block), @directory.get(edit pages, block + 1))
+  next = columns.partition_point(low, high, index => @starts.get(edit pages, index) <= at)
   var start = 0, offset = 0
   if next > 0 {
     last = @reference(edit pages, next - 1)
+    if at < last.start { fail Unreadable.damaged }
     if at < last.end() {
       return Stretch { start: last.start, end: last.end(), source: last.source, is_fresh: false }
     }
@@ -119,7 +149,7 @@ pub fn StoredText.stretch_at(self, edit pages: Pages, at: Size) -> Stretch {
   }
 
   end = @starts.get(edit pages, next)
-  if offset + (end - start) > @fresh.count { fail Unreadable.damaged }
+  if at >= end or offset + (end - start) > @fresh.count { fail Unreadable.damaged }
   Stretch { start, end, source: offset, is_fresh: true }
 }
 
