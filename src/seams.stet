@@ -9,7 +9,8 @@
 //
 // For each way to split the phrase, a binary search finds a range of each, and the seams that are
 // in both are the candidates. Only 15 bytes on each side are sorted on, which keeps the build fast
-// however repetitive the text is. Candidates are then compared with the whole phrase.
+// however repetitive the text is. The text around the candidates is then searched for the whole
+// phrase.
 import parallel
 import ./columns { Column, partition_point }
 import ./pages { Pages, Unreadable }
@@ -21,7 +22,6 @@ const key_size = 15
 
 // Checking a candidate against the text costs about as much as scanning this many rows of by_head.
 const rows_per_check = 200
-const compared_at_once = 64
 
 pub type Seams { by_tail: Column, by_head: Column }
 
@@ -29,6 +29,11 @@ pub type Seams { by_tail: Column, by_head: Column }
 type Key = (u64, u64)
 
 type Entry { key: Key, value: Size }
+
+// A range of positions or of rows.
+type Span { start: Size, end: Size }
+
+fn Span.count(self) -> Int { @end - @start }
 
 // Writes the index, and returns the number of seams.
 pub fn write(edit out: List<u8>, text: [u8], references: [Reference]) -> Size {
@@ -63,9 +68,11 @@ fn piece_starts(text_size: Size, references: [Reference]) -> List<Size> {
   starts
 }
 
-// Returns the start of the piece that has the byte at `at`.
-fn piece_start(stretch: Stretch, at: Size) -> Size {
-  if stretch.is_fresh { at - (at - stretch.start) % fresh_piece_size } else { stretch.start }
+// Returns the piece that has the byte at `at`.
+fn piece_at(stretch: Stretch, at: Size) -> Span {
+  if not stretch.is_fresh { return Span { start: stretch.start, end: stretch.end } }
+  start = at - (at - stretch.start) % fresh_piece_size
+  Span { start, end: min(start + fresh_piece_size, stretch.end) }
 }
 
 fn tail_key(tail: [u8]) -> Key {
@@ -93,20 +100,58 @@ pub fn Seams.open(edit pages: Pages, edit at: Size) -> Seams {
 pub fn Seams.find(self, edit pages: Pages, text: StoredText, phrase: [u8]) -> List<Size> {
   require not phrase.is_empty()
 
-  var found = find_inside_fresh_pieces(edit pages, text, phrase), scratch = List<u8>()
-  for split in 1..phrase.size {
-    for seam in @candidates(edit pages, text, phrase[..split], phrase[split..]) {
-      if not (split <= seam <= text.size - (phrase.size - split)) { continue }
-
-      // An occurrence may cross many seams, and is counted only at its first.
-      start = seam - split
-      if start < piece_start(text.stretch_at(edit pages, seam - 1), seam - 1) { continue }
-      if has_phrase_at(edit pages, text, start, phrase, edit scratch) { found.push(start) }
+  var found = find_inside_fresh_pieces(edit pages, text, phrase)
+  for span in merged(@spans_to_search(edit pages, text, phrase)) {
+    for start in text.scan(edit pages, span.start, span.end, phrase) {
+      if start + phrase.size > piece_at(text.stretch_at(edit pages, start), start).end {
+        found.push(start)
+      }
     }
   }
 
   found.sort_by_int(start => start)
   found
+}
+
+// Returns parts of the text, among which is each occurrence that crosses a seam.
+fn Seams.spans_to_search(self, edit pages: Pages, text: StoredText, phrase: [u8]) -> List<Span> {
+  // In a phrase such as "=====…", many splits have the same keys. They're looked up together.
+  var splits = Map<(Key, Key), (Size, Size)>()
+  for split in 1..phrase.size {
+    keys = (head_key(phrase[..split]), tail_key(phrase[split..]))
+    splits.get_or_insert(keys, (split, split)).1 = split
+  }
+
+  var spans = List<Span>()
+  for _, (first, last) in splits {
+    for seam in @candidates(edit pages, text, phrase[..first], phrase[first..]) {
+      // Only an occurrence's first seam is needed, so its head is within one piece.
+      piece = piece_at(text.stretch_at(edit pages, seam - 1), seam - 1)
+      if seam - first < piece.start { continue }
+      spans.push(Span {
+        start: max(seam - last, piece.start),
+        end: min(seam - first + phrase.size, text.size),
+      })
+    }
+  }
+
+  spans
+}
+
+// Joins the spans that overlap, so that no text is searched twice, and no occurrence is found
+// twice.
+fn merged(take spans: List<Span>) -> List<Span> {
+  spans.sort_by_int(span => span.start)
+  var joined = List<Span>()
+  for span in spans {
+    if edit joined.last() is some(last) and span.start < last.end {
+      last.end = max(last.end, span.end)
+    } else {
+      joined.push(span)
+    }
+  }
+
+  joined
 }
 
 fn find_inside_fresh_pieces(edit pages: Pages, text: StoredText, phrase: [u8]) -> List<Size> {
@@ -115,8 +160,7 @@ fn find_inside_fresh_pieces(edit pages: Pages, text: StoredText, phrase: [u8]) -
   for offset in text.scan_fresh(pages, phrase) {
     if not stretch.has_offset(offset) { stretch = text.stretch_at_offset(edit pages, offset) }
     start = stretch.start + (offset - stretch.source)
-    piece_end = min(piece_start(stretch, start) + fresh_piece_size, stretch.end)
-    if start + phrase.size <= piece_end { found.push(start) }
+    if start + phrase.size <= piece_at(stretch, start).end { found.push(start) }
   }
 
   found
@@ -139,7 +183,7 @@ fn Seams.candidates(
   backward = head.last_items(key_size).reversed()
   heads = rows_with_prefix(@by_head.count, backward, (row, size, edit key) => {
     seam = @seam(edit pages, text, @by_head.get(edit pages, row))
-    start = piece_start(text.stretch_at(edit pages, seam - 1), seam - 1)
+    start = piece_at(text.stretch_at(edit pages, seam - 1), seam - 1).start
     text.read(edit pages, max(seam - size, start), seam, edit key)
     key.reverse()
   })
@@ -164,17 +208,13 @@ fn Seams.seam(self, edit pages: Pages, text: StoredText, row: Size) -> Size {
   seam
 }
 
-type Rows { start: Size, end: Size }
-
-fn Rows.count(self) -> Int { @end - @start }
-
 // Searches sorted rows. `read_key` is given a row, the most bytes that are wanted, and an empty
 // list.
 fn rows_with_prefix<E>(
   count: Size,
   prefix: [u8],
   read_key: fn(Size, Size, edit List<u8>) fails E,
-) -> Rows {
+) -> Span {
   var key = List<u8>(), first_above = count
   start = partition_point(0, count, row => {
     key.clear()
@@ -189,23 +229,5 @@ fn rows_with_prefix<E>(
     key[..] == prefix
   })
 
-  Rows { start, end }
-}
-
-// This compares a part at a time, so that a near miss of a long phrase is cheap.
-fn has_phrase_at(
-  edit pages: Pages,
-  text: StoredText,
-  start: Size,
-  phrase: [u8],
-  edit scratch: List<u8>,
-) -> Bool {
-  for offset in 0..phrase.size by compared_at_once {
-    part = phrase[offset..].first_items(compared_at_once)
-    scratch.clear()
-    text.read(edit pages, start + offset, start + offset + part.size, edit scratch)
-    if scratch[..] != part { return false }
-  }
-
-  true
+  Span { start, end }
 }

@@ -162,23 +162,52 @@ pub fn StoredText.stretch_at_offset(self, edit pages: Pages, offset: Size) -> St
   stretch
 }
 
-// Returns the offset of each place where the fresh bytes have `phrase`, even if those overlap.
+// Returns the offset of each place where the fresh bytes have `phrase`.
 pub fn StoredText.scan_fresh(self, pages: Pages, phrase: [u8]) -> List<Size> {
+  scan_chunks(
+    0,
+    @fresh.count,
+    phrase,
+    (at, size) => pages.read_uncached(@fresh.locate_bytes(at, size), size),
+  )
+}
+
+// Returns the position of each place where the text from `start` to `end` has `phrase`.
+pub fn StoredText.scan(
+  self,
+  edit pages: Pages,
+  start: Size,
+  end: Size,
+  phrase: [u8],
+) -> List<Size> {
+  scan_chunks(start, end, phrase, (at, size) => {
+    var chunk = List<u8>()
+    @read(edit pages, at, at + size, edit chunk)
+    chunk
+  })
+}
+
+// Finds every occurrence, even those that overlap.
+fn scan_chunks<E>(
+  start: Size,
+  end: Size,
+  phrase: [u8],
+  read: fn(Size, Size) -> List<u8> fails E,
+) -> List<Size> {
   require not phrase.is_empty()
 
-  var offsets = List<Size>()
-  for start in 0..@fresh.count by scan_size {
+  var found = List<Size>()
+  for at in start..end by scan_size {
     // This reads on just far enough for a phrase that starts at the chunk's last byte.
-    size = min(scan_size + phrase.size - 1, @fresh.count - start)
-    chunk = pages.read_uncached(@fresh.locate_bytes(start, size), size)
+    chunk = read(at, min(scan_size + phrase.size - 1, end - at))
     var from = 0
     while chunk[from..].find_bytes(phrase) is some(distance) {
-      offsets.push(start + from + distance)
+      found.push(at + from + distance)
       from += distance + 1
     }
   }
 
-  offsets
+  found
 }
 
 // Appends the text from `start` to `end`.

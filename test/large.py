@@ -65,3 +65,6 @@ for depth in [0, 1, 2, 255]:
     check([word], depth, excerpts([word], [5, 30, 300]))
     attachment = bytes(rng.choices(range(1, 256), k=600_000))
     check([attachment], depth, excerpts([attachment], [1, 2, 8, 9, 5000]))
+
+# Every seam is a candidate for nearly every split of these phrases, and that mustn't take hours.
+check([b"a" * 5_000_000 + b"b"], 1, [b"a" * 5000 + b"b", b"a" * 5000 + b"c", b"b" + b"a" * 5000])
