@@ -4,7 +4,6 @@
 // The contents begin with a signature. After them comes a 32-bit checksum for each page of 4,096
 // bytes, of which the last may be short. No byte is used until its page has been checked.
 import crc
-import hint
 import io
 
 pub const signature = "QUOTES\t1"  // The last byte is the format's version.
@@ -92,7 +91,6 @@ pub inline fn Pages.word(edit self, at: Size) -> u64 {
 }
 
 fn Pages.word_at_edge(edit self, at: Size) -> u64 {
-  hint.no_inline()
   var bytes = List<u8>()
   @read(at, 8, edit bytes)
   bytes.load_le64(0)
@@ -115,7 +113,6 @@ inline fn Pages.place_of(edit self, at: Size) -> Int {
 }
 
 fn Pages.load(edit self, page: Size) {
-  hint.no_inline()
   bytes = @fetch(page, page + 1)
   @places[page] = @cache.size
   @cache.extend(bytes)
