@@ -27,7 +27,9 @@ pub data Built { file: List<u8>, fresh_size: Size, reference_count: Size, seam_c
 
 pub fn build(mail: Mail, max_depth: Depth) -> Built {
   // Nothing is stored until its references have passed the proved check.
-  claim before stored_text.write(_, _, _, _) { pieces.are_sound returned true }
+  claim before stored_text.write(_, stored, checked, limit) {
+    limit == max_depth and pieces.are_sound(stored.text, checked, limit) returned true
+  }
 
   references = parser.find_references(mail, max_depth)
   if not pieces.are_sound(mail.text, references, max_depth) {
