@@ -36,6 +36,13 @@ expect_exit 1 "$PROGRAM" search club absent
 cat mbox | expect_exit 0 "$PROGRAM" build - -o piped
 cmp club piped
 
+# An archive that the first release wrote still reads, so the format hasn't changed by accident.
+here=$(dirname "$0")
+expect_exit 0 "$PROGRAM" show "$here/club.format1"
+cmp "$here/../examples/club.mbox" out
+expect_exit 0 "$PROGRAM" search "$here/club.format1" 'tape drive'
+expect_text out '5 occurrences: 2 originals and 3 repeats'
+
 expect_exit 2 "$PROGRAM" show missing
 expect_text err 'no such file or folder'
 
