@@ -17,6 +17,25 @@
 3. Each repeat is shown under the earlier occurrence that it's stored as a copy of.
 4. Any message reads back byte for byte.
 5. No byte is more references away from fresh text than the depth that I chose.
-6. Repeating text costs a reference, however long the text is: the archive grows with the fresh text.
+6. The archive grows with the fresh text and the number of references, however much they repeat.
 7. A damaged archive is refused and never misread, and a build never harms my mail or leaves half
    an archive.
+
+## Other rules
+- "Earlier" means earlier in the files as they were given. Dates aren't used for the order.
+- A message runs from its `From ` line to the next one, and keeps that line and any `>From`. A file
+  that isn't an mbox is one message, and an empty file has none.
+- Headers are searched like any other text. Nothing is decoded, so base64 and quoted-printable are
+  matched and shown as they were sent.
+- Overlapping occurrences each count. An empty phrase is refused.
+- A repeat of fewer than 24 bytes is stored afresh, and the builder may miss a longer one. An
+  occurrence there, or one that spans two references, is shown as an original of its own.
+- A tree follows the stored copies, and not who replied to whom. A reply may hang under an earlier
+  reply that quoted the same lines, and a signature under its first use.
+- Originals are printed in the order of the text, and so are the repeats under each occurrence.
+- A search shows up to 60 bytes on each side of an original, and 80 of a header's field. Control
+  characters and bytes that aren't UTF-8 are replaced there, but never by `show`.
+- A build replaces only an archive or an empty file, and refuses an archive as its input. To add
+  mail, build again.
+- Damage is only noticed in the pages that a command reads, so it may print some correct output
+  before it stops with an error.
