@@ -35,7 +35,6 @@ pub fn are_sound(text: [u8], references: [Reference], max_depth: Depth) -> Bool 
 
   var depths = List.filled(text.size, Depth(0)), done = 0
   for i, reference in references {
-    invariant depths.size == text.size
     invariant done == if i == 0 { 0 } else { references[i - 1].end() }
     invariant every at in 0..text.size {
       0 <= origin(references[..i], at) <= at
@@ -71,15 +70,6 @@ pub fn deepen(edit depths: [Depth], reference: Reference) {
   }
 
   for i in 0..reference.size {
-    invariant every at in 0..depths.size {
-      depths[at]
-        == if reference.start <= at < reference.start + i {
-          (old depths)[at - reference.start + reference.source] + 1
-        } else {
-          (old depths)[at]
-        }
-    }
-
     depths[reference.start + i] = depths[reference.source + i] + 1
   }
 }
