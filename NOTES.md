@@ -17,7 +17,7 @@
 3. Each repeat is shown under the earlier occurrence that it's stored as a copy of.
 4. Any message reads back byte for byte.
 5. No byte is more references away from fresh text than the depth that I chose.
-6. The archive grows with the fresh text and the number of references, however much they repeat.
+6. The archive grows with the fresh text and the number of references, and not with their length.
 7. A damaged archive is refused and never misread, and a build never harms my mail or leaves half
    an archive.
 
