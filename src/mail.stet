@@ -3,14 +3,20 @@ import system
 import extra/mbox
 
 const chunk_size = 1 << 20
+const cell_size = 2048
 
 // The messages, joined end to end. Message i lies between `bounds[i]` and `bounds[i + 1]`.
-pub type Mail { pub readonly text: List<u8> = [], pub readonly bounds: List<Size> = [0] }
+pub type Mail {
+  pub readonly text: List<u8> = [],
+  pub readonly bounds: List<Size> = [0],
+  cells: List<Size> = [],  // The message that has the first byte of each cell of the text.
+}
 
 pub fn Mail.new() -> Mail { Mail {} }
 
 pub fn Mail.add_message(edit self, message: [u8]) {
   @text.extend(message)
+  @cells.grow_to(@text.size.ceil_div(cell_size), @message_count())
   @bounds.push(@text.size)
 }
 
@@ -46,10 +52,20 @@ fn mbox_borders(file: [u8]) -> List<Size> {
 
 pub fn Mail.message_count(self) -> Size { @bounds.size - 1 }
 
-// Returns the start and the end of the message that has the byte at `at`.
-pub fn Mail.message_around(self, at: Size) -> (Size, Size) {
-  require at < @text.size
+// Returns the number of the message that has the byte at `at`, from 0.
+pub inline fn Mail.message_at(self, at: Size) -> Size {
+  var index = @cells[at / cell_size]
+  while @bounds[index + 1] <= at { index += 1 }
+  index
+}
 
-  next = @bounds.partition_point(bound => bound <= at)
-  (@bounds[next - 1], @bounds[next])
+// These two start to load what `message_at` will read. The second needs the first.
+pub inline fn Mail.prefetch_cell(self, at: Size) { @cells.prefetch(at / cell_size) }
+
+pub inline fn Mail.prefetch_bounds(self, at: Size) { @bounds.prefetch(@cells[at / cell_size] + 1) }
+
+// Returns the start and the end of the message that has the byte at `at`.
+pub inline fn Mail.message_around(self, at: Size) -> (Size, Size) {
+  index = @message_at(at)
+  (@bounds[index], @bounds[index + 1])
 }

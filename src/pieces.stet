@@ -4,6 +4,9 @@
 // How many references are followed to get from a byte to the fresh text that holds it.
 pub type Depth = u8
 
+// References are found by position through a directory, with an entry for each cell of the text.
+pub const cell_size = 512
+
 // The `size` bytes at `start` repeat those at `source`.
 pub data Reference { start: Size, source: Size, size: Size }
 

@@ -35,6 +35,30 @@ pub fn tangled_mail(seed: u16) -> Mail {
   mail
 }
 
+// Threads of replies that quote line by line, with headers and signatures.
+pub fn club_mail(message_count: Size) -> Mail {
+  var rng = random.new(1), mail = Mail.new(), bodies = List<Text>()
+  words = "the a tape drive eats every third backup printer is on fire again café".words().list()
+  for number in 0..message_count {
+    name = ["Ann", "Bob", "Cy"][rng.below(3)]
+    var body = ""
+    if number > 0 and rng.below(5) > 0 {
+      quoted = bodies[number - 1 - rng.below(min(number, 3))].lines()
+      for line in quoted[rng.below(2)..].first_items(12) { body.add("> {line}\n") }
+    }
+
+    for _ in 0..=rng.below(3) {
+      body.add(List.filled_by(3 + rng.below(9), _ => words[rng.below(words.size)]).join(" ") + "\n")
+    }
+
+    body.add("-- \nThis is {name}, who keeps the machines running\n")
+    mail.add_message(letter(name, 1 + number % 9, "Part {number / 8}", body))
+    bodies.push(body)
+  }
+
+  mail
+}
+
 // Bytes with no repeats worth a reference.
 pub fn noise(size: Size, seed: u64) -> List<u8> {
   var rng = random.new(seed)
