@@ -3,17 +3,17 @@
 //
 // A depth for each byte would take as much memory as the mail. So each reference has only a ceiling
 // on the depths of its bytes, and chains are followed just where that reaches the limit.
-import ./pieces { Depth, Reference, cell_size }
+import ./pieces { Depth, Evidence, Reference, cell_size }
 
 const block_size = 1 << 16
 
 pub type Chains {
   max_depth: Depth,
   pub readonly references: List<Reference> = [],
-  pub readonly ceilings: List<Depth> = [],
+  ceilings: List<Depth> = [],
   // For each cell of the text, a number of references that all end by the cell's start. There are
   // entries up to the end of the last reference.
-  pub readonly cells: List<Size> = [],
+  cells: List<Size> = [],
   // For each block of the text, a bit for each byte that's at the limit, or nothing if none is.
   blocks: List<List<u8>>,
   has_bits: List<Bool>,  // The same in brief, so that it stays in a cache.
@@ -23,6 +23,8 @@ pub fn Chains.new(text_size: Size, max_depth: Depth) -> Chains {
   count = text_size / block_size + 1
   Chains { max_depth, blocks: List.filled(count, []), has_bits: List.filled(count, false) }
 }
+
+pub fn Chains.evidence(self) -> Evidence { Evidence { ceilings: @ceilings, cells: @cells } }
 
 // Returns where the last reference ends.
 pub inline fn Chains.covered(self) -> Int {

@@ -2,11 +2,11 @@
 import cli
 import io
 import system
-import ./archive { Archive, Phrase }
+import ./format1/archive { Archive, Phrase }
 import ./mail { Mail }
-import ./pages { Pages, Unreadable, has_signature }
+import ./format1/pages { Pages, Unreadable, has_signature }
 import ./pieces { Depth }
-import ./report { Report, count }
+import ./format1/report { Report, count }
 
 const output_chunk_size = 1 << 20
 

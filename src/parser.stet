@@ -67,10 +67,10 @@ pub fn Parser.new(mail: Mail, max_depth: Depth, part_size: Size = usual_part_siz
 
 // A reference and its source each lie within one message. So if a phrase runs from one message into
 // the next, it has no copies, and a search can drop it.
-pub fn find_references(mail: Mail, max_depth: Depth) -> List<Reference> {
+pub fn parse(mail: Mail, max_depth: Depth) -> Chains {
   var parser = Parser.new(mail, max_depth)
   parser.parse_past(mail, mail.text.size)
-  parser.references().list()
+  parser.into_chains()
 }
 
 pub fn Parser.references(self) -> [Reference] { @cursor.chains.references }

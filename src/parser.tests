@@ -3,12 +3,16 @@ import ./samples { club_mail, mail_of, noise, tangled_mail }
 
 const line = "the tape drive eats every third backup\n"
 
+fn find_references(mail: Mail, max_depth: Depth) -> List<Reference> {
+  parse(mail, max_depth).references
+}
+
 test "the references are sound, and stay within messages" (seed: u16, depth: u8) {
   mail = tangled_mail(seed)
   max_depth = depth % 5
-  references = find_references(mail, max_depth)
-  expect pieces.are_sound(mail.text, references, max_depth)
-  for reference in references {
+  chains = parse(mail, max_depth)
+  expect pieces.are_sound(mail.text, chains.references, chains.evidence(), max_depth)
+  for reference in chains.references {
     expect reference.size >= min_reference_size
     expect not mail.bounds.any(bound => reference.start < bound < reference.end())
     expect not mail.bounds.any(bound => reference.source < bound < reference.source_end())

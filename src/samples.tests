@@ -1,7 +1,7 @@
 // Mail for the other tests.
 import random
 import ./mail { Mail }
-import ./pages { Pages, seal, signature }
+import ./format1/pages { Pages, seal, signature }
 
 const alphabet: [u8; 7] = [0, 255, '\n', 'a', 'b', ' ', 'c']
 

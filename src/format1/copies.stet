@@ -7,7 +7,7 @@ import io
 import parallel
 import ./columns { Column }
 import ./pages { Pages, Unreadable }
-import ./pieces { Reference }
+import /src/pieces { Reference }
 import ./stored_text { StoredText }
 
 const fanout = 8

@@ -1,5 +1,5 @@
 import random
-import ./samples { first_column, mail_of, pages_of }
+import /src/samples { first_column, mail_of, pages_of }
 import ./stored_text
 
 test "the table finds the same copies as a look at every reference" {

@@ -14,7 +14,7 @@
 import parallel
 import ./columns { Column, partition_point }
 import ./pages { Pages, Unreadable }
-import ./pieces { Reference }
+import /src/pieces { Reference }
 import ./stored_text { StoredText, Stretch }
 
 const fresh_piece_size = 8

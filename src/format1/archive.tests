@@ -1,5 +1,6 @@
-import ./pieces { Reference }
-import ./samples { mail_of, noise, phrases_from, positions_of, tangled_mail, thread }
+import /src/pieces { Reference }
+import /src/plain_parser
+import /src/samples { mail_of, noise, phrases_from, positions_of, tangled_mail, thread }
 
 fn archive_of(mail: Mail, max_depth: Depth) -> Archive {
   Archive.open(Pages.in_memory(build(mail, max_depth).file))
@@ -40,7 +41,7 @@ fn source_of(references: [Reference], at: Size, size: Size) -> Size? {
 
 test "each repeat is under the occurrence that it's stored as a copy of" (seed: u16, depth: u8) {
   mail = tangled_mail(seed)
-  references = parser.find_references(mail, depth % 5)
+  references = plain_parser.find_references(mail, depth % 5)
   var archive = archive_of(mail, depth % 5)
   for phrase in phrases_from(mail.text, seed) {
     var path = List<Size>()

@@ -7,7 +7,7 @@
 //   └─ message 4, byte 125 · 7 Mar 1997 · Di
 import printf
 import ./archive { Archive, Occurrence, Phrase }
-import ./headers
+import /src/headers
 import ./stored_text { Message }
 
 const context_size = 60  // The most bytes that are shown on each side of the phrase.

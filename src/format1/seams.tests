@@ -1,10 +1,10 @@
-import ./mail { Mail }
-import ./parser
-import ./samples { first_column, mail_of, pages_of, phrases_from, positions_of, tangled_mail }
+import /src/mail { Mail }
+import /src/plain_parser
+import /src/samples { first_column, mail_of, pages_of, phrases_from, positions_of, tangled_mail }
 import ./stored_text
 
 fn expect_plain_answers(mail: Mail, max_depth: u8, phrases: [List<u8>]) {
-  references = parser.find_references(mail, max_depth)
+  references = plain_parser.find_references(mail, max_depth)
   var at = first_column
   var pages = pages_of((edit out) => {
     stored_text.write(edit out, mail, references, max_depth)

@@ -1,4 +1,4 @@
-import ./samples { first_column, pages_of }
+import /src/samples { first_column, pages_of }
 
 test "the format, worked by hand" {
   var out = List<u8>()

@@ -6,10 +6,10 @@
 // the table of copies leads to it from there. So the trees have each occurrence once.
 import io
 import ./copies { Copies }
-import ./mail { Mail }
+import /src/mail { Mail }
 import ./pages { Pages, Unreadable, seal, signature }
-import ./parser
-import ./pieces { Depth }
+import /src/parser
+import /src/pieces { Depth }
 import ./seams { Seams }
 import ./stored_text { Message, StoredText }
 
@@ -28,11 +28,12 @@ pub data Built { file: List<u8>, fresh_size: Size, reference_count: Size, seam_c
 pub fn build(mail: Mail, max_depth: Depth) -> Built {
   // Nothing is stored until its references have passed the proved check.
   claim before stored_text.write(_, stored, checked, limit) {
-    limit == max_depth and pieces.are_sound(stored.text, checked, limit) returned true
+    limit == max_depth and pieces.are_sound(stored.text, checked, _, limit) returned true
   }
 
-  references = parser.find_references(mail, max_depth)
-  if not pieces.are_sound(mail.text, references, max_depth) {
+  chains = parser.parse(mail, max_depth)
+  references = chains.references
+  if not pieces.are_sound(mail.text, references, chains.evidence(), max_depth) {
     panic("the parser proposed a reference that's wrong or too deep")
   }
 

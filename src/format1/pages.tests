@@ -1,4 +1,4 @@
-import ./samples { noise }
+import /src/samples { noise }
 
 fn contents_of(size: Size) -> List<u8> { concat([signature, noise(size - signature.size, 1)]) }
 

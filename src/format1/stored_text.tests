@@ -1,5 +1,5 @@
-import ./parser
-import ./samples { first_column, mail_of, pages_of, tangled_mail }
+import /src/plain_parser
+import /src/samples { first_column, mail_of, pages_of, tangled_mail }
 
 fn store(mail: Mail, references: [Reference], max_depth: Depth) -> (StoredText, Pages) {
   var pages = pages_of((edit out) => write(edit out, mail, references, max_depth))
@@ -16,7 +16,7 @@ fn read_all(text: StoredText, edit pages: Pages, start: Size, end: Size) -> List
 
 test "every message and every reference reads back" (seed: u16, depth: u8) {
   mail = tangled_mail(seed)
-  references = parser.find_references(mail, depth % 5)
+  references = plain_parser.find_references(mail, depth % 5)
   var (text, pages) = store(mail, references, depth % 5)
   expect List.filled_by(text.reference_count(), i => text.reference(edit pages, i)) == references
   expect text.fresh_size() == mail.text.size - references.sum(reference => Int(reference.size))

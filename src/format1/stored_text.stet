@@ -12,9 +12,9 @@
 // A reference's size isn't stored. It's the distance to the next one, less the fresh bytes between.
 import io
 import ./columns { Column }
-import ./mail { Mail }
+import /src/mail { Mail }
 import ./pages { Pages, Unreadable }
-import ./pieces { Depth, Reference }
+import /src/pieces { Depth, Reference }
 
 const scan_size = 1 << 17
 
