@@ -1,6 +1,5 @@
 fn messages_of(file: [u8]) -> List<Text> {
-  var mail = Mail.new()
-  mail.add_file(file)
+  mail = Mail.of_files(copy file, [file.size])
   List.filled_by(
     mail.message_count(),
     i => mail.text[mail.bounds[i]..mail.bounds[i + 1]].utf8_lossy(),
@@ -29,6 +28,8 @@ test "any other file is one message, unless it's empty" {
 table Line  | text: Str {
   separator | "From ann@club Tue Mar  4 09:00:00 1997\n"
   bare_from | "From "
+  not_from  | "From here on\n"
+  skip_next | "Content-Length: 39\n\n"
   length    | "Content-Length: 5\n"
   blank     | "\n"
   old_mac   | "body\r"
@@ -40,4 +41,25 @@ test "the messages always make up the file" (lines: List<Line>) {
   messages = messages_of(file)
   expect messages.join("") == file
   expect not messages.has("")
+}
+
+// The plain version, which reads the file from start to end.
+fn plain_borders(file: [u8]) -> List<Size> {
+  var reader = mbox.Reader.new(), rest = some(copy file), borders = List<Size>()
+  loop {
+    message = reader.next(() => rest.take()) catch _ { return [] }
+    if message is none or reader.offset() == file.size { return borders }
+    borders.push(reader.offset())
+  }
+}
+
+test "a file is cut at the same places, in parts of any size" (lines: List<Line>, size: u8) {
+  file = each("", Line.separator.text) + lines.map(line => line.text).join("")
+  expect mbox_borders(file, 1 + size / 2) == plain_borders(file)
+}
+
+test "a separator inside a body of a stated length doesn't start a part" {
+  file = "{Line.separator.text}{Line.skip_next.text}{Line.separator.text}\n".repeat(4)
+  expect plain_borders(file).size == 3
+  expect mbox_borders(file, each(1..100)) == plain_borders(file)
 }

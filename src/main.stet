@@ -9,6 +9,7 @@ import ./pieces { Depth }
 import ./format1/report { Report, count }
 
 const output_chunk_size = 1 << 20
+const huge_page_size = 1 << 21
 
 // Stores a mailing list so that a phrase can be followed from where it was first written to every
 // later quotation.
@@ -46,16 +47,7 @@ fn build(options: Build) {
     fail Refused { message: "{options.out.text()} isn't an archive, so it won't be replaced" }
   }
 
-  var mail = Mail.new()
-  for mailbox in options.mailboxes {
-    file = io.reader_or_stdin(mailbox.path()).read_all()
-    if file.starts_with(pages.signature) {
-      fail Refused { message: "{mailbox.text()} is an archive, and not mail" }
-    }
-
-    mail.add_file(file)
-  }
-
+  mail = read_mail(options.mailboxes)
   built = archive.build(mail, options.depth)
   io.save(out, built.file)
   Console.print("{count(mail.message_count(), "message")} of {count(mail.text.size, "byte")}")
@@ -65,6 +57,47 @@ fn build(options: Build) {
   Console.print(
     "{count(built.seam_count, "seam")} indexed, in an archive of {count(built.file.size, "byte")}"
   )
+}
+
+// Reads the files straight into one list, which is made as large as they seem to be.
+fn read_mail(mailboxes: [cli.FileOrDash]) -> Mail {
+  sizes = mailboxes.map(mailbox => size_if_plain_file(mailbox))
+  var text = List.filled(sizes.sum(size => size else 0), u8(0)), ends = List<Size>(), used = 0
+
+  // The system takes longer to provide the memory than to fill it, so all cores ask for some.
+  text.parallel_chunks(huge_page_size, (_, edit page) => { page[0] = 0 })
+  for i, mailbox in mailboxes {
+    start = used
+    var rest = if mailbox.path() is some(path) and sizes[i] is some(size) {
+      file = io.open(path)
+      text.grow_to(used + size, 0)
+      used += file.read_at(0, edit text[used..used + size])
+      file.into_reader(at: used - start)
+    } else {
+      io.reader_or_stdin(mailbox.path())
+    }
+
+    while rest.next() is some(chunk) {
+      text.grow_to(used + chunk.size, 0)
+      text[used..used + chunk.size].copy_from(chunk)
+      used += chunk.size
+    }
+
+    if text[start..used].starts_with(pages.signature) {
+      fail Refused { message: "{mailbox.text()} is an archive, and not mail" }
+    }
+
+    ends.push(used)
+  }
+
+  text.truncate(used)
+  Mail.of_files(text, ends)
+}
+
+// Any problem with the file is reported when it's opened.
+fn size_if_plain_file(mailbox: cli.FileOrDash) -> Size? {
+  stat = try (io.stat(try mailbox.path()) catch _ { none })
+  if stat.kind == :file { stat.size } else { none }
 }
 
 // This keeps a slip such as `-o *.mbox` from destroying mail.
