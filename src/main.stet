@@ -4,7 +4,8 @@ import io
 import system
 import ./format1/archive { Archive, Phrase }
 import ./mail { Mail }
-import ./format1/pages { Pages, Unreadable, has_signature }
+import ./format1/pages { Pages, has_signature }
+import ./unreadable { Unreadable }
 import ./pieces { Depth }
 import ./format1/report { Report, count }
 

@@ -7,7 +7,8 @@
 import io
 import ./copies { Copies }
 import /src/mail { Mail }
-import ./pages { Pages, Unreadable, seal, signature }
+import ./pages { Pages, seal, signature }
+import /src/unreadable { Unreadable }
 import /src/parser
 import /src/pieces { Depth }
 import ./seams { Seams }

@@ -2,7 +2,8 @@
 //
 // A column is its count and its width in bits, in 8 bytes each, and then the numbers, lowest bit
 // first. It ends with 8 spare bytes, so that any number can be read with a single load.
-import ./pages { Pages, Unreadable }
+import ./pages { Pages }
+import /src/unreadable { Unreadable }
 
 const max_width = 56
 const header_size = 16

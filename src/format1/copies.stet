@@ -6,7 +6,8 @@
 import io
 import parallel
 import ./columns { Column }
-import ./pages { Pages, Unreadable }
+import ./pages { Pages }
+import /src/unreadable { Unreadable }
 import /src/pieces { Reference }
 import ./stored_text { StoredText }
 

@@ -5,17 +5,13 @@
 // bytes, of which the last may be short. No byte is used until its page has been checked.
 import crc
 import io
+import /src/unreadable { Unreadable }
 
 pub const signature = "QUOTES\t1"  // The last byte is the format's version.
 
 const page_size = 4096
 const checksum_size = 4
 const not_cached = -1
-
-pub table Unreadable | message: Str {
-  not_archive        | "this isn't an archive made by this version of quotes"
-  damaged            | "the archive is damaged"
-}
 
 type Medium = file(io.File) | memory(List<u8>)
 

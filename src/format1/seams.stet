@@ -13,7 +13,8 @@
 // phrase.
 import parallel
 import ./columns { Column, partition_point }
-import ./pages { Pages, Unreadable }
+import ./pages { Pages }
+import /src/unreadable { Unreadable }
 import /src/pieces { Reference }
 import ./stored_text { StoredText, Stretch }
 

@@ -13,7 +13,8 @@
 import io
 import ./columns { Column }
 import /src/mail { Mail }
-import ./pages { Pages, Unreadable }
+import ./pages { Pages }
+import /src/unreadable { Unreadable }
 import /src/pieces { Depth, Reference }
 
 const scan_size = 1 << 17

@@ -1,0 +1,218 @@
+// The archive's file, which is read a few pages at a time so that a search only pays for what it
+// touches.
+//
+// After a signature come pages of 1,024 bytes, each followed by its checksum so that one read gets
+// both. No byte is used until its page has been checked. An address counts only the pages' bytes.
+import crc
+import io
+import ./numbers { Width, spare_size }
+import ./unreadable { Unreadable }
+
+pub const signature = "QUOTES\t2"  // The last byte is the format's version.
+
+pub const page_size = 1024
+const sealed_size = page_size + 4
+
+// The system caches a file best if it's written in large, aligned blocks.
+const write_size = 1 << 19
+
+// The page's number is the seed, so that a good page in the wrong place is noticed.
+fn checksum(page: Size, bytes: [u8]) -> u32 { crc.crc32c(u32.wrap(page), bytes) }
+
+// Turns an archive's contents into its file, and passes that on a block at a time.
+pub type Sealer {
+  pub readonly address: Size = 0,  // Where the next byte goes.
+  pending: List<u8> = copy signature.bytes,
+}
+
+pub fn Sealer.new() -> Sealer { Sealer {} }
+
+pub inline fn Sealer.add<E>(edit self, contents: [u8], write: fn([u8]) fails E) {
+  var done = 0
+  while done < contents.size {
+    done += @add_to_page(contents[done..])
+    if @pending.size >= write_size + sealed_size {
+      write(@pending[..write_size])
+      @pending.remove_range(0, write_size)
+    }
+  }
+}
+
+// Returns how many of the bytes fitted.
+fn Sealer.add_to_page(edit self, contents: [u8]) -> Size {
+  part = contents.first_items(page_size - @address % page_size)
+  @pending.extend(part)
+  @address += part.size
+  if @address % page_size == 0 {
+    @pending.put_le32(checksum(@address / page_size - 1, @pending.last_items(page_size)))
+  }
+
+  part.size
+}
+
+// Adds zeros, so that a page will end after `more` bytes.
+pub fn Sealer.pad(edit self, more: Size = 0) {
+  var zeros = List.filled((-@address - more).floor_mod(page_size), u8(0))
+  while not zeros.is_empty() { zeros.remove_range(0, @add_to_page(zeros)) }
+}
+
+// Passes on the rest of the file, and returns the file's size.
+pub inline fn Sealer.finish<E>(edit self, write: fn([u8]) fails E) -> Size {
+  @pad()
+  write(@pending)
+  signature.size + @address / page_size * sealed_size
+}
+
+type Medium = file(io.File) | memory(List<u8>)
+
+pub type Pages { medium: Medium, pub readonly count: Size }
+
+pub fn starts_with(file: io.File, start: Str) -> Bool {
+  file.read_exact(0, start.size) is some(bytes) and bytes[..] == start.bytes
+}
+
+pub fn Pages.open(take file: io.File) -> Pages {
+  if not starts_with(file, signature) { fail Unreadable.not_archive }
+  size = file.size()
+  Pages.on(:file(file), size)
+}
+
+pub fn Pages.in_memory(take sealed: List<u8>) -> Pages {
+  if not sealed.starts_with(signature) { fail Unreadable.not_archive }
+  size = sealed.size
+  Pages.on(:memory(sealed), size)
+}
+
+fn Pages.on(take medium: Medium, file_size: Size) -> Pages {
+  size = file_size - signature.size
+  if size <= 0 or size % sealed_size != 0 { fail Unreadable.damaged }
+  Pages { medium, count: size / sealed_size }
+}
+
+// A run of pages as they are in the file. Its memory is used again for each run.
+pub type Run { first: Size = 0, end: Size = 0, bytes: List<u8> = [] }
+
+pub fn Run.new() -> Run { Run {} }
+
+pub fn Run.has(self, page: Size) -> Bool { @first <= page < @end }
+
+pub fn Run.fetch(edit self, pages: Pages, first: Size, end: Size) {
+  if not (first <= end <= pages.count) { fail Unreadable.damaged }
+  (at, size) = (signature.size + first * sealed_size, (end - first) * sealed_size)
+  (@first, @end) = (0, 0)
+  @bytes.grow_to(size + spare_size, 0)
+  match pages.medium {
+    :file(file) => if file.read_at(at, edit @bytes[..size]) < size { fail Unreadable.damaged }
+    :memory(bytes) => @bytes[..size].copy_from(bytes[at..at + size])
+  }
+
+  (@first, @end) = (first, end)
+}
+
+// Returns a page and some spare bytes after it, or none if it's damaged.
+pub inline fn Run.checked(self, page: Size) -> [u8]? {
+  require @has(page)
+
+  at = (page - @first) * sealed_size
+  bytes = @bytes[at..at + page_size + spare_size]
+  if checksum(page, bytes[..page_size]) == bytes.load_le32(page_size) { bytes } else { none }
+}
+
+// The most bytes that `Cache.view` returns.
+pub const max_view = 15 * page_size
+
+// Where several pages near each other are wanted, the rest of their group is read too.
+const group_size = 16
+const min_wanted_nearby = 3
+
+// Touching new memory costs more than reading a page again, so a cache only grows if it's busy.
+const misses_per_slot = 2
+const not_cached = -1
+
+// Checked pages. Each has its slot by its number, so that neighbors are side by side. There are
+// more slots at the end, for a view that would wrap around.
+pub type Cache {
+  slot_count: Size,
+  max_slot_count: Size,
+  numbers: List<Int> = [],
+  bytes: List<u8> = [],
+  run: Run = Run {},
+  misses: Size = 0,
+}
+
+pub fn Cache.new(max_slot_count: Size) -> Cache {
+  require max_slot_count.is_power_of_two()
+
+  var cache = Cache { slot_count: 0, max_slot_count }
+  cache.resize(group_size)
+  cache
+}
+
+fn Cache.resize(edit self, slot_count: Size) {
+  (@slot_count, @misses) = (slot_count, 0)
+  @numbers = List.filled(slot_count + group_size, not_cached)
+  @bytes.grow_to(slot_count * page_size + spare_size, 0)
+}
+
+// Returns the `size` bytes at `at`, and some spare ones after them.
+pub inline fn Cache.view(edit self, pages: Pages, at: Size, size: Size) -> edit [u8]
+    fails Unreadable | io.Error {
+  require size <= max_view
+
+  (first, last) = (at / page_size, (at + max(size, 1) - 1) / page_size)
+  var slot = first & (@slot_count - 1)
+  if last - first > 1 or @numbers[slot] != first or @numbers[slot + last - first] != last {
+    slot = @load(pages, first, last)
+  }
+
+  start = slot * page_size + at % page_size
+  @bytes[start..start + size + spare_size]
+}
+
+pub inline fn Cache.number(edit self, pages: Pages, at: Size, width: Width) -> Size {
+  numbers.load(@view(pages, at, width), 0, width)
+}
+
+// Returns the slot of the first page.
+fn Cache.load(edit self, pages: Pages, first: Size, last: Size) -> Size {
+  if last >= pages.count { fail Unreadable.damaged }
+  if @misses > misses_per_slot * @slot_count and @slot_count < @max_slot_count {
+    @resize(min(@slot_count * 4, @max_slot_count))
+  }
+
+  slot = first & (@slot_count - 1)
+  @bytes.grow_to((slot + last + 1 - first) * page_size + spare_size, 0)
+  for page in first..=last {
+    if @numbers[slot + page - first] == page { continue }
+    group = page - page % group_size
+    if slot + last - first < @slot_count and @is_dense_near(group) {
+      @copy_in(pages, group, min(group + group_size, pages.count), slot - first)
+    } else {
+      @copy_in(pages, page, last + 1, slot - first)
+    }
+
+    if @numbers[slot + page - first] != page { fail Unreadable.damaged }
+  }
+
+  slot
+}
+
+fn Cache.is_dense_near(self, group: Size) -> Bool {
+  var count = 0
+  for page in max(group - group_size, 0)..group + group_size {
+    count += Int(@numbers[page & (@slot_count - 1)] == page)
+  }
+
+  count >= min_wanted_nearby
+}
+
+// Reads pages into the slots that are `shift` from their numbers. A damaged one is left out.
+fn Cache.copy_in(edit self, pages: Pages, first: Size, end: Size, shift: Int) {
+  @run.fetch(pages, first, end)
+  @misses += end - first
+  for page in first..end {
+    bytes = @run.checked(page) else continue
+    @bytes.chunk(page + shift, page_size).copy_from(bytes[..page_size])
+    @numbers[page + shift] = page
+  }
+}
