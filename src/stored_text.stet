@@ -1,0 +1,144 @@
+// The mail as it's kept in the archive, in pages of fresh bytes and references.
+//
+// The pages are in segments, since each is written as soon as it's parsed. A directory has the
+// number of the page that each cell of the text starts in, and then the number of the last page.
+// Cells are sized by the pages, so that the directory doesn't grow with the repeated text.
+import io
+import ./numbers { Width, bits_for, spare_size, width_for }
+import ./pages { Cache, Pages, page_size }
+import ./pieces { Depth }
+import ./text_page { Step }
+import ./unreadable { Unreadable }
+
+const cells_per_page = 4
+const directory_slots = 1024
+
+// Text pages are numbered on from `first`, and are the archive's pages from `place` on.
+pub data Segment { first: Size, count: Size, place: Size }
+
+pub data StoredText {
+  size: Size,
+  max_depth: Depth,
+  segments: List<Segment>,
+  directory: Size,  // Its address.
+}
+
+pub fn StoredText.page_count(self) -> Size {
+  if @segments.last() is some(last) { last.first + last.count } else { 0 }
+}
+
+// Returns which of the archive's pages a text page is.
+pub fn StoredText.place_of(self, page: Size) -> Size {
+  next = @segments.partition_point(segment => segment.first <= page)
+  if next == 0 or page >= @page_count() { fail Unreadable.damaged }
+  @segments[next - 1].place + (page - @segments[next - 1].first)
+}
+
+fn cell_bits(text_size: Size, page_count: Size) -> Int {
+  bits_for(text_size / (page_count * cells_per_page + 1))
+}
+
+// Returns the directory for pages that start at these positions.
+pub fn directory_of(starts: [Size], text_size: Size) -> List<u8> {
+  (bits, width) = (cell_bits(text_size, starts.size), width_for(starts.size))
+  var out = List<u8>(), page = 0
+  for cell in 0..(text_size >> bits) + 2 {
+    while page + 1 < starts.size and starts[page + 1] <= cell << bits { page += 1 }
+    numbers.append(edit out, page, width)
+  }
+
+  out
+}
+
+// Reads the text. Each core needs its own, since it keeps the pages that it has checked.
+pub type TextReader {
+  pages: read Pages,
+  text: read StoredText,
+  cell_bits: Int,
+  width: Width,
+  directory: Cache = Cache.new(directory_slots),
+  cache: Cache,
+}
+
+// `max_cached` is in pages.
+pub fn TextReader.new(pages: Pages, text: StoredText, max_cached: Size) -> TextReader {
+  TextReader {
+    pages,
+    text,
+    cell_bits: cell_bits(text.size, text.page_count()),
+    width: width_for(text.page_count()),
+    cache: Cache.new(max_cached),
+  }
+}
+
+inline fn TextReader.page(edit self, number: Size) -> edit [u8] fails Unreadable | io.Error {
+  @cache.view(@pages, @text.place_of(number) * page_size, page_size)
+}
+
+// Returns the number of the page that has the byte at `at`.
+pub fn TextReader.page_at(edit self, at: Size) -> Size {
+  if at >= @text.size { fail Unreadable.damaged }
+  entries = @directory.view(@pages, @text.directory + (at >> @cell_bits) * @width, 2 * @width)
+  var low = numbers.load(entries, 0, @width), high = numbers.load(entries, @width, @width)
+  while low < high {
+    middle = (low + high + 1) / 2
+    if text_page.start_of(@page(middle)) <= at { low = middle } else { high = middle - 1 }
+  }
+
+  low
+}
+
+// Returns the step of that page whose run or reference has the byte.
+pub fn TextReader.step_at(edit self, page_number: Size, at: Size) -> Step {
+  page = @page(page_number)
+  var step = Step.first(page)
+  if at < step.start { fail Unreadable.damaged }
+  while step.end() <= at { step.next(page) }
+  step
+}
+
+// Fills `into` with the text from `start` on.
+pub fn TextReader.read(edit self, start: Size, edit into: [u8]) {
+  if start + into.size > @text.size { fail Unreadable.damaged }
+  if not into.is_empty() { @read_within(start, edit into, @text.max_depth) }
+}
+
+fn TextReader.read_within(edit self, start: Size, edit into: [u8], depth_left: Depth)
+    fails Unreadable | io.Error {
+  end = start + into.size
+  var at = start, number = @page_at(start)
+  loop {
+    // Following a reference may push this page out of the cache.
+    var page = [u8(0); page_size + spare_size]
+    page.copy_from(@page(number))
+    var step = Step.first(page)
+    if step.start > at { fail Unreadable.damaged }
+    loop {
+      middle = step.middle()
+      if at < middle {
+        (from, size) = (step.run_start + (at - step.start), min(middle, end) - at)
+        into[at - start..at - start + size].copy_from(page[from..from + size])
+        at += size
+      }
+
+      if at < min(step.end(), end) {
+        if not (step.size <= step.distance <= middle) { fail Unreadable.damaged }
+        (source, size) = (at - step.distance, min(step.end(), end) - at)
+        if source >= start {
+          into.copy_items(source - start, at - start, size)
+        } else {
+          if depth_left == 0 { fail Unreadable.damaged }
+          @read_within(source, edit into[at - start..at - start + size], depth_left - 1)
+        }
+
+        at += size
+      }
+
+      if at == end { return }
+      if step.is_last { break }
+      step.next(page)
+    }
+
+    number += 1
+  }
+}

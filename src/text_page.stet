@@ -1,0 +1,196 @@
+// A page of the stored text. It says where it is in the mail, so one read is enough to search it.
+//
+//   6 bytes each  where it starts in the text, the message that it starts in, and where that starts
+//   2 bytes each  where in the page its steps end, and where its fresh bytes end
+//   steps         each is a run of the fresh bytes, and then a reference or the end of a message
+//   fresh bytes   those that the steps leave over are a last run
+//
+// A step is a code byte and three numbers: the run's size, the reference's size, which is 0 at the
+// end of a message, and how far back its source is. The code has two bits for each number's width,
+// and two that say whether the reference starts and ends with a newline. Those save following it
+// just to find that an excerpt's line ends there.
+import ./mail { Mail }
+import ./numbers { Width, load, position_width, spare_size, store }
+import ./pages { page_size }
+import ./pieces { Reference }
+import ./unreadable { Unreadable }
+
+const header_size = 3 * position_width + 4
+const max_step_size = 3 + 2 * position_width
+const starts_with_newline = 64
+const ends_with_newline = 128
+const prefetch_distance = 8
+
+// Two bits stand for widths of 0, 1, 2 or 6 bytes in a size, and 2, 3, 4 or 6 in a distance.
+inline fn size_width(bits: Int) -> Width { (0x6210 >> (4 * (bits & 3))) & 7 }
+
+inline fn distance_width(bits: Int) -> Width { (0x6432 >> (4 * (bits & 3))) & 7 }
+
+inline fn size_bits(size: Size) -> Int { Int(size > 0) + Int(size > 0xff) + Int(size > 0xffff) }
+
+inline fn distance_bits(distance: Size) -> Int {
+  Int(distance > 0xffff) + Int(distance > 0xff_ffff) + Int(distance > 0xffff_ffff)
+}
+
+// Appends the pages for the messages from `first` up to `end`, which have these references.
+pub fn write(edit out: List<u8>, mail: Mail, first: Size, end: Size, references: [Reference]) {
+  var draft = Draft {}, at = mail.bounds[first], next = 0
+  draft.begin(at, first, at)
+  for message in first..end {
+    message_end = mail.bounds[message + 1]
+    loop {
+      if references.get(next + prefetch_distance) is some(ahead) {
+        mail.text.prefetch(ahead.start)
+        mail.text.prefetch(ahead.end())
+      }
+
+      has_reference = next < references.size and references[next].start < message_end
+      run_end = if has_reference { references[next].start } else { message_end }
+      while run_end - at + max_step_size > draft.room() {
+        part = min(run_end - at, draft.room())
+        draft.add_fresh(mail.text[at..at + part])
+        at += part
+        draft.finish(edit out)
+        draft.begin(at, message, mail.bounds[message])
+      }
+
+      draft.add_fresh(mail.text[at..run_end])
+      if not has_reference {
+        draft.add_step(run_end - at, 0, 0, 0)
+        at = run_end
+        break
+      }
+
+      reference = references[next]
+      newlines = Int(mail.text[reference.start] == '\n') * starts_with_newline
+        + Int(mail.text[reference.end() - 1] == '\n') * ends_with_newline
+      draft.add_step(run_end - at, reference.size, reference.start - reference.source, newlines)
+      (at, next) = (reference.end(), next + 1)
+    }
+  }
+
+  draft.finish(edit out)
+}
+
+type Draft {
+  front: [u8; page_size + spare_size] = [0; page_size + spare_size],  // The header and the steps.
+  front_size: Size = 0,
+  fresh: [u8; page_size] = [0; page_size],
+  fresh_size: Size = 0,
+}
+
+fn Draft.begin(edit self, start: Size, message: Size, message_start: Size) {
+  (@front_size, @fresh_size) = (0, 0)
+  for number in [start, message, message_start] {
+    store(edit @front, edit @front_size, number, position_width)
+  }
+
+  @front_size = header_size
+}
+
+inline fn Draft.room(self) -> Int { page_size - @front_size - @fresh_size }
+
+inline fn Draft.add_fresh(edit self, bytes: [u8]) {
+  @fresh[@fresh_size..@fresh_size + bytes.size].copy_from(bytes)
+  @fresh_size += bytes.size
+}
+
+inline fn Draft.add_step(edit self, run: Size, size: Size, distance: Size, newlines: Int) {
+  code = size_bits(run) | (size_bits(size) << 2) | (distance_bits(distance) << 4) | newlines
+  var at = @front_size
+  store(edit @front, edit at, code, 1)
+  store(edit @front, edit at, run, size_width(code))
+  store(edit @front, edit at, size, size_width(code >> 2))
+  store(edit @front, edit at, distance, distance_width(code >> 4))
+  @front_size = at
+}
+
+fn Draft.finish(edit self, edit out: List<u8>) {
+  @front.store_le16(header_size - 4, u16(@front_size))
+  @front.store_le16(header_size - 2, u16(@front_size + @fresh_size))
+  out.extend(@front[..@front_size])
+  out.extend(@fresh[..@fresh_size])
+  out.grow_by(@room(), 0)
+}
+
+// Returns where a page starts in the text.
+pub inline fn start_of(page: [u8]) -> Size { load(page, 0, position_width) }
+
+// Returns where in a page its fresh bytes start and end.
+pub inline fn fresh_bounds(page: [u8]) -> (Size, Size) {
+  (start, end) = (Int(page.load_le16(header_size - 4)), Int(page.load_le16(header_size - 2)))
+  if not (header_size <= start <= end <= page_size) { fail Unreadable.damaged }
+  (start, end)
+}
+
+// One step of a page, which `next` turns into the step after it.
+pub type Step {
+  // The run is at `start` in the text, and from `run_start` to `run_end` in the page.
+  pub readonly start: Size,
+  pub readonly run_start: Size,
+  pub readonly run_end: Size,
+  // The reference after it, if the size isn't 0.
+  pub readonly size: Size = 0,
+  pub readonly distance: Size = 0,
+  pub readonly message: Size,
+  pub readonly message_start: Size,
+  pub readonly is_last: Bool = false,
+  code: Int = 0,
+  previous_code: Int = 0,
+  next_code_at: Size = header_size,
+  steps_end: Size,
+  fresh_end: Size,
+}
+
+// The page has to have spare bytes after it.
+pub inline fn Step.first(page: [u8]) -> Step {
+  (steps_end, fresh_end) = fresh_bounds(page)
+  var step = Step {
+    start: start_of(page),
+    run_start: steps_end,
+    run_end: steps_end,
+    message: load(page, position_width, position_width),
+    message_start: load(page, 2 * position_width, position_width),
+    steps_end,
+    fresh_end,
+  }
+
+  if step.message_start > step.start { fail Unreadable.damaged }
+  step.decode(page)
+  step
+}
+
+pub inline fn Step.next(edit self, page: [u8]) {
+  if @is_last { fail Unreadable.damaged }
+  @start = Size.of(@end()) else fail Unreadable.damaged
+  if @size == 0 { (@message, @message_start) = (@message + 1, @start) }
+  (@run_start, @previous_code) = (@run_end, @code)
+  @decode(page)
+}
+
+inline fn Step.decode(edit self, page: [u8]) {
+  if @next_code_at >= @steps_end {
+    (@run_end, @size, @code, @is_last) = (@fresh_end, 0, 0, true)
+    return
+  }
+
+  code = Int(page[@next_code_at])
+  size_at = @next_code_at + 1 + size_width(code)
+  distance_at = size_at + size_width(code >> 2)
+  if distance_at >= @steps_end { fail Unreadable.damaged }
+  @run_end = @run_start + load(page, @next_code_at + 1, size_width(code))
+  if @run_end > @fresh_end { fail Unreadable.damaged }
+  @size = load(page, size_at, size_width(code >> 2))
+  @distance = load(page, distance_at, distance_width(code >> 4))
+  (@code, @next_code_at) = (code, distance_at + distance_width(code >> 4))
+}
+
+// Returns where in the text the run ends, and any reference starts.
+pub inline fn Step.middle(self) -> Int { @start + (@run_end - @run_start) }
+
+pub inline fn Step.end(self) -> Int { @middle() + @size }
+
+// These two may be false even so, at the edge of a page.
+pub inline fn Step.run_starts_line(self) -> Bool { (@previous_code & ends_with_newline) != 0 }
+
+pub inline fn Step.run_ends_line(self) -> Bool { (@code & starts_with_newline) != 0 }
