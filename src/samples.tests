@@ -1,7 +1,8 @@
 // Mail for the other tests.
 import random
 import ./mail { Mail }
-import ./format1/pages { Pages, seal, signature }
+import ./pages
+import ./format1/pages as old_pages { Pages, seal, signature }
 
 const alphabet: [u8; 7] = [0, 255, '\n', 'a', 'b', ' ', 'c']
 
@@ -73,6 +74,13 @@ pub fn pages_of(write: fn(edit List<u8>)) -> Pages {
   write(edit file)
   seal(edit file)
   Pages.in_memory(file)
+}
+
+pub fn sealed_pages(contents: [u8]) -> pages.Pages {
+  var file = List<u8>(), sealer = pages.Sealer.new()
+  sealer.add(contents, block => file.extend(block))
+  _ = sealer.finish(block => file.extend(block))
+  pages.Pages.in_memory(file)
 }
 
 // A short thread, as the messages of an mbox file.

@@ -1,18 +1,15 @@
 import ./mail { Mail }
-import ./pages { Sealer }
 import ./pieces { Reference }
 import ./plain_parser
-import ./samples { club_mail, mail_of, noise, tangled_mail }
+import ./samples { club_mail, mail_of, noise, sealed_pages, tangled_mail }
 
 fn store(mail: Mail, references: [Reference], max_depth: Depth) -> (Pages, StoredText) {
-  var contents = List<u8>(), file = List<u8>(), sealer = Sealer.new()
+  var contents = List<u8>()
   text_page.write(edit contents, mail, 0, mail.message_count(), references)
   starts = contents.chunks(page_size).map(page => text_page.start_of(page))
   segments = [Segment { first: 0, count: starts.size, place: 0 }].list()
   text = StoredText { size: mail.text.size, max_depth, segments, directory: contents.size }
-  sealer.add(contents + directory_of(starts, text.size), block => file.extend(block))
-  _ = sealer.finish(block => file.extend(block))
-  (Pages.in_memory(file), text)
+  (sealed_pages(contents + directory_of(starts, text.size)), text)
 }
 
 fn TextReader.bytes(edit self, start: Size, end: Size) -> List<u8> {

@@ -1,0 +1,149 @@
+// The index of the seams inside fresh text, which is cut into pieces of 4 bytes.
+//
+// Each segment of the text has a table that leads from the bytes around a seam to its page. An
+// occurrence of 4 bytes or more in a run of fresh text always touches the start of a piece. A
+// phrase can lie across the pieces in four ways, and each is looked up.
+import ./numbers { bits_for }
+import ./pages { Cache, Pages, page_size }
+import ./seam_table { Pattern, Shape, Table }
+import ./stored_text { Segment }
+import ./text_page
+import ./unreadable { Unreadable }
+
+pub const piece_size = 4
+pub const max_segment_pages = 1 << 15
+
+const pieces_per_page = page_size / piece_size
+
+// Searching a page costs about as much as testing this many entries.
+const entries_per_page = 500
+
+// The most seams of a phrase that are looked up, for each way that it can lie.
+const max_lookups = 4
+
+fn shape_for(page_count: Size) -> Shape {
+  if page_count > max_segment_pages { fail Unreadable.damaged }
+  place_bits = bits_for(max(page_count - 1, 0))
+  Shape { bucket_bits: place_bits + 2, place_bits, entry_width: 4 }
+}
+
+// A signature has the low bits of 8 bytes, which tell letters apart. First come those of the piece
+// after the seam, and then those of the 3 bytes before it and the 1 after it.
+inline fn piece_bits(piece: u32) -> u32 {
+  ((piece & 31) << 14) | ((piece & 0x1f00) << 1) | ((piece >> 12) & 0x1f0) | ((piece >> 24) & 15)
+}
+
+inline fn nearby_bits(before: u32, after: u32) -> u32 {
+  ((before >> 13) & 0x7800) | ((before >> 9) & 0x780) | ((after & 7) << 4) | ((before >> 8) & 15)
+}
+
+inline fn signature(piece: u32, nearby: u32) -> u64 { (u64(piece) <<% 45) | (u64(nearby) <<% 30) }
+
+// Replaces `out` with the table for a segment's pages, and returns the number of seams.
+pub simd fn build(edit out: List<u8>, pages: [u8]) -> Size {
+  shape = shape_for(pages.size / page_size) catch _ { panic("the segment is too long") }
+  seam_table.build(edit out, shape, add => {
+    var pieces = [u32(0); pieces_per_page], nearby = [u32(0); pieces_per_page]
+    for number in 0..pages.size / page_size {
+      page = pages.chunk(number, page_size)
+      for k in 0..pieces_per_page { pieces[k] = piece_bits(page.load_le32(4 * k)) }
+      for k in 1..pieces_per_page - 1 {
+        nearby[k] = nearby_bits(page.load_le32(4 * k - 4), page.load_le32(4 * k + 4))
+      }
+
+      nearby[pieces_per_page - 1] = nearby_bits(page.load_le32(page_size - 8), 0)
+      (start, end) = text_page.fresh_bounds(page) catch _ { panic("the page was just written") }
+      for k in start.ceil_div(piece_size)..end.ceil_div(piece_size) {
+        add(signature(pieces[k], nearby[k]), number)
+      }
+    }
+  })
+}
+
+// What to look up for a phrase: for each way that it can lie, its most telling seams.
+pub type Query { ways: List<List<Pattern>> }
+
+// Returns none for a phrase that could hide inside a piece.
+pub fn Query.of(phrase: [u8]) -> Query? {
+  if phrase.size < piece_size { return none }
+  ways = List.filled_by(piece_size, first => {
+    var patterns = List<Pattern>()
+    for seam in first..min(phrase.size, 32 * piece_size) by piece_size {
+      patterns.push(pattern_at(phrase, seam))
+    }
+
+    // The fewer rows a seam has the better, and a piece with fewer spaces is usually rarer.
+    patterns.sort_by(
+      p => (max(19 - (~p.known).leading_zeros(), 0), -p.known.count_ones(), blanks(p))
+    )
+    patterns.truncate(max_lookups)
+    patterns
+  })
+
+  Query { ways }
+}
+
+fn blanks(pattern: Pattern) -> Int {
+  [59, 54, 49].count(shift => ((pattern.bits >> shift) & 31) == 0)
+}
+
+fn pattern_at(phrase: [u8], seam: Size) -> Pattern {
+  var bytes = [u8(0); 3 * piece_size], known = [u8(0); 3 * piece_size]
+  for k in 0..bytes.size {
+    if phrase.get(seam + k - piece_size) is some(byte) { (bytes[k], known[k]) = (byte, 255) }
+  }
+
+  Pattern { known: signature_of(known), bits: signature_of(bytes) }
+}
+
+fn signature_of(bytes: [u8]) -> u64 {
+  signature(piece_bits(bytes.load_le32(4)), nearby_bits(bytes.load_le32(0), bytes.load_le32(8)))
+}
+
+// Appends, in order, each page of a segment whose fresh text may have the phrase.
+pub fn Query.find(
+  self,
+  pages: Pages,
+  edit cache: Cache,
+  segment: Segment,
+  address: Size,
+  edit found: List<Size>,
+) {
+  table = Table { shape: shape_for(segment.count), address }
+  var all = List<Size>(), candidates = List<Size>(), others = List<Size>()
+  for patterns in @ways {
+    for i, pattern in patterns {
+      if i > 0 and candidates.size < 2 { break }
+      rows = table.rows(pages, edit cache, pattern)
+      if i == 0 {
+        candidates.clear()
+        table.find(pages, edit cache, pattern, rows, edit candidates)
+      } else if rows.count() < candidates.size * entries_per_page {
+        others.clear()
+        table.find(pages, edit cache, pattern, rows, edit others)
+        marked = marks_for(others, table.shape)
+        candidates.retain(page => ((marked[page / 64] >> (page % 64)) & 1) == 1)
+      }
+    }
+
+    all.extend(candidates)
+  }
+
+  if all.is_empty() { return }
+  for i, word in marks_for(all, table.shape) {
+    var left = word
+    while left != 0 {
+      page = 64 * i + left.trailing_zeros()
+      if page >= segment.count { fail Unreadable.damaged }
+      found.push(segment.first + page)
+      left &= left - 1
+    }
+  }
+}
+
+// Returns a bit for each page, which is set for these.
+fn marks_for(pages: [Size], shape: Shape) -> List<u64> {
+  var marks = List.filled((1 << shape.place_bits).ceil_div(64), u64(0))
+  for page in pages { marks[page / 64] |= u64(1) << (page % 64) }
+  marks
+}

@@ -1,0 +1,43 @@
+import ./mail { Mail }
+import ./samples { club_mail, noise, phrases_from, sealed_pages }
+
+// Returns the pages that the index gives for each phrase, which have to include all that have it.
+fn candidates_in(mail: Mail, phrases: [List<u8>]) -> List<List<Size>> {
+  var text = List<u8>(), table = List<u8>(), cache = Cache.new(16)
+  text_page.write(edit text, mail, 0, mail.message_count(), [])
+  _ = build(edit table, text)
+  (pages, segment) =
+    (sealed_pages(table), Segment { first: 0, count: text.size / page_size, place: 0 })
+  phrases.filter(phrase => phrase.size >= piece_size).map(phrase => {
+    var found = List<Size>()
+    (Query.of(phrase) else panic("it's long enough")).find(
+      pages,
+      edit cache,
+      segment,
+      0,
+      edit found,
+    )
+    for number in 0..segment.count {
+      page = text.chunk(number, page_size)
+      (start, end) = text_page.fresh_bounds(page)
+      expect found.has(number) or not page[start..end].contains(phrase)
+    }
+
+    found
+  })
+}
+
+test "every page that has a phrase is found" (seed: u16) {
+  mail = club_mail(20)
+  _ = candidates_in(mail, phrases_from(mail.text, seed) + [copy mail.text[seed % 999..][..4]])
+}
+
+test "few others are, however the phrase lies and up to the page's last byte" {
+  var mail = Mail.new()
+  mail.add_message(noise(20_000, 1))
+  size = each(4, 5, 8, 30)
+  phrases = List.filled_by(8, k => copy mail.text[2004 - k - size..2004 - k])
+  expect candidates_in(mail, phrases).all(found => found.has(1) and found.size <= 2)
+}
+
+expect Query.of("abc") is none
