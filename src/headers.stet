@@ -7,35 +7,62 @@ pub fn has_header_end(start: [u8]) -> Bool { start.contains("\n\n") or start.con
 
 // The message may be cut short after its header. A field that's missing is left empty.
 pub fn summarize(message: [u8]) -> Summary {
-  lines = message.lines()
-  header = lines.first_items(lines.find_where(line => line.is_empty()) else lines.size)
+  var date: [u8]? = none, author: [u8]? = none, subject: [u8]? = none, at = 0
+  while at < message.size {
+    rest = message[at..]
+    if rest[0] == '\n' or rest.starts_with("\r\n") { break }
+
+    // A field goes on through any folded lines.
+    var size = rest.find_or_end('\n')
+    while rest.get(size + 1) is some(' ' | '\t') { size += 1 + rest[size + 1..].find_or_end('\n') }
+    field = rest[..size]
+    match rest[0].lower_ascii() {
+      'd' => date = date else value_of(field, "date:")
+      'f' => author = author else value_of(field, "from:")
+      's' => subject = subject else value_of(field, "subject:")
+      else => {}
+    }
+
+    at += size + 1
+  }
+
   Summary {
-    date: day_of(field(header, "date:")),
-    author: name_of(field(header, "from:")),
-    subject: field(header, "subject:"),
+    date: day_of(joined(date else [])),
+    author: name_of(joined(author else [])),
+    subject: joined(subject else []),
   }
 }
 
-// Returns the value of the first field with this name, with any folded lines joined.
-fn field(header: [[u8]], name: Str) -> List<u8> {
-  first = header.find_where(line => line.starts_with_no_case_ascii(name)) else return []
-  var value = copy header[first][name.size..]
-  for line in header[first + 1..] {
-    if not (line.starts_with(" ") or line.starts_with("\t")) { break }
-    value.extend(line)
-  }
+inline fn value_of(field: [u8], name: Str) -> [u8]? {
+  from field
 
-  value.words().list().join(" ")
+  if field.starts_with_no_case_ascii(name) { field[name.size..] } else { none }
 }
 
-// Shortens "Tue, 4 Mar 1997 09:00 +0000" to "4 Mar 1997", and leaves other forms whole.
-fn day_of(date: [u8]) -> List<u8> {
-  words = (date.cut(',').1 else date).words().list()
-  if words is [day, _, year, ..] and day.to_u64() is not none and year.to_u64() is not none {
-    words[..3].join(" ")
+// Returns the words of a value, with one space between them.
+fn joined(value: [u8]) -> List<u8> {
+  trimmed = value.trim()
+  var is_tidy = true
+  for i in 1..trimmed.size {
+    is_tidy &= (trimmed[i] >= ' ') & ((trimmed[i] != ' ') | (trimmed[i - 1] != ' '))
+  }
+
+  if is_tidy and (trimmed.first() else ' ') >= ' ' {
+    copy trimmed
   } else {
-    copy date
+    value.words().list().join(" ")
   }
+}
+
+// Shortens "Tue, 4 Mar 1997 09:00 +0000" to "4 Mar 1997", and leaves other forms whole. The words
+// have to have been joined.
+fn day_of(take date: List<u8>) -> List<u8> {
+  words = (date.cut(',').1 else date).trim_start()
+  (day, some(after_day)) = words.cut(' ') else return date
+  (month, some(after_month)) = after_day.cut(' ') else return date
+  year = after_month.cut(' ').0
+  if day.to_u64() is none or year.to_u64() is none { return date }
+  copy words[..day.size + month.size + year.size + 2]
 }
 
 // Shortens `"Ann Lee" <ann@club>` to `Ann Lee`, and leaves an address with no name whole.
