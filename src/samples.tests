@@ -1,5 +1,7 @@
 // Mail for the other tests.
 import random
+import ./archive { Archive }
+import ./builder { Division }
 import ./mail { Mail }
 import ./pages
 import ./format1/pages as old_pages { Pages, seal, signature }
@@ -81,6 +83,19 @@ pub fn sealed_pages(contents: [u8]) -> pages.Pages {
   sealer.add(contents, block => file.extend(block))
   _ = sealer.finish(block => file.extend(block))
   pages.Pages.in_memory(file)
+}
+
+pub const tiny_division = Division { batch_size: 3000, segment_pages: 2, joint_span: 2500 }
+
+pub fn archive_file(mail: Mail, max_depth: u8, division: Division = Division {}) -> List<u8> {
+  var file = List<u8>()
+  built = builder.build(mail, max_depth, division, block => file.extend(block))
+  expect built.file_size == file.size
+  file
+}
+
+pub fn archive_of(mail: Mail, max_depth: u8, division: Division = Division {}) -> Archive {
+  Archive.open(pages.Pages.in_memory(archive_file(mail, max_depth, division)))
 }
 
 // A short thread, as the messages of an mbox file.

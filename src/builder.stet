@@ -1,0 +1,184 @@
+// Makes an archive. While one batch of messages is parsed, the one before it is indexed and
+// written.
+import parallel
+import ./archive { Contents }
+import ./chains { Chains }
+import ./copies { Batch, Copies }
+import ./fresh_seams
+import ./joints { JointTable }
+import ./mail { Mail }
+import ./pages { Sealer, page_size }
+import ./parser { Parser }
+import ./pieces { Depth, Reference }
+import ./stored_text { Segment, StoredText }
+import ./text_page
+
+// What went into an archive.
+pub data Built { file_size: Size, fresh_size: Size, reference_count: Size, seam_count: Size }
+
+// How the work is divided. Tests make these small. Each segment costs every search a few reads.
+pub data Division {
+  batch_size: Size = 1 << 26,  // In bytes of mail.
+  segment_pages: Size = fresh_seams.max_segment_pages,
+  joint_span: Size = joints.usual_span,
+}
+
+// Passes the archive's file to `write`, a block at a time.
+pub fn build<E>(
+  mail: Mail,
+  max_depth: Depth,
+  division: Division,
+  write: nonblocking fn([u8]) fails E,
+) -> Built {
+  var parser = Parser.new(mail, max_depth), draft = Draft { division }
+  var first = 0, end = 0, references = List<Reference>(), taken = 0
+  while end < mail.message_count() {
+    next_end = mail.bounds[end + 1..mail.message_count()].partition_point(bound => {
+      bound - mail.bounds[end] < division.batch_size
+    })
+      + end
+      + 1
+
+    if end == 0 {
+      parser.parse_past(mail, mail.bounds[next_end])
+    } else {
+      _ = parallel.both_complete(
+        () => {
+          draft.lay_out(mail, first, end, references)
+          draft.write_text(write)
+        },
+        () => parser.parse_past(mail, mail.bounds[next_end]),
+      )
+    }
+
+    (first, end) = (end, next_end)
+    parsed = parser.references()[taken..]
+    references.clear()
+    references.extend(parsed[..parsed.partition_point(r => r.start < mail.bounds[end])])
+    taken += references.size
+  }
+
+  if first < end { draft.lay_out(mail, first, end, references) }
+  finish(take draft, mail, parser.into_chains(), max_depth, write)
+}
+
+fn finish<E>(
+  take draft: Draft,
+  mail: Mail,
+  chains: Chains,
+  max_depth: Depth,
+  write: nonblocking fn([u8]) fails E,
+) -> Built {
+  (references, page_starts, span) =
+    (chains.references[..], draft.page_starts.take(), draft.division.joint_span)
+  (_, (tables, batches)) = parallel.both_complete(
+    () => draft.write_text(write),
+    () => parallel.both_complete(
+      () => index_joints(mail.text, references, page_starts, span),
+      () => copies.build(mail, references),
+    ),
+  )
+
+  (contents, is_sound) = parallel.both_complete(
+    () => draft.write_tables(mail, max_depth, page_starts, tables, batches, write),
+    () => pieces.are_sound(mail.text, references, chains.evidence(), max_depth),
+  )
+
+  if not is_sound {
+    panic("the parser proposed a reference that's wrong or too deep")
+  }
+
+  Built {
+    file_size: draft.end_file(contents, write),
+    fresh_size: mail.text.size - references.sum(reference => Int(reference.size)),
+    reference_count: references.size,
+    seam_count: draft.seam_count,
+  }
+}
+
+type Draft {
+  division: Division,
+  sealer: Sealer = Sealer.new(),
+  unwritten: List<u8> = [],  // Pages of text.
+  table: List<u8> = [],      // This is only kept for its memory.
+  page_starts: List<Size> = [],
+  segments: List<Segment> = [],
+  fresh_tables: List<Size> = [],
+  seam_count: Size = 0,
+}
+
+fn Draft.lay_out(edit self, mail: Mail, first: Size, end: Size, references: [Reference]) {
+  text_page.write(edit @unwritten, mail, first, end, references)
+  for page in @unwritten.chunks(page_size) { @page_starts.push(text_page.start_of(page)) }
+}
+
+// Writes the pages that have been laid out, in segments that are each followed by their seams.
+fn Draft.write_text<E>(edit self, write: nonblocking fn([u8]) fails E) {
+  for text in @unwritten.chunks(@division.segment_pages * page_size) {
+    @sealer.pad()
+    first = if @segments.last() is some(last) { last.first + last.count } else { 0 }
+    @segments.push(Segment {
+      first,
+      count: text.size / page_size,
+      place: @sealer.address / page_size,
+    })
+
+    @sealer.add(text, write)
+    @seam_count += fresh_seams.build(edit @table, text)
+    @fresh_tables.push(@sealer.address)
+    @sealer.add(@table, write)
+  }
+
+  @unwritten.clear()
+}
+
+type Joints { start: Size, most: Size, count: Size, table: List<u8> }
+
+fn index_joints(
+  text: [u8],
+  references: [Reference],
+  page_starts: [Size],
+  span: Size,
+) -> List<Joints> {
+  parallel.filled_by(text.size.ceil_div(span), k => {
+    var table = List<u8>()
+    (start, end) = (k * span, min((k + 1) * span, text.size))
+    (most, count) = joints.build(edit table, text, references, page_starts, start, end)
+    Joints { start, most, count, table }
+  })
+}
+
+fn Draft.write_tables<E>(
+  edit self,
+  mail: Mail,
+  max_depth: Depth,
+  page_starts: [Size],
+  tables: [Joints],
+  batches: [Batch],
+  write: nonblocking fn([u8]) fails E,
+) -> Contents {
+  var joint_tables = List<JointTable>()
+  for part in tables {
+    joint_tables.push(JointTable { start: part.start, count: part.most, address: @sealer.address })
+    @sealer.add(part.table, write)
+    @seam_count += part.count
+  }
+
+  records = @sealer.address
+  for batch in batches { @sealer.add(batch.records, write) }
+  table = Copies { message_count: mail.message_count(), records, directory: @sealer.address }
+  @sealer.add(copies.directory_of(batches), write)
+
+  directory = @sealer.address
+  @sealer.add(stored_text.directory_of(page_starts, mail.text.size), write)
+  text = StoredText { size: mail.text.size, max_depth, segments: @segments, directory }
+  Contents { text, fresh_tables: @fresh_tables, joint_tables, copies: table }
+}
+
+// Until this is done, the file isn't an archive. Returns its size.
+fn Draft.end_file<E>(edit self, contents: Contents, write: nonblocking fn([u8]) fails E) -> Size {
+  last_bytes = contents.encode(pages_before: @sealer.address / page_size)
+  @sealer.pad(last_bytes.size)
+  @sealer.add(last_bytes, write)
+  @sealer.finish(write)
+}

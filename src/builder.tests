@@ -1,0 +1,42 @@
+import ./archive { Archive }
+import ./pages { Pages }
+import ./samples {
+  archive_file, archive_of, club_mail, mail_of, noise, tangled_mail, tiny_division,
+}
+import ./unreadable { Unreadable }
+
+fn expect_reads_back(mail: Mail, max_depth: Depth) {
+  archive = archive_of(mail, max_depth, each(Division {}, tiny_division))
+  var text = archive.text_reader(16), records = archive.copy_reader()
+  expect archive.message_count() == mail.message_count()
+  for index in 0..mail.message_count() {
+    record = records.record(index)
+    var message = List.filled(record.size, u8(0))
+    text.read(record.start, edit message)
+    expect message[..] == mail.text[mail.bounds[index]..mail.bounds[index + 1]]
+  }
+}
+
+test "every message reads back, however the build is divided" (seed: u16, depth: u8) {
+  expect_reads_back(tangled_mail(seed), depth % 5)
+}
+
+test "so does a club's mail, in many segments" { expect_reads_back(club_mail(60), each(0, 16)) }
+
+test "the archive grows with the fresh text, and hardly at all with its repeats" {
+  var mail = Mail.new()
+  mail.add_message(noise(10_000, 1))
+  once = archive_file(mail, 4).size
+  for _ in 0..20 { mail.add_message(noise(10_000, 1)) }
+  expect once < 23_000
+  expect archive_file(mail, 4).size - once < 20 * 20 + 1000
+}
+
+fn open(take file: List<u8>) -> Archive { Archive.open(Pages.in_memory(file)) }
+
+test "a file that's cut short is refused, even between pages" {
+  file = archive_file(club_mail(20), 4)
+  for size in 8..file.size by 257 { expect open(copy file[..size]) fails Unreadable.damaged }
+
+  expect open(archive_file(mail_of([]), 4)).message_count() == 0
+}
