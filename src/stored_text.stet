@@ -29,9 +29,20 @@ pub fn StoredText.page_count(self) -> Size {
 
 // Returns which of the archive's pages a text page is.
 pub fn StoredText.place_of(self, page: Size) -> Size {
+  segment = @segment_of(page)
+  segment.place + (page - segment.first)
+}
+
+// Returns the first text page after this one that isn't in the same segment.
+pub fn StoredText.segment_end(self, page: Size) -> Size {
+  segment = @segment_of(page)
+  segment.first + segment.count
+}
+
+inline fn StoredText.segment_of(self, page: Size) -> Segment {
   next = @segments.partition_point(segment => segment.first <= page)
   if next == 0 or page >= @page_count() { fail Unreadable.damaged }
-  @segments[next - 1].place + (page - @segments[next - 1].first)
+  @segments[next - 1]
 }
 
 fn cell_bits(text_size: Size, page_count: Size) -> Int {
@@ -75,22 +86,25 @@ inline fn TextReader.page(edit self, number: Size) -> edit [u8] fails Unreadable
   @cache.view(@pages, @text.place_of(number) * page_size, page_size)
 }
 
+pub fn TextReader.page_start(edit self, number: Size) -> Size { text_page.start_of(@page(number)) }
+
 // Returns the number of the page that has the byte at `at`.
-pub fn TextReader.page_at(edit self, at: Size) -> Size {
+fn TextReader.page_at(edit self, at: Size) -> Size {
   if at >= @text.size { fail Unreadable.damaged }
   entries = @directory.view(@pages, @text.directory + (at >> @cell_bits) * @width, 2 * @width)
   var low = numbers.load(entries, 0, @width), high = numbers.load(entries, @width, @width)
   while low < high {
     middle = (low + high + 1) / 2
-    if text_page.start_of(@page(middle)) <= at { low = middle } else { high = middle - 1 }
+    if @page_start(middle) <= at { low = middle } else { high = middle - 1 }
   }
 
   low
 }
 
-// Returns the step of that page whose run or reference has the byte.
-pub fn TextReader.step_at(edit self, page_number: Size, at: Size) -> Step {
-  page = @page(page_number)
+// Returns the step whose run or reference has the byte at `at`.
+pub fn TextReader.step_at(edit self, at: Size) -> Step {
+  number = @page_at(at)
+  page = @page(number)
   var step = Step.first(page)
   if at < step.start { fail Unreadable.damaged }
   while step.end() <= at { step.next(page) }

@@ -27,7 +27,7 @@ fn expect_reads_back(mail: Mail, max_depth: Depth) {
     expect reader.bytes(start, end)[..] == mail.text[start..end]
     if start == end { continue }
     for at in [start, end - 1] {
-      step = reader.step_at(reader.page_at(at), at)
+      step = reader.step_at(at)
       expect step.message == index and step.message_start == start
     }
   }

@@ -1,0 +1,241 @@
+// Finds the originals of a phrase, which are the occurrences that aren't inside a reference.
+//
+// An original is either inside a run of fresh text on one page, or crosses a joint. The indexes
+// give the pages and the joints to look at, and then the text there is searched, in parts that
+// cores can take separately.
+import io
+import masks
+import ./archive { Archive, Phrase }
+import ./copies { CopyReader, Place }
+import ./fresh_seams { Query }
+import ./joints { Candidate }
+import ./pages { Cache, Run, page_size }
+import ./stored_text { TextReader }
+import ./text_page { Step }
+import ./unreadable { Unreadable }
+
+const max_run_pages = 32
+const max_skipped_pages = 3  // Reading this many pages costs less than a read of its own.
+const scan_size = 1 << 17
+const cached_text_pages = 256
+
+// Where to look. `pages` is none if it's all of them.
+pub type Plan { pages: List<Size>?, joints: List<Candidate>, pub readonly page_count: Size }
+
+pub fn Plan.new(archive: Archive, phrase: Phrase) -> Plan {
+  (contents, source) = (archive.contents, archive.pages)
+  var cache = Cache.new(16), pages: List<Size>? = none
+  if Query.of(phrase) is some(query) {
+    var found = List<Size>()
+    for i, segment in contents.text.segments {
+      query.find(source, edit cache, segment, contents.fresh_tables[i], edit found)
+    }
+
+    pages = found
+  }
+
+  candidates = joints.find(source, edit cache, contents.joint_tables, phrase)
+  Plan { pages, joints: candidates, page_count: contents.text.page_count() }
+}
+
+// Returns how many pages and joints there are to look at.
+pub fn Plan.work(self) -> Int { (@pages?.size else @page_count) + @joints.size }
+
+// An original at `at` in the text, and as much of the text on each side as came with it. If those
+// reach a newline that they don't include, the flags may say so.
+pub data Original {
+  at: Size,
+  place: Place,
+  before: [u8] = [],
+  after: [u8] = [],
+  starts_line: Bool = false,
+  ends_line: Bool = false,
+}
+
+// What one core reads an archive through.
+pub data Readers { text: TextReader, copies: CopyReader }
+
+pub fn Readers.new(archive: Archive) -> Readers {
+  Readers { text: archive.text_reader(cached_text_pages), copies: archive.copy_reader() }
+}
+
+// Passes `visit`, in order, each original that starts on the text pages from `first` up to `end`.
+pub inline fn Plan.each_original<E>(
+  self,
+  archive: Archive,
+  edit readers: Readers,
+  phrase: Phrase,
+  first: Size,
+  end: Size,
+  visit: fn(edit Readers, Original) fails E | Unreadable | io.Error,
+) {
+  crossing = @crossing_joints(archive, edit readers, phrase, first, end)
+  wanted = @pages_between(first, end)
+  var run = Run.new(), offsets = List<Size>(), next = 0
+  for i, number in wanted {
+    place = archive.contents.text.place_of(number)
+    if not run.has(place) {
+      run.fetch(archive.pages, place, place + run_size(archive, wanted[i..]))
+    }
+
+    page = run.checked(place) else fail Unreadable.damaged
+    (fresh_start, fresh_end) = text_page.fresh_bounds(page)
+    offsets.clear()
+    find_all(page, fresh_start, fresh_end, phrase, edit offsets)
+    if offsets.is_empty() { continue }
+    var step = Step.first(page)
+    for offset in offsets {
+      while step.run_end <= offset { step.next(page) }
+      if offset + phrase.size > step.run_end { continue }
+      at = step.start + (offset - step.run_start)
+      while next < crossing.size and crossing[next].0 < at {
+        visit(edit readers, Original { at: crossing[next].0, place: crossing[next].1 })
+        next += 1
+      }
+
+      visit(edit readers, Original {
+        at: Size.of(at) else fail Unreadable.damaged,
+        place: Place { message: step.message, offset: at - step.message_start },
+        before: page[step.run_start..offset],
+        after: page[offset + phrase.size..step.run_end],
+        starts_line: step.run_starts_line(),
+        ends_line: step.run_ends_line(),
+      })
+    }
+  }
+
+  for (at, place) in crossing[next..] { visit(edit readers, Original { at, place }) }
+}
+
+fn Plan.pages_between(self, first: Size, end: Size) -> List<Size> {
+  pages = @pages else return List.filled_by(end - first, i => first + i)
+  copy pages[pages.partition_point(page => page < first)..pages.partition_point(page => page < end)]
+}
+
+// Returns how many pages to read at once, from the first that's wanted.
+fn run_size(archive: Archive, wanted: [Size]) -> Size {
+  var last = wanted[0]
+  for page in wanted[1..] {
+    if page - wanted[0] >= max_run_pages or page - last > max_skipped_pages + 1 { break }
+    last = page
+  }
+
+  min(last + 1, archive.contents.text.segment_end(wanted[0])) - wanted[0]
+}
+
+// Appends each offset from `start` on where a page has the phrase, without passing `end`.
+simd fn find_all(page: [u8], start: Size, end: Size, phrase: [u8], edit offsets: List<Size>) {
+  require not phrase.is_empty(), start <= end <= page_size, page.size >= page_size
+
+  (last, middle) = (phrase.size - 1, phrase.size / 2)
+  starts_end = end - last
+  if starts_end < 64 {
+    for at in start..starts_end {
+      if page[at..].starts_with(phrase) { offsets.push(at) }
+    }
+
+    return
+  }
+
+  (a, b, c) = (phrase[0], phrase[middle], phrase[last])
+  for from in start..starts_end by 64 {
+    // The last block steps back to stay inside the page.
+    at = min(from, starts_end - 64)
+    (heads, middles, tails) = (page[at..][..64], page[at + middle..][..64], page[at + last..][..64])
+    var likely =
+      masks.bitmask_x64(k => (heads[k] == a) & (middles[k] == b) & (tails[k] == c)) >> (from - at)
+    while likely != 0 {
+      offset = from + likely.trailing_zeros()
+      if page[offset..offset + phrase.size] == phrase { offsets.push(offset) }
+      likely &= likely - 1
+    }
+  }
+}
+
+// A range of positions in the text.
+type Span { start: Size, end: Size }
+
+// Returns, in order, the originals that start on these pages and cross a joint.
+fn Plan.crossing_joints(
+  self,
+  archive: Archive,
+  edit readers: Readers,
+  phrase: Phrase,
+  first: Size,
+  end: Size,
+) -> List<(Size, Place)> {
+  var found = List<(Size, Place)>(), chunk = List<u8>()
+  if @joints.is_empty() { return found }
+  text_size = archive.contents.text.size
+  low = if first == 0 { 0 } else { readers.text.page_start(first) }
+  high = if end == @page_count { text_size } else { readers.text.page_start(end) }
+  for span in merged(@spans_to_search(edit readers.text, phrase, low, high, text_size)) {
+    for from in span.start..span.end by scan_size {
+      // This reads on just far enough for a phrase that starts at the chunk's last byte.
+      chunk.clear()
+      chunk.grow_to(min(scan_size + phrase.size - 1, span.end - from), 0)
+      readers.text.read(from, edit chunk)
+      var searched = 0
+      while chunk[searched..].find_bytes(phrase) is some(distance) {
+        at = from + searched + distance
+        searched += distance + 1
+        if at >= high { break }
+        step = readers.text.step_at(at)
+        if at + phrase.size <= piece_around(step, at).1 { continue }
+        place = Place { message: step.message, offset: at - step.message_start }
+        if place.offset + phrase.size <= readers.copies.record(place.message).size {
+          found.push((at, place))
+        }
+      }
+    }
+  }
+
+  found
+}
+
+// Returns parts of the text, among which is each occurrence that starts from `low` up to `high` and
+// crosses a joint.
+fn Plan.spans_to_search(
+  self,
+  edit text: TextReader,
+  phrase: Phrase,
+  low: Size,
+  high: Size,
+  text_size: Size,
+) -> List<Span> {
+  var spans = List<Span>()
+  for joint in @joints[@joints.partition_point(joint => joint.at <= low)..] {
+    if joint.at > high { break }
+
+    // Only an occurrence's first joint is needed, so its head is within one run or reference.
+    (piece_start, _) = piece_around(text.step_at(joint.at - 1), joint.at - 1)
+    if joint.at - joint.least < piece_start { continue }
+    spans.push(Span {
+      start: max(joint.at - joint.most, piece_start),
+      end: min(joint.at - joint.least + phrase.size, text_size),
+    })
+  }
+
+  spans
+}
+
+// Returns the bounds of the step's run or of its reference, whichever has the byte at `at`.
+fn piece_around(step: Step, at: Size) -> (Int, Int) {
+  if at < step.middle() { (step.start, step.middle()) } else { (step.middle(), step.end()) }
+}
+
+// Joins the spans that overlap, so that no text is searched twice, and no occurrence is found
+// twice.
+fn merged(take spans: List<Span>) -> List<Span> {
+  spans.sort_by_int(span => span.start)
+  var joined = List<Span>()
+  for span in spans {
+    if edit joined.last() is some(last) and span.start < last.end {
+      last.end = max(last.end, span.end)
+    } else {
+      joined.push(span)
+    }
+  }
+
+  joined
+}

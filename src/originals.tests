@@ -1,0 +1,52 @@
+import ./builder { Division }
+import ./mail { Mail }
+import ./plain_parser
+import ./samples {
+  archive_of, club_mail, mail_of, noise, phrases_from, positions_of, tangled_mail, tiny_division,
+}
+
+fn expect_plain_answers(mail: Mail, max_depth: u8, phrases: [List<u8>]) {
+  (division, pages_per_part) = each((Division {}, 1000), (tiny_division, 1))
+  archive = archive_of(mail, max_depth, division)
+  references = plain_parser.find_references(mail, max_depth)
+  var readers = Readers.new(archive)
+  for phrase in phrases {
+    plan = Plan.new(archive, phrase)
+    var found = List<Size>()
+    for first in 0..plan.page_count by pages_per_part {
+      end = min(first + pages_per_part, plan.page_count)
+      plan.each_original(archive, edit readers, phrase, first, end, (_, original) => {
+        expect mail.message_at(original.at) == original.place.message
+        expect mail.bounds[original.place.message] + original.place.offset == original.at
+        found.push(original.at)
+      })
+    }
+
+    expect found == positions_of(mail.text, phrase).filter(start => {
+      start + phrase.size <= mail.message_around(start).1
+        and not references.any(r => r.start <= start and start + phrase.size <= r.start + r.size)
+    })
+  }
+}
+
+test "each occurrence that's not inside a reference is found once" (seed: u16, depth: u8) {
+  mail = tangled_mail(seed)
+  expect_plain_answers(mail, depth % 5, phrases_from(mail.text, seed))
+}
+
+test "so it is in a club's mail, on many pages" {
+  mail = club_mail(30)
+  expect_plain_answers(mail, each(0, 16), phrases_from(mail.text, each(1, 2)))
+}
+
+test "a phrase may cross from one page to the next, or be longer than a page" {
+  var mail = Mail.new()
+  mail.add_message(noise(4000, 1))
+  phrases = List.filled_by(12, k => copy mail.text[992 + k..][..9]) + [copy mail.text[900..3100]]
+  expect_plain_answers(mail, 1, phrases)
+}
+
+test "a run of one byte has an occurrence at every position" {
+  phrases = [1, 4, 70, 1100].map(size => copy "a".repeat(size).bytes)
+  expect_plain_answers(mail_of(["a".repeat(2100)]), each(0, 1, 9), phrases)
+}
