@@ -7,7 +7,8 @@ import ./mail { Mail }
 import ./format1/pages { Pages, has_signature }
 import ./unreadable { Unreadable }
 import ./pieces { Depth }
-import ./format1/report { Report, count }
+import ./format1/report as old_report
+import ./report { Totals, count }
 
 const output_chunk_size = 1 << 20
 const huge_page_size = 1 << 21
@@ -109,19 +110,13 @@ fn is_replaceable(path: Path) -> Bool {
 
 // Returns the exit code, which is 1 if there's no occurrence.
 fn search(edit archive: Archive, phrase: Phrase, options: Search) -> u8 {
-  originals = archive.originals(phrase)
-  var drawing = Report.new(), occurrences = 0
+  var totals = Totals {}
   io.with_stdout(print => {
-    for original in originals {
-      tree = archive.tree(phrase, original)
-      occurrences += tree.size
-      if not options.count { drawing.draw(edit archive, phrase, tree, print) }
-    }
-
-    print("{report.totals(originals.size, occurrences)}\n")
+    totals = old_report.search(edit archive, phrase, not options.count, print)
+    print(totals.line())
   })
 
-  if originals.is_empty() { 1 } else { 0 }
+  if totals.originals == 0 { 1 } else { 0 }
 }
 
 fn show(edit archive: Archive, numbers: [Int]) {

@@ -2,6 +2,7 @@
 import random
 import ./archive { Archive }
 import ./builder { Division }
+import ./format1/archive as old_archive
 import ./mail { Mail }
 import ./pages
 import ./format1/pages as old_pages { Pages, seal, signature }
@@ -96,6 +97,10 @@ pub fn archive_file(mail: Mail, max_depth: u8, division: Division = Division {})
 
 pub fn archive_of(mail: Mail, max_depth: u8, division: Division = Division {}) -> Archive {
   Archive.open(pages.Pages.in_memory(archive_file(mail, max_depth, division)))
+}
+
+pub fn plain_archive_of(mail: Mail, max_depth: u8) -> old_archive.Archive {
+  old_archive.Archive.open(Pages.in_memory(old_archive.build(mail, max_depth).file))
 }
 
 // A short thread, as the messages of an mbox file.

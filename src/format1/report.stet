@@ -1,13 +1,8 @@
-// Draws the results of a search:
-//
-//   message 1, byte 121 · 4 Mar 1997 · Ann · Backups
-//   │  Bad news: the [tape drive] eats every third backup.
-//   ├─ message 2, byte 127 · 5 Mar 1997 · Bob
-//   │  └─ message 3, byte 126 · 6 Mar 1997 · Cy
-//   └─ message 4, byte 125 · 7 Mar 1997 · Di
+// Draws the results of a search in an archive of the first format, just as src/report.stet does.
 import printf
 import ./archive { Archive, Occurrence, Phrase }
 import /src/headers
+import /src/report { Totals }
 import ./stored_text { Message }
 
 const context_size = 60  // The most bytes that are shown on each side of the phrase.
@@ -18,12 +13,28 @@ const first_header_read = 256
 type Label { date_and_author: Text, subject: Text }
 
 // A message often has many occurrences, so its label is kept.
-pub type Report { labels: Map<Size, Label> = Map() }
+type Report { labels: Map<Size, Label> = Map() }
 
-pub fn Report.new() -> Report { Report {} }
+// Passes the lines of each tree to `print`, unless they're only counted.
+pub fn search<E>(
+  edit archive: Archive,
+  phrase: Phrase,
+  draws: Bool,
+  print: fn([u8]) fails E,
+) -> Totals {
+  originals = archive.originals(phrase)
+  var drawing = Report {}, occurrences = 0
+  for original in originals {
+    tree = archive.tree(phrase, original)
+    occurrences += tree.size
+    if draws { drawing.draw(edit archive, phrase, tree, print) }
+  }
+
+  Totals { originals: originals.size, occurrences }
+}
 
 // Passes each line of a tree to `print`, and then an empty one.
-pub fn Report.draw<E>(
+fn Report.draw<E>(
   edit self,
   edit archive: Archive,
   phrase: Phrase,
@@ -57,15 +68,6 @@ pub fn Report.draw<E>(
   }
 
   print("\n")
-}
-
-pub fn totals(originals: Size, occurrences: Size) -> Text {
-  "{count(occurrences, "occurrence")}: {count(originals, "original")} and "
-    + count(occurrences - originals, "repeat")
-}
-
-pub fn count(n: Int, noun: Str) -> Text {
-  "{n.with_commas()} {noun}{if n == 1 { "" } else { "s" }}"
 }
 
 fn read_label(edit archive: Archive, message: Message) -> Label {

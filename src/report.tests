@@ -1,0 +1,76 @@
+import ./builder { Division }
+import ./format1/report as plain_report
+import ./mail { Mail }
+import ./pages { Pages, Sealer, page_size, signature }
+import ./samples {
+  archive_file, archive_of, club_mail, mail_of, phrases_from, plain_archive_of, tangled_mail,
+  thread, tiny_division,
+}
+
+fn output_of(archive: Archive, phrase: Phrase, draws: Bool, pages_per_part: Size) -> List<u8> {
+  plan = Plan.new(archive, phrase)
+  var out = List<u8>(), totals = Totals {}
+  for first in 0..plan.page_count by pages_per_part {
+    end = min(first + pages_per_part, plan.page_count)
+    totals.add(Search { archive, phrase, plan, draws }.follow(first, end, edit out, _ => {}))
+  }
+
+  concat([out, totals.line()])
+}
+
+// The first format's code is the plain version. Its own tests compare it with a look at every byte.
+fn expect_plain_output(mail: Mail, max_depth: Depth, phrases: [List<u8>]) {
+  (division, pages_per_part) = each((Division {}, 1000), (tiny_division, 1))
+  archive = archive_of(mail, max_depth, division)
+  var plain_archive = plain_archive_of(mail, max_depth)
+  for phrase in phrases {
+    var expected = List<u8>()
+    totals = plain_report.search(edit plain_archive, phrase, true, line => expected.extend(line))
+    expect output_of(archive, phrase, true, pages_per_part) == concat([expected, totals.line()])
+    expect output_of(archive, phrase, false, pages_per_part)[..] == totals.line().bytes
+  }
+}
+
+test "a search prints what the plain version does" (seed: u16, depth: u8) {
+  mail = tangled_mail(seed)
+  expect_plain_output(mail, depth % 5, phrases_from(mail.text, seed))
+}
+
+test "so it does in a club's mail" {
+  mail = club_mail(30)
+  phrases = ["fire", "é", "Ann", "tape drive", "again\n", "\n> > the", "machines"]
+  expect_plain_output(mail, each(2, 16), phrases.map(phrase => copy phrase.bytes))
+}
+
+test "an excerpt is cut at the same place, wherever a reference or a line is" {
+  (quoted, gap) = ("\nthe printer is on fire again\n", each(57..=61))
+  (before, after) = (each("0123456789abcdefghijklmnopqrstuvwxyz", "é ".repeat(12)), "é-".repeat(7))
+  filler = "{before}ABCDEFGHIJKLMNOPQRSTUVWXYZ{after}".bytes.last_items(gap).list()
+  var mail = mail_of([quoted])
+  mail.add_message(concat([quoted, filler, "key", filler.reversed(), quoted]))
+  mail.add_message(concat([filler.reversed(), "key", filler]))
+  expect_plain_output(mail, 3, [copy "key".bytes])
+}
+
+// Checksums catch accidents. This is for a file that someone has altered and sealed again.
+test "a forged archive can't cause a panic" (position: u16, byte: u8) {
+  file = archive_file(mail_of(thread.map(message => message[..]).repeat(2)), 3)
+  var contents =
+    file[signature.size..].chunks(page_size + 4).map(page => copy page[..page_size]).flatten()
+  contents[position % contents.size] = byte
+  use_all_of(samples.sealed_pages(contents)) catch Unreadable(_) {}
+}
+
+fn use_all_of(take pages: Pages) {
+  archive = Archive.open(pages)
+  for phrase in ["e", "tape drive", "Subject: Re: Backups\n\n> Bad"] {
+    _ = output_of(archive, copy phrase.bytes, true, 1)
+  }
+
+  var readers = Readers.new(archive)
+  for index in 0..archive.message_count() {
+    record = readers.copies.record(index)
+    var message = List.filled(min(record.size, 1 << 16), u8(0))
+    readers.text.read(record.start, edit message)
+  }
+}
