@@ -69,6 +69,11 @@ fn finish<E>(
   max_depth: Depth,
   write: nonblocking fn([u8]) fails E,
 ) -> Built {
+  // The file isn't finished until its references have passed the proved check.
+  claim before Draft.end_file(_, _, _) {
+    pieces.are_sound(mail.text, chains.references, _, max_depth) returned true
+  }
+
   (references, page_starts, span) =
     (chains.references[..], draft.page_starts.take(), draft.division.joint_span)
   (_, (tables, batches)) = parallel.both_complete(

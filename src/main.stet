@@ -1,17 +1,33 @@
 // The command line. This is the only module that names files or prints.
 import cli
+import cores
+import file_changes
 import io
 import system
-import ./format1/archive { Archive, Phrase }
-import ./mail { Mail }
-import ./format1/pages { Pages, has_signature }
-import ./unreadable { Unreadable }
-import ./pieces { Depth }
+import ./archive { Archive, Phrase }
+import ./builder { Built, Division }
+import ./format1/archive as old_archive
+import ./format1/pages as old_pages
 import ./format1/report as old_report
+import ./mail { Mail }
+import ./originals { Plan }
+import ./pages { Pages }
+import ./pieces { Depth }
 import ./report { Totals, count }
+import ./stored_text { TextReader }
+import ./unreadable { Unreadable }
 
-const output_chunk_size = 1 << 20
 const huge_page_size = 1 << 21
+const output_block_size = 1 << 16
+
+// Starting the other cores takes about as long as looking at this many pages and joints.
+const min_shared_work = 500
+const min_parts = 16
+const max_part_work = 1000
+
+// Text is shown in parts of this size. A reference into the same part is only a copy in memory.
+const show_part_size = 1 << 22
+const show_cached_pages = 4096
 
 // Stores a mailing list so that a phrase can be followed from where it was first written to every
 // later quotation.
@@ -50,14 +66,17 @@ fn build(options: Build) {
   }
 
   mail = read_mail(options.mailboxes)
-  built = archive.build(mail, options.depth)
-  io.save(out, built.file)
+  var built = Built { file_size: 0, fresh_size: 0, reference_count: 0, seam_count: 0 }
+  file_changes.save_by_writer(out, f: (edit file) => {
+    built = builder.build(mail, options.depth, Division {}, block => file.add(block))
+  })
+
   Console.print("{count(mail.message_count(), "message")} of {count(mail.text.size, "byte")}")
   Console.print(
     "{count(built.fresh_size, "fresh byte")} and {count(built.reference_count, "reference")}"
   )
   Console.print(
-    "{count(built.seam_count, "seam")} indexed, in an archive of {count(built.file.size, "byte")}"
+    "{count(built.seam_count, "seam")} indexed, in an archive of {count(built.file_size, "byte")}"
   )
 }
 
@@ -85,7 +104,7 @@ fn read_mail(mailboxes: [cli.FileOrDash]) -> Mail {
       used += chunk.size
     }
 
-    if text[start..used].starts_with(pages.signature) {
+    if is_signature(text[start..used].first_items(pages.signature.size)) {
       fail Refused { message: "{mailbox.text()} is an archive, and not mail" }
     }
 
@@ -105,47 +124,142 @@ fn size_if_plain_file(mailbox: cli.FileOrDash) -> Size? {
 // This keeps a slip such as `-o *.mbox` from destroying mail.
 fn is_replaceable(path: Path) -> Bool {
   stat = io.stat(path) else return true
-  stat.kind == :file and (stat.size == 0 or has_signature(io.open(path)))
+  stat.kind == :file and (stat.size == 0 or is_signature(signature_of(io.open(path))))
+}
+
+fn signature_of(file: io.File) -> List<u8> { file.read_exact(0, pages.signature.size) else [] }
+
+fn is_signature(bytes: [u8]) -> Bool {
+  bytes == pages.signature.bytes or bytes == old_pages.signature.bytes
+}
+
+type Opened = current(Archive) | format1(old_archive.Archive)
+
+fn with_archive<T: Owned>(
+  name: cli.File,
+  use: fn(edit Opened) -> T fails Refused | Unreadable | io.Error,
+) -> T {
+  {
+    file = io.open(name.path())
+    var opened: Opened = if old_pages.has_signature(file) {
+      :format1(old_archive.Archive.open(old_pages.Pages.open(file)))
+    } else {
+      :current(Archive.open(Pages.open(file)))
+    }
+
+    use(edit opened)
+  } catch Unreadable(problem) {
+    fail Refused { message: "{name.text()}: {problem.message}" }
+  }
 }
 
 // Returns the exit code, which is 1 if there's no occurrence.
-fn search(edit archive: Archive, phrase: Phrase, options: Search) -> u8 {
+fn search(edit opened: Opened, phrase: Phrase, options: Search) -> u8 {
   var totals = Totals {}
   io.with_stdout(print => {
-    totals = old_report.search(edit archive, phrase, not options.count, print)
+    totals = match edit opened {
+      :current(archive) => print_trees(archive, phrase, not options.count, print)
+      :format1(archive) => old_report.search(edit archive, phrase, not options.count, print)
+    }
+
     print(totals.line())
   })
 
   if totals.originals == 0 { 1 } else { 0 }
 }
 
-fn show(edit archive: Archive, numbers: [Int]) {
-  message_count = archive.text.message_count()
+fn print_trees(
+  archive: Archive,
+  phrase: Phrase,
+  draws: Bool,
+  print: fn([u8]) fails io.Error,
+) -> Totals {
+  plan = Plan.new(archive, phrase)
+  if plan.work() < min_shared_work {
+    var out = List<u8>()
+    totals = report.Search { archive, phrase, plan, draws }.follow(
+      0,
+      plan.page_count,
+      edit out,
+      (edit lines) => {
+        if lines.size >= output_block_size {
+          print(lines)
+          lines.clear()
+        }
+      },
+    )
+
+    print(out)
+    return totals
+  }
+
+  part_count = min(max(plan.work() / max_part_work, min_parts), plan.page_count)
+  cores.fold(
+    List.filled_by(part_count, k => k),
+    :in_order,
+    Totals {},
+    k => {
+      var out = List<u8>()
+      (first, end) = (plan.page_count * k / part_count, plan.page_count * (k + 1) / part_count)
+      totals = report.Search { archive, phrase, plan, draws }.follow(first, end, edit out, _ => {})
+      (totals, out)
+    },
+    (edit totals, take part) => {
+      totals.add(part.0)
+      Stdout.write(part.1)
+    },
+  )
+}
+
+fn show(edit opened: Opened, numbers: [Int]) {
+  message_count = match opened {
+    :current(archive) => archive.message_count()
+    :format1(archive) => archive.text.message_count()
+  }
+
   if numbers.first_where(number => not (1 <= number <= message_count)) is some(number) {
     fail Refused { message: "there's no message {number}: the archive has {message_count}" }
   }
 
-  wanted = if numbers.is_empty() { List.filled_by(message_count, i => i + 1) } else { copy numbers }
-  io.with_stdout(print => {
-    for number in wanted {
-      message = archive.message(number - 1)
-      for start in message.start..message.end by output_chunk_size {
-        print(archive.read(start, min(start + output_chunk_size, message.end)))
-      }
-    }
+  io.with_stdout(print => match edit opened {
+    :current(archive) => print_messages(archive, numbers, print)
+    :format1(archive) => archive.show(numbers, print)
   })
 }
 
-fn with_archive<T: Owned>(
-  file: cli.File,
-  use: fn(edit Archive) -> T fails Refused | Unreadable | io.Error,
-) -> T {
-  {
-    var archive = Archive.open(Pages.open(io.open(file.path())))
-    use(edit archive)
-  } catch Unreadable(problem) {
-    fail Refused { message: "{file.text()}: {problem.message}" }
+fn print_messages(archive: Archive, numbers: [Int], print: fn([u8]) fails io.Error) {
+  var text = archive.text_reader(show_cached_pages), records = archive.copy_reader()
+  if numbers.is_empty() {
+    return print_text(archive, edit text, 0, archive.contents.text.size, print)
   }
+
+  for number in numbers {
+    record = records.record(number - 1)
+    print_text(archive, edit text, record.start, record.size, print)
+  }
+}
+
+fn print_text(
+  archive: Archive,
+  edit text: TextReader,
+  start: Size,
+  size: Size,
+  print: fn([u8]) fails io.Error,
+) {
+  end = start + size
+  if end > archive.contents.text.size { fail Unreadable.damaged }
+  if size <= show_part_size { return print(text.bytes(start, end)) }
+  (_, _) = cores.fold_stream(
+    start,
+    (edit at) => if at < end { replace(edit at, min(at + show_part_size, end)) } else { none },
+    :in_order,
+    0,
+    at => {
+      var reader = archive.text_reader(show_cached_pages)
+      reader.bytes(at, min(at + show_part_size, end))
+    },
+    (_, take bytes) => Stdout.write(bytes),
+  )
 }
 
 fn run(command: Command) -> u8 {
@@ -154,9 +268,9 @@ fn run(command: Command) -> u8 {
     :search(file, words, options) => {
       phrase = Phrase.of(system.raw_name_bytes(words.text()))
         else fail Refused { message: "the phrase is empty" }
-      return with_archive(file, (edit archive) => search(edit archive, phrase, options))
+      return with_archive(file, (edit opened) => search(edit opened, phrase, options))
     }
-    :show(file, numbers) => with_archive(file, (edit archive) => show(edit archive, numbers))
+    :show(file, numbers) => with_archive(file, (edit opened) => show(edit opened, numbers))
   }
 
   0

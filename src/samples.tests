@@ -5,7 +5,8 @@ import ./builder { Division }
 import ./format1/archive as old_archive
 import ./mail { Mail }
 import ./pages
-import ./format1/pages as old_pages { Pages, seal, signature }
+import ./format1/pages as old_pages { Pages, signature }
+import ./format1/writer { seal }
 
 const alphabet: [u8; 7] = [0, 255, '\n', 'a', 'b', ' ', 'c']
 
@@ -100,7 +101,7 @@ pub fn archive_of(mail: Mail, max_depth: u8, division: Division = Division {}) -
 }
 
 pub fn plain_archive_of(mail: Mail, max_depth: u8) -> old_archive.Archive {
-  old_archive.Archive.open(Pages.in_memory(old_archive.build(mail, max_depth).file))
+  old_archive.Archive.open(Pages.in_memory(writer.file_of(mail, max_depth)))
 }
 
 // A short thread, as the messages of an mbox file.

@@ -111,6 +111,12 @@ pub fn TextReader.step_at(edit self, at: Size) -> Step {
   step
 }
 
+pub fn TextReader.bytes(edit self, start: Size, end: Size) -> List<u8> {
+  var out = List.filled(end - start, u8(0))
+  @read(start, edit out)
+  out
+}
+
 // Fills `into` with the text from `start` on.
 pub fn TextReader.read(edit self, start: Size, edit into: [u8]) {
   if start + into.size > @text.size { fail Unreadable.damaged }

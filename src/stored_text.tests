@@ -12,12 +12,6 @@ fn store(mail: Mail, references: [Reference], max_depth: Depth) -> (Pages, Store
   (sealed_pages(contents + directory_of(starts, text.size)), text)
 }
 
-fn TextReader.bytes(edit self, start: Size, end: Size) -> List<u8> {
-  var out = List.filled(end - start, u8(0))
-  @read(start, edit out)
-  out
-}
-
 fn expect_reads_back(mail: Mail, max_depth: Depth) {
   (pages, text) = store(mail, plain_parser.find_references(mail, max_depth), max_depth)
   var reader = TextReader.new(pages, text, 16)

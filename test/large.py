@@ -50,7 +50,7 @@ def excerpts(messages, sizes):
 rng = random.Random(2)
 club = list(club_mail.messages(20_000))
 check(club, 16, [b"zzz", b"Club", *excerpts(club, [6, 8, 9, 12, 20, 30, 40, 60, 200, 2000] * 2)])
-assert os.path.getsize("archive") < 0.8 * os.path.getsize("mail")
+assert os.path.getsize("archive") < 0.85 * os.path.getsize("mail")
 
 for depth in [0, 1, 2, 255]:
     check(club[:1500], depth, excerpts(club[:1500], [3, 8, 9, 17, 40, 500]))

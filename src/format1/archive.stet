@@ -1,4 +1,6 @@
-// An archive is the signature, the stored text, the index of seams and the table of copies, in
+// Reads an archive of the first format, which earlier versions wrote.
+//
+// It's the signature, the stored text, the index of seams and the table of copies, in
 // checksummed pages.
 //
 // Each occurrence of a phrase either lies inside one reference or doesn't. If it doesn't, it's an
@@ -7,12 +9,13 @@
 import io
 import ./copies { Copies }
 import /src/mail { Mail }
-import ./pages { Pages, seal, signature }
+import ./pages { Pages, signature }
 import /src/unreadable { Unreadable }
-import /src/parser
 import /src/pieces { Depth }
 import ./seams { Seams }
 import ./stored_text { Message, StoredText }
+
+const output_chunk_size = 1 << 20
 
 // Reading needs `edit`, because it loads pages.
 pub type Archive { pages: Pages, pub readonly text: StoredText, seams: Seams, copies: Copies }
@@ -22,34 +25,6 @@ pub type Phrase = List<u8> where it.size > 0
 // A node of a tree. Its parent is the nearest node before it that's less deep, and `is_last` says
 // that the parent has no later repeats.
 pub data Occurrence { at: Size, depth: Depth, is_last: Bool }
-
-// An archive's file, and what went into it.
-pub data Built { file: List<u8>, fresh_size: Size, reference_count: Size, seam_count: Size }
-
-pub fn build(mail: Mail, max_depth: Depth) -> Built {
-  // Nothing is stored until its references have passed the proved check.
-  claim before stored_text.write(_, stored, checked, limit) {
-    limit == max_depth and pieces.are_sound(stored.text, checked, _, limit) returned true
-  }
-
-  chains = parser.parse(mail, max_depth)
-  references = chains.references
-  if not pieces.are_sound(mail.text, references, chains.evidence(), max_depth) {
-    panic("the parser proposed a reference that's wrong or too deep")
-  }
-
-  var file = copy signature.bytes
-  stored_text.write(edit file, mail, references, max_depth)
-  seam_count = seams.write(edit file, mail.text, references)
-  copies.write(edit file, references)
-  seal(edit file)
-  Built {
-    file,
-    fresh_size: mail.text.size - references.sum(reference => Int(reference.size)),
-    reference_count: references.size,
-    seam_count,
-  }
-}
 
 pub fn Archive.open(take pages: Pages) -> Archive {
   var at: Size = signature.size
@@ -68,6 +43,22 @@ pub fn Archive.read(edit self, start: Size, end: Size) -> List<u8> {
   var out = List<u8>()
   @text.read(edit @pages, start, end, edit out)
   out
+}
+
+// Passes these messages, which count from 1, or else all of them, to `print`.
+pub fn Archive.show<E>(edit self, numbers: [Int], print: fn([u8]) fails E) {
+  wanted = if numbers.is_empty() {
+    List.filled_by(@text.message_count(), i => i + 1)
+  } else {
+    copy numbers
+  }
+
+  for number in wanted {
+    message = @message(number - 1)
+    for start in message.start..message.end by output_chunk_size {
+      print(@read(start, min(start + output_chunk_size, message.end)))
+    }
+  }
 }
 
 // Returns, in order, where each original starts.

@@ -1,9 +1,11 @@
+import /src/mail { Mail }
+import ./writer { file_of, seal }
 import /src/pieces { Reference }
 import /src/plain_parser
 import /src/samples { mail_of, noise, phrases_from, positions_of, tangled_mail, thread }
 
 fn archive_of(mail: Mail, max_depth: Depth) -> Archive {
-  Archive.open(Pages.in_memory(build(mail, max_depth).file))
+  Archive.open(Pages.in_memory(file_of(mail, max_depth)))
 }
 
 fn Archive.forest(edit self, phrase: Phrase) -> List<Occurrence> {
@@ -78,15 +80,15 @@ test "a thread in which each reply quotes all of the last one stops at the chose
 test "the archive grows with the fresh text, and hardly at all with its repeats" {
   var mail = Mail.new()
   mail.add_message(noise(10_000, 1))
-  once = build(mail, 4).file.size
+  once = file_of(mail, 4).size
   for _ in 0..20 { mail.add_message(noise(10_000, 1)) }
   expect once < 15_000
-  expect build(mail, 4).file.size - once < 20 * 20 + 1000
+  expect file_of(mail, 4).size - once < 20 * 20 + 1000
 }
 
 // Checksums catch accidents. This is for a file that someone has altered and sealed again.
 test "a forged archive can't cause a panic" (position: u16, byte: u8) {
-  var file = build(mail_of(thread.map(message => message[..]).repeat(2)), 3).file
+  var file = file_of(mail_of(thread.map(message => message[..]).repeat(2)), 3)
   expect file.size < 4096
   file.truncate(file.size - 4)
   file[position % file.size] = byte

@@ -7,37 +7,11 @@ import /src/unreadable { Unreadable }
 
 const max_width = 56
 const header_size = 16
-const spare_size = 8
+pub const spare_size = 8
 
 type Width = Int where 1 <= it <= max_width
 
 pub type Column { start: Size, pub readonly count: Size, width: Width }
-
-pub fn write(edit out: List<u8>, numbers: [Size]) {
-  width = max(u64(numbers.max() else 0).bit_width(), 1)
-  out.put_le64(u64(numbers.size))
-  out.put_le64(u64(width))
-  start = out.size
-  out.grow_by(packed_size(numbers.size, width), 0)
-
-  var at = start, pending = u64(0), pending_bits = 0
-  for number in numbers {
-    pending |= u64(number) << pending_bits
-    pending_bits += width
-    out.store_le64(at, pending)
-    at += pending_bits / 8
-    pending >>= pending_bits / 8 * 8
-    pending_bits %= 8
-  }
-}
-
-// Writes a column whose numbers are whole bytes.
-pub fn write_bytes(edit out: List<u8>, bytes: [u8]) {
-  out.put_le64(u64(bytes.size))
-  out.put_le64(8)
-  out.extend(bytes)
-  out.grow_by(spare_size, 0)
-}
 
 // Opens the column at `at`, and moves `at` past it.
 pub fn Column.open(edit pages: Pages, edit at: Size) -> Column {
@@ -82,4 +56,4 @@ pub inline fn partition_point<E>(
   low
 }
 
-fn packed_size(count: Size, width: Int) -> Int { (count * width).ceil_div(8) + spare_size }
+pub fn packed_size(count: Size, width: Int) -> Int { (count * width).ceil_div(8) + spare_size }

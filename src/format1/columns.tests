@@ -1,15 +1,16 @@
+import ./writer { write_bytes, write_column }
 import /src/samples { first_column, pages_of }
 
 test "the format, worked by hand" {
   var out = List<u8>()
-  write(edit out, [6, 1, 4])
+  write_column(edit out, [6, 1, 4])
   expect out.load_le64(0) == 3 and out.load_le64(8) == 3
   expect out[16..] == [0b00_001_110, 0b1, 0, 0, 0, 0, 0, 0, 0, 0]
 }
 
 test "numbers of every width read back" (raw: List<u64>, width: Width) {
   numbers = (raw + [~u64(0), 0, ~u64(0)]).map(n => Size(Int(n % (u64(1) << width))))
-  var pages = pages_of((edit out) => write(edit out, numbers)), at = first_column
+  var pages = pages_of((edit out) => write_column(edit out, numbers)), at = first_column
   column = Column.open(edit pages, edit at)
   expect at == pages.size
   expect List.filled_by(column.count, i => column.get(edit pages, i)) == numbers

@@ -4,33 +4,17 @@
 // node sums up 8 of the level below by the lowest start and the highest end of their sources. Each
 // level is two columns, and the lowest level comes first.
 import io
-import parallel
 import ./columns { Column }
 import ./pages { Pages }
 import /src/unreadable { Unreadable }
 import /src/pieces { Reference }
 import ./stored_text { StoredText }
 
-const fanout = 8
+pub const fanout = 8
 
 pub type Copies { by_source: Column, levels: List<Level> }
 
 type Level { starts: Column, ends: Column }
-
-pub fn write(edit out: List<u8>, references: [Reference]) {
-  var order = List.filled_by(references.size, i => (references[i].source, Size(i)))
-  parallel.sort_by_int(edit order, ((source, _)) => source)
-  columns.write(edit out, order.map(((_, index)) => index))
-
-  var starts = order.map(((source, _)) => source)
-  var ends = order.map(((_, index)) => Size(references[index].source_end()))
-  while starts.size > fanout {
-    starts = starts.chunks(fanout).map(group => group[0])
-    ends = ends.chunks(fanout).map(group => group.max() else panic("a chunk is never empty"))
-    columns.write(edit out, starts)
-    columns.write(edit out, ends)
-  }
-}
 
 // Opens the columns at `at`, and moves `at` past them.
 pub fn Copies.open(edit pages: Pages, edit at: Size) -> Copies {

@@ -1,4 +1,6 @@
 import random
+import /src/pieces { Reference }
+import ./writer { write_copies, write_text }
 import /src/samples { first_column, mail_of, pages_of }
 import ./stored_text
 
@@ -13,8 +15,8 @@ test "the table finds the same copies as a look at every reference" {
   mail = mail_of(["x".repeat(100 + count * 20)])
   var at = first_column
   var pages = pages_of((edit out) => {
-    stored_text.write(edit out, mail, references, 255)
-    write(edit out, references)
+    write_text(edit out, mail, references, 255)
+    write_copies(edit out, references)
   })
 
   text = StoredText.open(edit pages, edit at)

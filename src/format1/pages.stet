@@ -9,7 +9,7 @@ import /src/unreadable { Unreadable }
 
 pub const signature = "QUOTES\t1"  // The last byte is the format's version.
 
-const page_size = 4096
+pub const page_size = 4096
 const checksum_size = 4
 const not_cached = -1
 
@@ -23,16 +23,6 @@ pub type Pages {
   // at its own offset, the system's huge pages would cost 2 MB for every one that's read.
   cache: List<u8> = [],
   places: List<Int>,  // Where each page is in the cache.
-}
-
-// Appends the checksums, which makes the contents a whole file.
-pub fn seal(edit contents: List<u8>) {
-  var checksums = List<u8>()
-  for page in 0..contents.size.ceil_div(page_size) {
-    checksums.put_le32(checksum(page, contents.chunk_up_to(page, page_size)))
-  }
-
-  contents.append(checksums)
 }
 
 pub fn has_signature(file: io.File) -> Bool {
@@ -127,4 +117,4 @@ fn Pages.fetch(self, first: Size, end: Size) -> List<u8> {
 }
 
 // The page's number is the seed, so that a good page in the wrong place is noticed.
-fn checksum(page: Size, bytes: [u8]) -> u32 { crc.crc32c(u32.wrap(page), bytes) }
+pub fn checksum(page: Size, bytes: [u8]) -> u32 { crc.crc32c(u32.wrap(page), bytes) }

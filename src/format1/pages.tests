@@ -1,3 +1,4 @@
+import ./writer { seal }
 import /src/samples { noise }
 
 fn contents_of(size: Size) -> List<u8> { concat([signature, noise(size - signature.size, 1)]) }

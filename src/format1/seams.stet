@@ -11,14 +11,12 @@
 // in both are the candidates. Only 15 bytes on each side are sorted on, which keeps the build fast
 // however repetitive the text is. The text around the candidates is then searched for the whole
 // phrase.
-import parallel
 import ./columns { Column, partition_point }
 import ./pages { Pages }
 import /src/unreadable { Unreadable }
-import /src/pieces { Reference }
 import ./stored_text { StoredText, Stretch }
 
-const fresh_piece_size = 8
+pub const fresh_piece_size = 8
 const key_size = 15
 
 // Checking a candidate against the text costs about as much as scanning this many rows of by_head.
@@ -27,47 +25,12 @@ const rows_per_check = 200
 pub type Seams { by_tail: Column, by_head: Column }
 
 // Up to 15 bytes, padded with zeros, and then their count. Keys sort as their bytes do.
-type Key = (u64, u64)
-
-type Entry { key: Key, value: Size }
+pub type Key = (u64, u64)
 
 // A range of positions or of rows.
 type Span { start: Size, end: Size }
 
 fn Span.count(self) -> Int { @end - @start }
-
-// Writes the index, and returns the number of seams.
-pub fn write(edit out: List<u8>, text: [u8], references: [Reference]) -> Size {
-  starts = piece_starts(text.size, references)
-  count = max(starts.size - 1, 0)
-
-  // Seam i is where piece i ends and piece i + 1 starts.
-  var entries =
-    parallel.filled_by(count, i => Entry { key: tail_key(text[starts[i + 1]..]), value: i })
-  parallel.sort_with(edit entries, (a, b) => a.key < b.key)
-  columns.write(edit out, parallel.map(entries, entry => starts[entry.value + 1]))
-
-  entries.parallel_each((row, edit entry) => {
-    piece = text[starts[entry.value]..starts[entry.value + 1]]
-    entry = Entry { key: head_key(piece), value: row }
-  })
-
-  parallel.sort_with(edit entries, (a, b) => a.key < b.key)
-  columns.write(edit out, entries.map(entry => entry.value))
-  count
-}
-
-fn piece_starts(text_size: Size, references: [Reference]) -> List<Size> {
-  var starts = List<Size>(), done = 0
-  for reference in references {
-    for start in done..reference.start by fresh_piece_size { starts.push(start) }
-    starts.push(reference.start)
-    done = reference.end()
-  }
-
-  for start in done..text_size by fresh_piece_size { starts.push(start) }
-  starts
-}
 
 // Returns the piece that has the byte at `at`.
 fn piece_at(stretch: Stretch, at: Size) -> Span {
@@ -76,7 +39,7 @@ fn piece_at(stretch: Stretch, at: Size) -> Span {
   Span { start, end: min(start + fresh_piece_size, stretch.end) }
 }
 
-fn tail_key(tail: [u8]) -> Key {
+pub fn tail_key(tail: [u8]) -> Key {
   var key = [u8(0); key_size + 1]
   size = min(tail.size, key_size)
   key[..size].copy_from(tail[..size])
@@ -84,7 +47,7 @@ fn tail_key(tail: [u8]) -> Key {
   (key.load_be64(0), key.load_be64(8))
 }
 
-fn head_key(head: [u8]) -> Key {
+pub fn head_key(head: [u8]) -> Key {
   var key = [u8(0); key_size + 1]
   size = min(head.size, key_size)
   for i in 0..size { key[i] = head[head.size - 1 - i] }

@@ -1,3 +1,4 @@
+import ./writer { write_seams, write_text }
 import /src/mail { Mail }
 import /src/plain_parser
 import /src/samples { first_column, mail_of, pages_of, phrases_from, positions_of, tangled_mail }
@@ -7,8 +8,8 @@ fn expect_plain_answers(mail: Mail, max_depth: u8, phrases: [List<u8>]) {
   references = plain_parser.find_references(mail, max_depth)
   var at = first_column
   var pages = pages_of((edit out) => {
-    stored_text.write(edit out, mail, references, max_depth)
-    _ = write(edit out, mail.text, references)
+    write_text(edit out, mail, references, max_depth)
+    _ = write_seams(edit out, mail.text, references)
   })
 
   text = StoredText.open(edit pages, edit at)

@@ -19,9 +19,6 @@ import /src/pieces { Depth, Reference }
 
 const scan_size = 1 << 17
 
-// Blocks are sized by the references, so that the directory doesn't grow with the repeated text.
-const references_per_block = 4
-
 type BlockBits = Int where 0 <= it < 60
 
 pub type StoredText {
@@ -42,34 +39,6 @@ pub data Stretch { start: Size, end: Size, source: Size, is_fresh: Bool }
 
 pub fn Stretch.has_offset(self, offset: Size) -> Bool {
   @is_fresh and @source <= offset < @source + (@end - @start)
-}
-
-pub fn write(edit out: List<u8>, mail: Mail, references: [Reference], max_depth: Depth) {
-  var fresh = List<u8>(), starts = List<Size>(), fresh_before = List<Size>(), done = 0
-  for reference in references {
-    fresh.extend(mail.text[done..reference.start])
-    starts.push(reference.start)
-    fresh_before.push(fresh.size)
-    done = reference.end()
-  }
-
-  fresh.extend(mail.text[done..])
-  starts.push(mail.text.size)
-  fresh_before.push(fresh.size)
-
-  block_bits = u64(mail.text.size * references_per_block / starts.size).bit_width()
-  var directory = List<Size>()
-  for i, start in starts { directory.grow_to((start >> block_bits) + 1, i) }
-  directory.push(starts.size)
-
-  out.put_le64(u64(max_depth))
-  out.put_le64(u64(block_bits))
-  columns.write(edit out, mail.bounds)
-  columns.write(edit out, starts)
-  columns.write(edit out, directory)
-  columns.write(edit out, fresh_before)
-  columns.write(edit out, references.map(reference => reference.source))
-  columns.write_bytes(edit out, fresh)
 }
 
 // Opens the columns at `at`, and moves `at` past them.
