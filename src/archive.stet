@@ -5,6 +5,7 @@
 // Each occurrence of a phrase either lies inside one reference or doesn't. If it doesn't, it's an
 // original, and the seams find it. If it does, it's a repeat of exactly one earlier occurrence, and
 // the table of copies leads to it from there. So the trees have each occurrence once.
+import io
 import ./copies { Copies, CopyReader }
 import ./joints { JointTable }
 import ./numbers { position_width }
@@ -51,6 +52,7 @@ pub fn Archive.open(take pages: Pages) -> Archive {
   rest = list[8..]
   if not (0 <= start / page_size - pages_before <= 1)
       or records > by_message
+      or message_count > pages.count * page_size
       or rest.size % 3 != 0
       or 3 * segment_count > rest.size {
     fail Unreadable.damaged
@@ -74,6 +76,11 @@ pub fn Archive.open(take pages: Pages) -> Archive {
   }
 
   Archive { pages, contents }
+}
+
+// Returns the same archive through another handle, or none if that's open on a different file.
+pub fn Archive.through(self, take file: io.File) -> Archive? {
+  Archive { pages: try @pages.through(file), contents: @contents }
 }
 
 pub fn Archive.message_count(self) -> Size { @contents.copies.message_count }

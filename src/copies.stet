@@ -224,8 +224,8 @@ pub inline fn CopyReader.add_label(
   out.extend(@cache.view(@pages, record.label, size)[..size])
 }
 
-// Appends, in order, where a message's text from `start` to `end` starts in each reference whose
-// source has all of it. Copies of those copies aren't included.
+// Makes `found` the places, in order, where a message's text from `start` to `end` starts in each
+// reference whose source has all of it. Copies of those copies aren't included.
 pub inline fn CopyReader.find(
   edit self,
   record: Record,
@@ -233,18 +233,15 @@ pub inline fn CopyReader.find(
   end: Size,
   edit found: List<Place>,
 ) {
-  first = found.size
+  found.clear()
   if record.count <= fanout {
     @search_copies(record, start, end, 0, edit found)
   } else {
     @search_level(record, start, end, (numbers.bits_for(record.count - 1) - 1) / 4, 0, edit found)
   }
 
-  if found.size > first + 1 {
-    edit added = found[first..]
-    if not added.is_sorted_by(place => (place.message, place.offset)) {
-      added.sort_by(place => (place.message, place.offset))
-    }
+  if not found.is_sorted_by(place => (place.message, place.offset)) {
+    found.sort_by(place => (place.message, place.offset))
   }
 }
 
@@ -302,10 +299,8 @@ inline fn CopyReader.search_copies(
     message = record.message + load(rows, at + 2 * own, record.step_width)
     offset =
       load(rows, at + 2 * own + record.step_width, record.other_width) + start - load(rows, at, own)
-    found.push(Place {
-      message: Size.of(message) else fail Unreadable.damaged,
-      offset: Size.of(offset) else fail Unreadable.damaged,
-    })
+    if message >= @copies.message_count { fail Unreadable.damaged }
+    found.push(Place { message, offset: Size.of(offset) else fail Unreadable.damaged })
 
     covering &= covering - 1
   }

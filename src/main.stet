@@ -154,11 +154,11 @@ fn with_archive<T: Owned>(
 }
 
 // Returns the exit code, which is 1 if there's no occurrence.
-fn search(edit opened: Opened, phrase: Phrase, options: Search) -> u8 {
+fn search(edit opened: Opened, path: Path, phrase: Phrase, options: Search) -> u8 {
   var totals = Totals {}
   io.with_stdout(print => {
     totals = match edit opened {
-      :current(archive) => print_trees(archive, phrase, not options.count, print)
+      :current(archive) => print_trees(archive, path, phrase, not options.count, print)
       :format1(archive) => old_report.search(edit archive, phrase, not options.count, print)
     }
 
@@ -170,40 +170,38 @@ fn search(edit opened: Opened, phrase: Phrase, options: Search) -> u8 {
 
 fn print_trees(
   archive: Archive,
+  path: Path,
   phrase: Phrase,
   draws: Bool,
   print: fn([u8]) fails io.Error,
 ) -> Totals {
   plan = Plan.new(archive, phrase)
   if plan.work() < min_shared_work {
+    forest = report.Search { archive, phrase, plan, draws }.follow(0, plan.page_count)
     var out = List<u8>()
-    totals = report.Search { archive, phrase, plan, draws }.follow(
-      0,
-      plan.page_count,
-      edit out,
-      (edit lines) => {
-        if lines.size >= output_block_size {
-          print(lines)
-          lines.clear()
-        }
-      },
-    )
+    forest.draw(edit out, (edit lines) => {
+      if lines.size >= output_block_size {
+        print(lines)
+        lines.clear()
+      }
+    })
 
     print(out)
-    return totals
+    return Totals.of(forest)
   }
 
   part_count = min(max(plan.work() / max_part_work, min_parts), plan.page_count)
   cores.fold(
     List.filled_by(part_count, k => k),
-    :in_order,
+    if draws { :in_order } else { :any_order },
     Totals {},
-    k => {
-      var out = List<u8>()
+    k => with_own_handle(archive, path, own => {
       (first, end) = (plan.page_count * k / part_count, plan.page_count * (k + 1) / part_count)
-      totals = report.Search { archive, phrase, plan, draws }.follow(first, end, edit out, _ => {})
-      (totals, out)
-    },
+      forest = report.Search { archive: own, phrase, plan, draws }.follow(first, end)
+      var out = List<u8>()
+      forest.draw(edit out, _ => {})
+      (Totals.of(forest), out)
+    }),
     (edit totals, take part) => {
       totals.add(part.0)
       Stdout.write(part.1)
@@ -211,7 +209,18 @@ fn print_trees(
   )
 }
 
-fn show(edit opened: Opened, numbers: [Int]) {
+// Cores that read through one handle slow each other down. They only share it if the archive can't
+// be opened again, as when a build has just replaced it.
+inline fn with_own_handle<T: Owned, E>(
+  archive: Archive,
+  path: Path,
+  use: fn(Archive) -> T fails E,
+) -> T {
+  own = archive.through(io.open(path)) catch _ { none }
+  if own is some(reopened) { use(reopened) } else { use(archive) }
+}
+
+fn show(edit opened: Opened, path: Path, numbers: [Int]) {
   message_count = match opened {
     :current(archive) => archive.message_count()
     :format1(archive) => archive.text.message_count()
@@ -222,25 +231,26 @@ fn show(edit opened: Opened, numbers: [Int]) {
   }
 
   io.with_stdout(print => match edit opened {
-    :current(archive) => print_messages(archive, numbers, print)
+    :current(archive) => print_messages(archive, path, numbers, print)
     :format1(archive) => archive.show(numbers, print)
   })
 }
 
-fn print_messages(archive: Archive, numbers: [Int], print: fn([u8]) fails io.Error) {
+fn print_messages(archive: Archive, path: Path, numbers: [Int], print: fn([u8]) fails io.Error) {
   var text = archive.text_reader(show_cached_pages), records = archive.copy_reader()
   if numbers.is_empty() {
-    return print_text(archive, edit text, 0, archive.contents.text.size, print)
+    return print_text(archive, path, edit text, 0, archive.contents.text.size, print)
   }
 
   for number in numbers {
     record = records.record(number - 1)
-    print_text(archive, edit text, record.start, record.size, print)
+    print_text(archive, path, edit text, record.start, record.size, print)
   }
 }
 
 fn print_text(
   archive: Archive,
+  path: Path,
   edit text: TextReader,
   start: Size,
   size: Size,
@@ -254,10 +264,10 @@ fn print_text(
     (edit at) => if at < end { replace(edit at, min(at + show_part_size, end)) } else { none },
     :in_order,
     0,
-    at => {
-      var reader = archive.text_reader(show_cached_pages)
+    at => with_own_handle(archive, path, own => {
+      var reader = own.text_reader(show_cached_pages)
       reader.bytes(at, min(at + show_part_size, end))
-    },
+    }),
     (_, take bytes) => Stdout.write(bytes),
   )
 }
@@ -268,9 +278,10 @@ fn run(command: Command) -> u8 {
     :search(file, words, options) => {
       phrase = Phrase.of(system.raw_name_bytes(words.text()))
         else fail Refused { message: "the phrase is empty" }
-      return with_archive(file, (edit opened) => search(edit opened, phrase, options))
+      return with_archive(file, (edit opened) => search(edit opened, file.path(), phrase, options))
     }
-    :show(file, numbers) => with_archive(file, (edit opened) => show(edit opened, numbers))
+    :show(file, numbers) =>
+      with_archive(file, (edit opened) => show(edit opened, file.path(), numbers))
   }
 
   0

@@ -77,6 +77,15 @@ pub fn Pages.open(take file: io.File) -> Pages {
   Pages.on(:file(file), size)
 }
 
+pub fn Pages.through(self, take other: io.File) -> Pages? {
+  :file(file) = @medium else return none
+  if file.stat().is_same_file(other.stat()) {
+    Pages { medium: :file(other), count: @count }
+  } else {
+    none
+  }
+}
+
 pub fn Pages.in_memory(take sealed: List<u8>) -> Pages {
   if not sealed.starts_with(signature) { fail Unreadable.not_archive }
   size = sealed.size

@@ -1,13 +1,12 @@
-// Follows each original through its copies, and draws the trees:
+// Finds the trees of a search, and words them:
 //
 //   message 1, byte 121 · 4 Mar 1997 · Ann · Backups
 //   │  Bad news: the [tape drive] eats every third backup.
 //   ├─ message 2, byte 127 · 5 Mar 1997 · Bob
 //   │  └─ message 3, byte 126 · 6 Mar 1997 · Cy
 //   └─ message 4, byte 125 · 7 Mar 1997 · Di
-import io
 import ./archive { Archive, Phrase }
-import ./copies { Place, Record }
+import ./forest { Forest }
 import ./labels { add_printable }
 import ./originals { Original, Plan, Readers }
 import ./pieces { Depth }
@@ -17,6 +16,13 @@ import ./unreadable { Unreadable }
 const context_size = 60  // The most bytes that are shown on each side of the phrase.
 
 pub data Totals { originals: Size = 0, occurrences: Size = 0 }
+
+pub fn Totals.of(forest: Forest) -> Totals {
+  Totals {
+    originals: forest.original_count,
+    occurrences: forest.original_count + forest.repeat_count,
+  }
+}
 
 pub fn Totals.add(edit self, more: Totals) {
   @originals += more.originals
@@ -34,125 +40,26 @@ pub fn count(n: Int, noun: Str) -> Text {
 
 pub data Search { archive: read Archive, phrase: read Phrase, plan: read Plan, draws: Bool }
 
-// A repeat that's still to be visited. `is_last` says that its parent has no later one.
-type Node { place: Place, depth: Depth, is_last: Bool }
-
-// Appends the trees of the originals on the text pages from `first` up to `end`, unless they're
-// only counted. `drain` is given the output after each line, and may empty it.
-pub inline fn Search.follow<E>(
-  self,
-  first: Size,
-  end: Size,
-  edit out: List<u8>,
-  drain: fn(edit List<u8>) fails E | Unreadable | io.Error,
-) -> Totals {
-  var readers = Readers.new(@archive), walk = Walk.new(self), totals = Totals {}
+// Returns the trees of the originals on the text pages from `first` up to `end`.
+pub fn Search.follow(self, first: Size, end: Size) -> Forest {
+  var readers = Readers.new(@archive), shown_phrase = copy "[".bytes
+  var forest = Forest.new(@phrase.size, @archive.contents.text.max_depth, @draws)
+  add_printable(edit shown_phrase, @phrase)
+  shown_phrase.push(']')
   @plan.each_original(@archive, edit readers, @phrase, first, end, (edit part, original) => {
-    totals.originals += 1
-    totals.occurrences += 1
-    walk.begin(edit part, original, edit out)
-    while walk.waiting.pop() is some(node) {
-      totals.occurrences += 1
-      walk.visit(edit part, node, edit out)
-      drain(edit out)
-    }
-
-    if @draws { out.push('\n') }
-    drain(edit out)
+    Readers { text, copies } = edit part
+    forest.add_original(edit copies, original.place, (edit out, record, has_repeats) => {
+      if has_repeats { out.extend("\n│  ") } else { out.extend("\n   ") }
+      add_before(edit out, edit text, original)
+      out.extend(shown_phrase)
+      room = record.size - original.place.offset - @phrase.size
+      if @phrase.last() != '\n' { add_after(edit out, edit text, original, @phrase.size, room) }
+      out.push('\n')
+    })
   })
 
-  totals
-}
-
-type Walk {
-  phrase_size: Size,
-  ends_line: Bool,
-  shown_phrase: List<u8>,
-  draws: Bool,
-  max_depth: Depth,
-  waiting: List<Node> = [],  // The next one is last.
-  repeats: List<Place> = [],
-  // The lines that go on down to later siblings, and how much of those comes before each depth.
-  margin: List<u8> = [],
-  margin_sizes: [Size; 257] = [0; 257],
-}
-
-fn Walk.new(search: Search) -> Walk {
-  var shown_phrase: List<u8> = ['[']
-  add_printable(edit shown_phrase, search.phrase)
-  shown_phrase.push(']')
-  max_depth = search.archive.contents.text.max_depth
-  Walk {
-    phrase_size: search.phrase.size,
-    ends_line: search.phrase.ends_with("\n"),
-    shown_phrase,
-    draws: search.draws,
-    max_depth,
-  }
-}
-
-fn Walk.begin(edit self, edit readers: Readers, original: Original, edit out: List<u8>) {
-  record = readers.copies.record(original.place.message)
-  if @draws {
-    add_place(edit out, original.place)
-    readers.copies.add_label(record, with_subject: true, edit out)
-  }
-
-  @add_repeats(edit readers, record, original.place.offset, 0)
-  if not @draws { return }
-  if @waiting.is_empty() { out.extend("\n   ") } else { out.extend("\n│  ") }
-  room = record.size - original.place.offset - @phrase_size
-  if room < 0 { fail Unreadable.damaged }
-  add_before(edit out, edit readers.text, original)
-  out.extend(@shown_phrase)
-  if not @ends_line {
-    add_after(edit out, edit readers.text, original, @phrase_size, room)
-  }
-
-  out.push('\n')
-}
-
-fn Walk.visit(edit self, edit readers: Readers, node: Node, edit out: List<u8>) {
-  record = readers.copies.record(node.place.message)
-  if @draws {
-    @margin.truncate(@margin_sizes[node.depth])
-    out.extend(@margin)
-    out.extend(if node.is_last { "└─ " } else { "├─ " })
-    add_place(edit out, node.place)
-    readers.copies.add_label(record, with_subject: false, edit out)
-    out.push('\n')
-    if node.is_last { @margin.extend("   ") } else { @margin.extend("│  ") }
-    @margin_sizes[Int(node.depth) + 1] = @margin.size
-  }
-
-  @add_repeats(edit readers, record, node.place.offset, node.depth)
-}
-
-inline fn Walk.add_repeats(
-  edit self,
-  edit readers: Readers,
-  record: Record,
-  at: Size,
-  depth: Depth,
-) {
-  @repeats.clear()
-  readers.copies.find(
-    record,
-    at,
-    Size.of(at + @phrase_size) else fail Unreadable.damaged,
-    edit @repeats,
-  )
-  for i, place in reverse @repeats {
-    if depth >= @max_depth { fail Unreadable.damaged }
-    @waiting.push(Node { place, depth: depth + 1, is_last: i == @repeats.size - 1 })
-  }
-}
-
-inline fn add_place(edit out: List<u8>, place: Place) {
-  out.extend("message ")
-  out.extend_number(place.message + 1, 10)
-  out.extend(", byte ")
-  out.extend_number(place.offset, 10)
+  forest.finish(edit readers.copies)
+  forest
 }
 
 // Appends what's just before an original on its line.

@@ -1,5 +1,6 @@
 import ./builder { Division }
 import ./format1/report as plain_report
+import ./pieces { Depth }
 import ./mail { Mail }
 import ./pages { Pages, Sealer, page_size, signature }
 import ./samples {
@@ -12,7 +13,9 @@ fn output_of(archive: Archive, phrase: Phrase, draws: Bool, pages_per_part: Size
   var out = List<u8>(), totals = Totals {}
   for first in 0..plan.page_count by pages_per_part {
     end = min(first + pages_per_part, plan.page_count)
-    totals.add(Search { archive, phrase, plan, draws }.follow(first, end, edit out, _ => {}))
+    forest = Search { archive, phrase, plan, draws }.follow(first, end)
+    totals.add(Totals.of(forest))
+    forest.draw(edit out, _ => {})
   }
 
   concat([out, totals.line()])
@@ -40,6 +43,28 @@ test "so it does in a club's mail" {
   mail = club_mail(30)
   phrases = ["fire", "é", "Ann", "tape drive", "again\n", "\n> > the", "machines"]
   expect_plain_output(mail, each(2, 16), phrases.map(phrase => copy phrase.bytes))
+}
+
+test "so it does where trees reach across many messages" {
+  var mail = Mail.new()
+  for i in 0..420 {
+    quoted = if i % 50 == 7 { "> > the tape drive is at {i / 200} again today" } else { "" }
+    mail.add_message(
+      "{i}\n{quoted}\n{if i % 97 == 0 { "a tape drive is a fine thing to have" } else { "" }}"
+    )
+  }
+
+  expect_plain_output(mail, 16, [copy "tape".bytes])
+}
+
+test "a repeat of a repeat is found, however far the next original is" {
+  var mail = Mail.new(), line = "the tape drive eats every third backup\n"
+  for i in 0..700 {
+    mail.add_message(if i % 100 == 0 and i < 400 { line } else if i == 699 { "tape" } else { "-" })
+    if i % 100 == 0 { line = "> {line}" }
+  }
+
+  expect_plain_output(mail, 16, [copy "tape".bytes])
 }
 
 test "an excerpt is cut at the same place, wherever a reference or a line is" {

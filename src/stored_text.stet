@@ -6,7 +6,7 @@
 import io
 import ./numbers { Width, bits_for, spare_size, width_for }
 import ./pages { Cache, Pages, page_size }
-import ./pieces { Depth }
+import ./pieces { Depth, Reference }
 import ./text_page { Step }
 import ./unreadable { Unreadable }
 
@@ -69,6 +69,7 @@ pub type TextReader {
   width: Width,
   directory: Cache = Cache.new(directory_slots),
   cache: Cache,
+  waiting: List<Reference> = [],
 }
 
 // `max_cached` is in pages.
@@ -125,40 +126,61 @@ pub fn TextReader.read(edit self, start: Size, edit into: [u8]) {
 
 fn TextReader.read_within(edit self, start: Size, edit into: [u8], depth_left: Depth)
     fails Unreadable | io.Error {
-  end = start + into.size
   var at = start, number = @page_at(start)
-  loop {
-    // Following a reference may push this page out of the cache.
-    var page = [u8(0); page_size + spare_size]
-    page.copy_from(@page(number))
-    var step = Step.first(page)
-    if step.start > at { fail Unreadable.damaged }
-    loop {
-      middle = step.middle()
-      if at < middle {
-        (from, size) = (step.run_start + (at - step.start), min(middle, end) - at)
-        into[at - start..at - start + size].copy_from(page[from..from + size])
-        at += size
+  while at < start + into.size {
+    // Following a reference may push the page out of the cache, so they wait until it's been read.
+    first = @waiting.size
+    at = read_page(
+      @cache.view(@pages, @text.place_of(number) * page_size, page_size),
+      at,
+      start,
+      edit into,
+      edit @waiting,
+    )
+    for i in first..@waiting.size {
+      Reference { start: target, source, size } = @waiting[i]
+      if source >= start {
+        into.copy_items(source - start, target - start, size)
+      } else {
+        if depth_left == 0 { fail Unreadable.damaged }
+        @read_within(source, edit into[target - start..target - start + size], depth_left - 1)
       }
-
-      if at < min(step.end(), end) {
-        if not (step.size <= step.distance <= middle) { fail Unreadable.damaged }
-        (source, size) = (at - step.distance, min(step.end(), end) - at)
-        if source >= start {
-          into.copy_items(source - start, at - start, size)
-        } else {
-          if depth_left == 0 { fail Unreadable.damaged }
-          @read_within(source, edit into[at - start..at - start + size], depth_left - 1)
-        }
-
-        at += size
-      }
-
-      if at == end { return }
-      if step.is_last { break }
-      step.next(page)
     }
 
+    @waiting.truncate(first)
     number += 1
+  }
+}
+
+// Copies a page's fresh bytes from `from` on to their places in `into`, which is for the text at
+// `start`, and appends the references for the gaps. Returns how far in the text it got.
+inline fn read_page(
+  page: [u8],
+  from: Size,
+  start: Size,
+  edit into: [u8],
+  edit gaps: List<Reference>,
+) -> Size {
+  end = start + into.size
+  var step = Step.first(page), at = from
+  if step.start > at { fail Unreadable.damaged }
+  while step.end() <= at and not step.is_last { step.next(page) }
+  loop {
+    middle = step.middle()
+    if at < middle {
+      (offset, size) = (step.run_start + (at - step.start), min(middle, end) - at)
+      into[at - start..at - start + size].copy_from(page[offset..offset + size])
+      at += size
+    }
+
+    if at < min(step.end(), end) {
+      if not (step.size <= step.distance <= middle) { fail Unreadable.damaged }
+      size = min(step.end(), end) - at
+      gaps.push(Reference { start: at, source: at - step.distance, size })
+      at += size
+    }
+
+    if at == end or step.is_last { return at }
+    step.next(page)
   }
 }

@@ -1,0 +1,170 @@
+// Follows originals through their copies, and keeps the trees until they're drawn.
+//
+// A signature's tree has branches all over the archive, so going down one branch at a time would
+// read the table of copies at random. Instead this sweeps through the messages once, in order. That
+// works because a repeat never comes before what it repeats.
+import io
+import ./copies { CopyReader, Place, Record }
+import ./pieces { Depth }
+import ./unreadable { Unreadable }
+
+// The records of this many messages stay in a cache, so they can be visited in any order.
+const block_size = 128
+
+// A repeat that's still to be visited.
+type Repeat { place: Place, node: Size, depth: Depth }
+
+// An occurrence, with its text among the lines. The repeats of one are side by side, from `first`
+// on to the one that `is_last`. No repeat is the very first node, so a `first` of 0 means none.
+type Node { first: Size = 0, line: Size = 0, line_size: u32 = 0, is_last: Bool }
+
+pub type Forest {
+  phrase_size: Size,
+  max_depth: Depth,
+  draws: Bool,
+  pub readonly original_count: Size = 0,
+  pub readonly repeat_count: Size = 0,
+  // The repeats in each block of messages, from `first_block` on. Those before `swept` are done.
+  waiting: List<List<Repeat>> = [],
+  first_block: Size = 0,
+  swept: Size = 0,
+  found: List<Place> = [],
+  // These stay empty if the trees are only counted.
+  nodes: List<Node> = [],
+  roots: List<Size> = [],
+  lines: List<u8> = [],
+}
+
+pub fn Forest.new(phrase_size: Size, max_depth: Depth, draws: Bool) -> Forest {
+  Forest { phrase_size, max_depth, draws }
+}
+
+// Adds an original that comes after the others. `describe` is told whether it has repeats, and adds
+// its lines after the start of the first.
+pub inline fn Forest.add_original<E>(
+  edit self,
+  edit copies: CopyReader,
+  place: Place,
+  describe: fn(edit List<u8>, Record, Bool) fails E | Unreadable | io.Error,
+) {
+  record = copies.record(place.message)
+  if @original_count == 0 { @first_block = place.message / block_size }
+  @original_count += 1
+  (node, line) = (@nodes.size, @lines.size)
+  if @draws {
+    @roots.push(node)
+    @nodes.push(Node { is_last: true })
+    add_place(edit @lines, place)
+    copies.add_label(record, with_subject: true, edit @lines)
+  }
+
+  first = @add_repeats(edit copies, record, place.offset, 0)
+  if @draws {
+    describe(edit @lines, record, not @found.is_empty())
+    @nodes[node] = Node { first, line, line_size: u32(@lines.size - line), is_last: true }
+  }
+
+  if place.message / block_size > @first_block + @swept {
+    @sweep_to(edit copies, place.message / block_size - @first_block)
+  }
+}
+
+// Visits all the repeats that are left.
+pub fn Forest.finish(edit self, edit copies: CopyReader) { @sweep_to(edit copies, 1 << 48) }
+
+// A visit may add repeats to this block, or to blocks that weren't there before.
+fn Forest.sweep_to(edit self, edit copies: CopyReader, end: Size) {
+  while @swept < min(end, @waiting.size) {
+    block = @swept
+    while @waiting[block].pop() is some(repeat) { @visit(edit copies, repeat) }
+    if block + 1 < @waiting.size and @waiting[block + 1].is_empty() {
+      @waiting.swap(block, block + 1)  // Its memory can be used again.
+    } else {
+      @waiting[block] = []
+    }
+
+    @swept += 1
+  }
+
+  @swept = end
+}
+
+inline fn Forest.visit(edit self, edit copies: CopyReader, repeat: Repeat) {
+  record = copies.record(repeat.place.message)
+  first = @add_repeats(edit copies, record, repeat.place.offset, repeat.depth)
+  if not @draws { return }
+  line = @lines.size
+  add_place(edit @lines, repeat.place)
+  copies.add_label(record, with_subject: false, edit @lines)
+  @lines.push('\n')
+  edit node = @nodes[repeat.node]
+  (node.first, node.line, node.line_size) = (first, line, u32(@lines.size - line))
+}
+
+// Returns the first of the repeats' nodes, or 0 if there are none.
+inline fn Forest.add_repeats(
+  edit self,
+  edit copies: CopyReader,
+  record: Record,
+  offset: Size,
+  depth: Depth,
+) -> Size {
+  if offset + @phrase_size > record.size { fail Unreadable.damaged }
+  copies.find(record, offset, offset + @phrase_size, edit @found)
+  if @found.is_empty() { return 0 }
+  if depth >= @max_depth { fail Unreadable.damaged }
+  first = @nodes.size
+  @repeat_count += @found.size
+  for i, place in @found {
+    block = place.message / block_size - @first_block
+    if block < @swept { fail Unreadable.damaged }
+    if block >= @waiting.size { @waiting.grow_to(block + 1, []) }
+    @waiting[block].push(Repeat { place, node: first + i, depth: depth + 1 })
+    if @draws { @nodes.push(Node { is_last: i == @found.size - 1 }) }
+  }
+
+  first
+}
+
+inline fn add_place(edit out: List<u8>, place: Place) {
+  out.extend("message ")
+  out.extend_number(place.message + 1, 10)
+  out.extend(", byte ")
+  out.extend_number(place.offset, 10)
+}
+
+// Appends each tree, and an empty line after it. `drain` is given the output now and then, and may
+// empty it.
+pub inline fn Forest.draw<E>(self, edit out: List<u8>, drain: fn(edit List<u8>) fails E) {
+  // The margin has the lines that go on down to later siblings. The path has the next sibling at
+  // each level that has one, and how much of the margin is before it.
+  var margin = List<u8>(), path = List<(Size, Size)>()
+  for root in @roots {
+    out.extend(@line_of(@nodes[root]))
+    if @nodes[root].first != 0 { path.push((@nodes[root].first, 0)) }
+    while path.pop() is some((index, margin_size)) {
+      if @nodes.get(index + 4) is some(soon) {
+        @lines.prefetch(soon.line)
+        @nodes.prefetch(soon.first)
+      }
+
+      node = @nodes[index]
+      margin.truncate(margin_size)
+      out.extend(margin)
+      if node.is_last { out.extend("└─ ") } else { out.extend("├─ ") }
+      out.extend(@line_of(node))
+      if not node.is_last { path.push((index + 1, margin_size)) }
+      if node.first != 0 {
+        if node.is_last { margin.extend("   ") } else { margin.extend("│  ") }
+        path.push((node.first, margin.size))
+      }
+
+      drain(edit out)
+    }
+
+    out.push('\n')
+    drain(edit out)
+  }
+}
+
+inline fn Forest.line_of(self, node: Node) -> [u8] { @lines[node.line..node.line + node.line_size] }
