@@ -36,7 +36,7 @@ test "few others are, however the phrase lies and up to the page's last byte" {
   var mail = Mail.new()
   mail.add_message(noise(20_000, 1))
   size = each(4, 5, 8, 30)
-  phrases = List.filled_by(8, k => copy mail.text[2004 - k - size..2004 - k])
+  phrases = List.filled_by(8, k => copy mail.text[2000 - k - size..2000 - k])
   expect candidates_in(mail, phrases).all(found => found.has(1) and found.size <= 2)
 }
 

@@ -26,7 +26,7 @@ const min_parts = 16
 const max_part_work = 1000
 
 // Text is shown in parts of this size. A reference into the same part is only a copy in memory.
-const show_part_size = 1 << 22
+const show_part_size = 1 << 24
 const show_cached_pages = 4096
 
 // Stores a mailing list so that a phrase can be followed from where it was first written to every

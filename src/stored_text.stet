@@ -12,6 +12,7 @@ import ./unreadable { Unreadable }
 
 const cells_per_page = 4
 const directory_slots = 1024
+const bytes_per_memory = 512  // A read remembers a reference for this many bytes that it returns.
 
 // Text pages are numbered on from `first`, and are the archive's pages from `place` on.
 pub data Segment { first: Size, count: Size, place: Size }
@@ -121,11 +122,20 @@ pub fn TextReader.bytes(edit self, start: Size, end: Size) -> List<u8> {
 // Fills `into` with the text from `start` on.
 pub fn TextReader.read(edit self, start: Size, edit into: [u8]) {
   if start + into.size > @text.size { fail Unreadable.damaged }
-  if not into.is_empty() { @read_within(start, edit into, @text.max_depth) }
+  if into.is_empty() { return }
+  var followed =
+    List.filled(into.size / bytes_per_memory, Reference { start: 0, source: 0, size: 0 })
+  @read_within(start, edit into, @text.max_depth, edit followed)
 }
 
-fn TextReader.read_within(edit self, start: Size, edit into: [u8], depth_left: Depth)
-    fails Unreadable | io.Error {
+// `followed` remembers references to text before `start` that have been copied to `into` already.
+fn TextReader.read_within(
+  edit self,
+  start: Size,
+  edit into: [u8],
+  depth_left: Depth,
+  edit followed: [Reference],
+) fails Unreadable | io.Error {
   var at = start, number = @page_at(start)
   while at < start + into.size {
     // Following a reference may push the page out of the cache, so they wait until it's been read.
@@ -141,10 +151,24 @@ fn TextReader.read_within(edit self, start: Size, edit into: [u8], depth_left: D
       Reference { start: target, source, size } = @waiting[i]
       if source >= start {
         into.copy_items(source - start, target - start, size)
-      } else {
-        if depth_left == 0 { fail Unreadable.damaged }
-        @read_within(source, edit into[target - start..target - start + size], depth_left - 1)
+        continue
       }
+
+      // Signatures and the like are wanted again and again.
+      slot = Int((u64(source) *% 0x9e37_79b9_7f4a_7c15).mul_high(u64(followed.size)))
+      if followed.get(slot) is some(earlier) and earlier.source == source and earlier.size >= size {
+        into.copy_items(earlier.start - start, target - start, size)
+        continue
+      }
+
+      if depth_left == 0 { fail Unreadable.damaged }
+      @read_within(
+        source,
+        edit into[target - start..target - start + size],
+        depth_left - 1,
+        edit followed[..0],
+      )
+      if not followed.is_empty() { followed[slot] = Reference { start: target, source, size } }
     }
 
     @waiting.truncate(first)

@@ -1,21 +1,23 @@
 // A page of the stored text. It says where it is in the mail, so one read is enough to search it.
 //
 //   6 bytes each  where it starts in the text, the message that it starts in, and where that starts
-//   2 bytes each  where in the page its steps end, and where its fresh bytes end
-//   steps         each is a run of the fresh bytes, and then a reference or the end of a message
+//   2 bytes each  where in the page its codes end, its numbers end, and its fresh bytes end
+//   codes         a byte for each step
+//   numbers       three for each step
 //   fresh bytes   those that the steps leave over are a last run
 //
-// A step is a code byte and three numbers: the run's size, the reference's size, which is 0 at the
-// end of a message, and how far back its source is. The code has two bits for each number's width,
-// and two that say whether the reference starts and ends with a newline. Those save following it
-// just to find that an excerpt's line ends there.
+// A step is a run of the fresh bytes, and then a reference or the end of a message. Its numbers are
+// the run's size, the reference's size, which is 0 at the end of a message, and how far back its
+// source is. Its code has two bits for each number's width, and two that say whether the reference
+// starts and ends with a newline. Those save following it just to find that an excerpt's line ends
+// there. The codes are kept apart so that finding one doesn't wait for the step before it.
 import ./mail { Mail }
 import ./numbers { Width, load, position_width, spare_size, store }
 import ./pages { page_size }
 import ./pieces { Reference }
 import ./unreadable { Unreadable }
 
-const header_size = 3 * position_width + 4
+const header_size = 3 * position_width + 6
 const max_step_size = 3 + 2 * position_width
 const starts_with_newline = 64
 const ends_with_newline = 128
@@ -73,14 +75,16 @@ pub fn write(edit out: List<u8>, mail: Mail, first: Size, end: Size, references:
 }
 
 type Draft {
-  front: [u8; page_size + spare_size] = [0; page_size + spare_size],  // The header and the steps.
+  front: [u8; page_size] = [0; page_size],  // The header and the codes.
   front_size: Size = 0,
+  numbers: [u8; page_size + spare_size] = [0; page_size + spare_size],
+  numbers_size: Size = 0,
   fresh: [u8; page_size] = [0; page_size],
   fresh_size: Size = 0,
 }
 
 fn Draft.begin(edit self, start: Size, message: Size, message_start: Size) {
-  (@front_size, @fresh_size) = (0, 0)
+  (@front_size, @numbers_size, @fresh_size) = (0, 0, 0)
   for number in [start, message, message_start] {
     store(edit @front, edit @front_size, number, position_width)
   }
@@ -88,7 +92,7 @@ fn Draft.begin(edit self, start: Size, message: Size, message_start: Size) {
   @front_size = header_size
 }
 
-inline fn Draft.room(self) -> Int { page_size - @front_size - @fresh_size }
+inline fn Draft.room(self) -> Int { page_size - @front_size - @numbers_size - @fresh_size }
 
 inline fn Draft.add_fresh(edit self, bytes: [u8]) {
   @fresh[@fresh_size..@fresh_size + bytes.size].copy_from(bytes)
@@ -97,18 +101,21 @@ inline fn Draft.add_fresh(edit self, bytes: [u8]) {
 
 inline fn Draft.add_step(edit self, run: Size, size: Size, distance: Size, newlines: Int) {
   code = size_bits(run) | (size_bits(size) << 2) | (distance_bits(distance) << 4) | newlines
-  var at = @front_size
-  store(edit @front, edit at, code, 1)
-  store(edit @front, edit at, run, size_width(code))
-  store(edit @front, edit at, size, size_width(code >> 2))
-  store(edit @front, edit at, distance, distance_width(code >> 4))
-  @front_size = at
+  @front[@front_size] = u8(code)
+  @front_size += 1
+  var at = @numbers_size
+  store(edit @numbers, edit at, run, size_width(code))
+  store(edit @numbers, edit at, size, size_width(code >> 2))
+  store(edit @numbers, edit at, distance, distance_width(code >> 4))
+  @numbers_size = at
 }
 
 fn Draft.finish(edit self, edit out: List<u8>) {
-  @front.store_le16(header_size - 4, u16(@front_size))
-  @front.store_le16(header_size - 2, u16(@front_size + @fresh_size))
+  @front.store_le16(header_size - 6, u16(@front_size))
+  @front.store_le16(header_size - 4, u16(@front_size + @numbers_size))
+  @front.store_le16(header_size - 2, u16(page_size - @room()))
   out.extend(@front[..@front_size])
+  out.extend(@numbers[..@numbers_size])
   out.extend(@fresh[..@fresh_size])
   out.grow_by(@room(), 0)
 }
@@ -138,24 +145,27 @@ pub type Step {
   code: Int = 0,
   previous_code: Int = 0,
   next_code_at: Size = header_size,
-  steps_end: Size,
+  codes_end: Size,
+  next_number_at: Size,
   fresh_end: Size,
 }
 
 // The page has to have spare bytes after it.
 pub inline fn Step.first(page: [u8]) -> Step {
-  (steps_end, fresh_end) = fresh_bounds(page)
+  (fresh_start, fresh_end) = fresh_bounds(page)
+  codes_end = Int(page.load_le16(header_size - 6))
   var step = Step {
     start: start_of(page),
-    run_start: steps_end,
-    run_end: steps_end,
+    run_start: fresh_start,
+    run_end: fresh_start,
     message: load(page, position_width, position_width),
     message_start: load(page, 2 * position_width, position_width),
-    steps_end,
+    codes_end,
+    next_number_at: codes_end,
     fresh_end,
   }
 
-  if step.message_start > step.start { fail Unreadable.damaged }
+  if step.message_start > step.start or codes_end > fresh_start { fail Unreadable.damaged }
   step.decode(page)
   step
 }
@@ -169,21 +179,42 @@ pub inline fn Step.next(edit self, page: [u8]) {
 }
 
 inline fn Step.decode(edit self, page: [u8]) {
-  if @next_code_at >= @steps_end {
+  if @next_code_at >= @codes_end {
     (@run_end, @size, @code, @is_last) = (@fresh_end, 0, 0, true)
     return
   }
 
-  code = Int(page[@next_code_at])
-  size_at = @next_code_at + 1 + size_width(code)
-  distance_at = size_at + size_width(code >> 2)
-  if distance_at >= @steps_end { fail Unreadable.damaged }
-  @run_end = @run_start + load(page, @next_code_at + 1, size_width(code))
+  (code, at) = (Int(page[@next_code_at]), @next_number_at)
+  layout = layouts[code & 63]
+  if at + layout.end > page_size { fail Unreadable.damaged }
+  @run_end = @run_start + Int(page.load_le16(at) & layout.run_mask)
   if @run_end > @fresh_end { fail Unreadable.damaged }
-  @size = load(page, size_at, size_width(code >> 2))
-  @distance = load(page, distance_at, distance_width(code >> 4))
-  (@code, @next_code_at) = (code, distance_at + distance_width(code >> 4))
+  @size = Int(page.load_le64(at + layout.size_at) & layout.size_mask)
+  @distance = Int(page.load_le64(at + layout.distance_at) & layout.distance_mask)
+  (@code, @next_code_at, @next_number_at) = (code, @next_code_at + 1, at + layout.end)
 }
+
+// Where a step's numbers are, by the low 6 bits of its code.
+type Layout {
+  size_mask: u64,
+  distance_mask: u64,
+  run_mask: u16,
+  size_at: u8,
+  distance_at: u8,
+  end: u8,
+}
+
+const layouts: List<Layout> = List.filled_by(64, code => {
+  (run, size, distance) = (size_width(code), size_width(code >> 2), distance_width(code >> 4))
+  Layout {
+    size_mask: (u64(1) << (8 * size)) - 1,
+    distance_mask: (u64(1) << (8 * distance)) - 1,
+    run_mask: u16.wrap((1 << (8 * run)) - 1),
+    size_at: u8(run),
+    distance_at: u8(run + size),
+    end: u8(run + size + distance),
+  }
+})
 
 // Returns where in the text the run ends, and any reference starts.
 pub inline fn Step.middle(self) -> Int { @start + (@run_end - @run_start) }
