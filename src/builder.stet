@@ -45,7 +45,7 @@ pub fn build<E>(
       _ = parallel.both_complete(
         () => {
           draft.lay_out(mail, first, end, references)
-          draft.write_text(write)
+          draft.write_text(keeps_last_part: true, write)
         },
         () => parser.parse_past(mail, mail.bounds[next_end]),
       )
@@ -77,7 +77,7 @@ fn finish<E>(
   (references, page_starts, span) =
     (chains.references[..], draft.page_starts.take(), draft.division.joint_span)
   (_, (tables, batches)) = parallel.both_complete(
-    () => draft.write_text(write),
+    () => draft.write_text(keeps_last_part: false, write),
     () => parallel.both_complete(
       () => index_joints(mail.text, references, page_starts, span),
       () => copies.build(mail, references),
@@ -113,13 +113,17 @@ type Draft {
 }
 
 fn Draft.lay_out(edit self, mail: Mail, first: Size, end: Size, references: [Reference]) {
+  start = @unwritten.size
   text_page.write(edit @unwritten, mail, first, end, references)
-  for page in @unwritten.chunks(page_size) { @page_starts.push(text_page.start_of(page)) }
+  for page in @unwritten[start..].chunks(page_size) { @page_starts.push(text_page.start_of(page)) }
 }
 
 // Writes the pages that have been laid out, in segments that are each followed by their seams.
-fn Draft.write_text<E>(edit self, write: nonblocking fn([u8]) fails E) {
-  for text in @unwritten.chunks(@division.segment_pages * page_size) {
+// Those that don't fill a segment may be kept until there are more.
+fn Draft.write_text<E>(edit self, keeps_last_part: Bool, write: nonblocking fn([u8]) fails E) {
+  size = @division.segment_pages * page_size
+  end = if keeps_last_part { @unwritten.size / size * size } else { @unwritten.size }
+  for text in @unwritten[..end].chunks(size) {
     @sealer.pad()
     first = if @segments.last() is some(last) { last.first + last.count } else { 0 }
     @segments.push(Segment {
@@ -134,7 +138,7 @@ fn Draft.write_text<E>(edit self, write: nonblocking fn([u8]) fails E) {
     @sealer.add(@table, write)
   }
 
-  @unwritten.clear()
+  @unwritten.remove_range(0, end)
 }
 
 type Joints { start: Size, most: Size, count: Size, table: List<u8> }

@@ -13,6 +13,7 @@
 // After the records comes a directory of where each starts.
 import io
 import parallel
+import ./buffer { Buffer }
 import ./labels
 import ./mail { Mail }
 import ./numbers { Width, load, position_width, spare_size, store, width_for }
@@ -71,7 +72,7 @@ fn gather(edit copies: List<Copy>, mail: Mail, references: [Reference], indexes:
 fn write_batch(mail: Mail, first: Size, end: Size, edit copies: [Copy]) -> Batch {
   base = mail.bounds[first]
   copies.sort_by_int(copied => copied.source - base)
-  var batch = Batch { records: [], starts: [] }, done = 0, label = List<u8>()
+  var batch = Batch { records: [], starts: [] }, done = 0, label = Buffer.new()
   for message in first..end {
     if message + 2 < end {
       for line in 0..5 { mail.text.prefetch(mail.bounds[message + 2] + 64 * line) }
@@ -79,10 +80,17 @@ fn write_batch(mail: Mail, first: Size, end: Size, edit copies: [Copy]) -> Batch
 
     (start, message_end, from) = (mail.bounds[message], mail.bounds[message + 1], done)
     while done < copies.size and copies[done].source < message_end { done += 1 }
-    label.clear()
+    label.truncate(0)
     label_size = labels.write(edit label, mail.text[start..message_end])
     batch.starts.push(batch.records.size)
-    write_record(edit batch.records, mail, message, label, label_size, copies[from..done])
+    write_record(
+      edit batch.records,
+      mail,
+      message,
+      label.contents(),
+      label_size,
+      copies[from..done],
+    )
   }
 
   batch
@@ -177,13 +185,18 @@ pub type CopyReader {
   pages: read Pages,
   copies: Copies,
   width: Width,
-  directory: Cache = Cache.new(cache_slots),
+  directory: Cache = Cache.new(16),
   cache: Cache = Cache.new(cache_slots),
 }
 
 pub fn CopyReader.new(pages: Pages, copies: Copies) -> CopyReader {
-  CopyReader { pages, copies, width: width_for(copies.directory - copies.records) }
+  var reader = CopyReader { pages, copies, width: width_for(copies.directory - copies.records) }
+  reader.read_ahead(false)
+  reader
 }
+
+// Says whether most of the records near those that are wanted will be wanted too.
+pub fn CopyReader.read_ahead(edit self, is_on: Bool) { @cache.reads_ahead = is_on }
 
 pub inline fn CopyReader.record(edit self, message: Size) -> Record {
   if message >= @copies.message_count { fail Unreadable.damaged }
@@ -218,10 +231,10 @@ pub inline fn CopyReader.add_label(
   edit self,
   record: Record,
   with_subject: Bool,
-  edit out: List<u8>,
+  edit out: Buffer,
 ) {
   size = (if with_subject { record.copies } else { record.subject }) - record.label
-  out.extend(@cache.view(@pages, record.label, size)[..size])
+  out.add_start_of(@cache.view(@pages, record.label, size), size)
 }
 
 // Makes `found` the places, in order, where a message's text from `start` to `end` starts in each

@@ -40,17 +40,17 @@ test "each message has its own label, in each batch" {
   var mail = Mail.new()
   for i in 0..messages_per_batch + 2 { mail.add_message("From: {i}\nSubject: \u{7}\n") }
   (pages, copies) = store_copies(mail, [])
-  var reader = CopyReader.new(pages, copies), shown = List<u8>()
+  var reader = CopyReader.new(pages, copies), shown = Buffer.new()
   for i in [0, messages_per_batch - 1, messages_per_batch + 1] {
     reader.add_label(reader.record(i), i > 0, edit shown)
   }
 
-  expect shown.utf8() == " · 0 · 1023 · \u{fffd} · 1025 · \u{fffd}"
+  expect shown.contents().utf8() == " · 0 · 1023 · \u{fffd} · 1025 · \u{fffd}"
   expect reader.record(mail.message_count()) fails Unreadable.damaged
 }
 
 test "the longest label fits" {
   field = "\u{7}".repeat(200)
-  var label = List<u8>()
+  var label = Buffer.new()
   expect labels.write(edit label, "Date: {field}\nFrom: {field}") == labels.max_size
 }

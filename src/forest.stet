@@ -4,12 +4,16 @@
 // read the table of copies at random. Instead this sweeps through the messages once, in order. That
 // works because a repeat never comes before what it repeats.
 import io
+import ./buffer { Buffer }
 import ./copies { CopyReader, Place, Record }
 import ./pieces { Depth }
 import ./unreadable { Unreadable }
 
 // The records of this many messages stay in a cache, so they can be visited in any order.
 const block_size = 128
+
+// With this many visits in a block and the one before, it's quicker to read all of its records.
+const min_dense_visits = 40
 
 // A repeat that's still to be visited.
 type Repeat { place: Place, node: Size, depth: Depth }
@@ -28,11 +32,12 @@ pub type Forest {
   waiting: List<List<Repeat>> = [],
   first_block: Size = 0,
   swept: Size = 0,
+  visits: Size = 0,  // Since the sweep came to its block.
   found: List<Place> = [],
   // These stay empty if the trees are only counted.
   nodes: List<Node> = [],
   roots: List<Size> = [],
-  lines: List<u8> = [],
+  lines: Buffer = Buffer.new(),
 }
 
 pub fn Forest.new(phrase_size: Size, max_depth: Depth, draws: Bool) -> Forest {
@@ -45,7 +50,7 @@ pub inline fn Forest.add_original<E>(
   edit self,
   edit copies: CopyReader,
   place: Place,
-  describe: fn(edit List<u8>, Record, Bool) fails E | Unreadable | io.Error,
+  describe: fn(edit Buffer, Record, Bool) fails E | Unreadable | io.Error,
 ) {
   record = copies.record(place.message)
   if @original_count == 0 { @first_block = place.message / block_size }
@@ -74,8 +79,14 @@ pub fn Forest.finish(edit self, edit copies: CopyReader) { @sweep_to(edit copies
 
 // A visit may add repeats to this block, or to blocks that weren't there before.
 fn Forest.sweep_to(edit self, edit copies: CopyReader, end: Size) {
+  if @swept >= @waiting.size {
+    copies.read_ahead(replace(edit @visits, 0) >= min_dense_visits)
+  }
+
   while @swept < min(end, @waiting.size) {
     block = @swept
+    copies.read_ahead(@waiting[block].size + @visits >= min_dense_visits)
+    @visits = 0
     while @waiting[block].pop() is some(repeat) { @visit(edit copies, repeat) }
     if block + 1 < @waiting.size and @waiting[block + 1].is_empty() {
       @waiting.swap(block, block + 1)  // Its memory can be used again.
@@ -96,7 +107,7 @@ inline fn Forest.visit(edit self, edit copies: CopyReader, repeat: Repeat) {
   line = @lines.size
   add_place(edit @lines, repeat.place)
   copies.add_label(record, with_subject: false, edit @lines)
-  @lines.push('\n')
+  @lines.add("\n")
   edit node = @nodes[repeat.node]
   (node.first, node.line, node.line_size) = (first, line, u32(@lines.size - line))
 }
@@ -109,6 +120,7 @@ inline fn Forest.add_repeats(
   offset: Size,
   depth: Depth,
 ) -> Size {
+  @visits += 1
   if offset + @phrase_size > record.size { fail Unreadable.damaged }
   copies.find(record, offset, offset + @phrase_size, edit @found)
   if @found.is_empty() { return 0 }
@@ -126,21 +138,21 @@ inline fn Forest.add_repeats(
   first
 }
 
-inline fn add_place(edit out: List<u8>, place: Place) {
-  out.extend("message ")
-  out.extend_number(place.message + 1, 10)
-  out.extend(", byte ")
-  out.extend_number(place.offset, 10)
+inline fn add_place(edit out: Buffer, place: Place) {
+  out.add("message ")
+  out.add_number(place.message + 1)
+  out.add(", byte ")
+  out.add_number(place.offset)
 }
 
 // Appends each tree, and an empty line after it. `drain` is given the output now and then, and may
 // empty it.
-pub inline fn Forest.draw<E>(self, edit out: List<u8>, drain: fn(edit List<u8>) fails E) {
+pub inline fn Forest.draw<E>(self, edit out: Buffer, drain: fn(edit Buffer) fails E) {
   // The margin has the lines that go on down to later siblings. The path has the next sibling at
   // each level that has one, and how much of the margin is before it.
-  var margin = List<u8>(), path = List<(Size, Size)>()
+  var margin = Buffer.new(), path = List<(Size, Size)>()
   for root in @roots {
-    out.extend(@line_of(@nodes[root]))
+    out.add_part(@lines, @nodes[root].line, @nodes[root].line_size)
     if @nodes[root].first != 0 { path.push((@nodes[root].first, 0)) }
     while path.pop() is some((index, margin_size)) {
       if @nodes.get(index + 4) is some(soon) {
@@ -150,21 +162,19 @@ pub inline fn Forest.draw<E>(self, edit out: List<u8>, drain: fn(edit List<u8>) 
 
       node = @nodes[index]
       margin.truncate(margin_size)
-      out.extend(margin)
-      if node.is_last { out.extend("└─ ") } else { out.extend("├─ ") }
-      out.extend(@line_of(node))
+      out.add_part(margin, 0, margin.size)
+      if node.is_last { out.add("└─ ") } else { out.add("├─ ") }
+      out.add_part(@lines, node.line, node.line_size)
       if not node.is_last { path.push((index + 1, margin_size)) }
       if node.first != 0 {
-        if node.is_last { margin.extend("   ") } else { margin.extend("│  ") }
+        if node.is_last { margin.add("   ") } else { margin.add("│  ") }
         path.push((node.first, margin.size))
       }
 
       drain(edit out)
     }
 
-    out.push('\n')
+    out.add("\n")
     drain(edit out)
   }
 }
-
-inline fn Forest.line_of(self, node: Node) -> [u8] { @lines[node.line..node.line + node.line_size] }

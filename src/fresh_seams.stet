@@ -18,7 +18,8 @@ const pieces_per_page = page_size / piece_size
 // Searching a page costs about as much as testing this many entries.
 const entries_per_page = 500
 
-// The most seams of a phrase that are looked up, for each way that it can lie.
+// The most seams of a phrase that are considered and looked up, for each way that it can lie.
+const max_ranked = 12
 const max_lookups = 4
 
 fn shape_for(page_count: Size) -> Shape {
@@ -60,7 +61,7 @@ pub simd fn build(edit out: List<u8>, pages: [u8]) -> Size {
   })
 }
 
-// What to look up for a phrase: for each way that it can lie, its most telling seams.
+// What to look up for a phrase: for each way that it can lie, some of its seams.
 pub type Query { ways: List<List<Pattern>> }
 
 // Returns none for a phrase that could hide inside a piece.
@@ -68,23 +69,32 @@ pub fn Query.of(phrase: [u8]) -> Query? {
   if phrase.size < piece_size { return none }
   ways = List.filled_by(piece_size, first => {
     var patterns = List<Pattern>()
-    for seam in first..min(phrase.size, 32 * piece_size) by piece_size {
+    for seam in first..min(phrase.size, max_ranked * piece_size) by piece_size {
       patterns.push(pattern_at(phrase, seam))
     }
 
-    // The fewer rows a seam has the better, and a piece with fewer spaces is usually rarer.
-    patterns.sort_by(
-      p => (max(19 - (~p.known).leading_zeros(), 0), -p.known.count_ones(), blanks(p))
-    )
-    patterns.truncate(max_lookups)
     patterns
   })
 
   Query { ways }
 }
 
-fn blanks(pattern: Pattern) -> Int {
-  [59, 54, 49].count(shift => ((pattern.bits >> shift) & 31) == 0)
+// Keeps the seams that will take least work, going by one segment's table, with the best first.
+pub fn Query.rank(edit self, pages: Pages, edit cache: Cache, segment: Segment, address: Size) {
+  table = Table { shape: shape_for(segment.count), address }
+  for edit patterns in @ways {
+    if patterns.size < 2 { continue }
+    var ranked = patterns.map(pattern => {
+      rows = table.rows(pages, edit cache, pattern).count() + 1
+
+      // A bit of a letter tells a little less than a whole bit would.
+      telling_bits = (pattern.known <<% table.shape.bucket_bits).count_ones() * 3 / 4
+      (rows + ((rows * entries_per_page) >> telling_bits), pattern)
+    })
+
+    ranked.sort_by(((work, _)) => work)
+    patterns = ranked.first_items(max_lookups).map(((_, pattern)) => pattern)
+  }
 }
 
 fn pattern_at(phrase: [u8], seam: Size) -> Pattern {

@@ -10,13 +10,9 @@ fn candidates_in(mail: Mail, phrases: [List<u8>]) -> List<List<Size>> {
     (sealed_pages(table), Segment { first: 0, count: text.size / page_size, place: 0 })
   phrases.filter(phrase => phrase.size >= piece_size).map(phrase => {
     var found = List<Size>()
-    (Query.of(phrase) else panic("it's long enough")).find(
-      pages,
-      edit cache,
-      segment,
-      0,
-      edit found,
-    )
+    var query = Query.of(phrase) else panic("it's long enough")
+    query.rank(pages, edit cache, segment, 0)
+    query.find(pages, edit cache, segment, 0, edit found)
     for number in 0..segment.count {
       page = text.chunk(number, page_size)
       (start, end) = text_page.fresh_bounds(page)

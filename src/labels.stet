@@ -1,5 +1,6 @@
 // What a search shows of other people's text.
 import printf
+import ./buffer { Buffer }
 import ./headers
 
 const field_size = 80  // The most bytes that are shown of a header's field.
@@ -9,7 +10,7 @@ pub const max_size = 2 * (3 * field_size + " · …".size)
 
 // Appends a message's date, author and subject, each after a separator unless it's empty. Returns
 // the size of the first two.
-pub fn write(edit out: List<u8>, message: [u8]) -> Size {
+pub fn write(edit out: Buffer, message: [u8]) -> Size {
   (start, summary) = (out.size, headers.summarize(message))
   add_field(edit out, summary.date)
   add_field(edit out, summary.author)
@@ -18,19 +19,19 @@ pub fn write(edit out: List<u8>, message: [u8]) -> Size {
   size
 }
 
-fn add_field(edit out: List<u8>, field: [u8]) {
+fn add_field(edit out: Buffer, field: [u8]) {
   if field.is_empty() { return }
-  out.extend(" · ")
+  out.add(" · ")
   if field.size <= field_size { return add_printable(edit out, field) }
   add_printable(edit out, field[..field_size].trim_partial_char())
-  out.extend("…")
+  out.add("…")
 }
 
 const plain = ascii_set_where(c => c is ' '..='~')
 
 // Anyone could write to the list, so nothing that they wrote may control the terminal.
-pub inline fn add_printable(edit out: List<u8>, bytes: [u8]) {
-  if bytes.skip(0, plain) == bytes.size { out.extend(bytes) } else { out.extend(printable(bytes)) }
+pub inline fn add_printable(edit out: Buffer, bytes: [u8]) {
+  if bytes.skip(0, plain) == bytes.size { out.add(bytes) } else { out.add(printable(bytes)) }
 }
 
 fn printable(bytes: [u8]) -> Text {

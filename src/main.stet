@@ -5,6 +5,7 @@ import file_changes
 import io
 import system
 import ./archive { Archive, Phrase }
+import ./buffer { Buffer }
 import ./builder { Built, Division }
 import ./format1/archive as old_archive
 import ./format1/pages as old_pages
@@ -22,8 +23,6 @@ const output_block_size = 1 << 16
 
 // Starting the other cores takes about as long as looking at this many pages and joints.
 const min_shared_work = 500
-const min_parts = 16
-const max_part_work = 1000
 
 // Text is shown in parts of this size. A reference into the same part is only a copy in memory.
 const show_part_size = 1 << 24
@@ -178,29 +177,27 @@ fn print_trees(
   plan = Plan.new(archive, phrase)
   if plan.work() < min_shared_work {
     forest = report.Search { archive, phrase, plan, draws }.follow(0, plan.page_count)
-    var out = List<u8>()
+    var out = Buffer.new()
     forest.draw(edit out, (edit lines) => {
       if lines.size >= output_block_size {
-        print(lines)
-        lines.clear()
+        print(lines.contents())
+        lines.truncate(0)
       }
     })
 
-    print(out)
+    print(out.contents())
     return Totals.of(forest)
   }
 
-  part_count = min(max(plan.work() / max_part_work, min_parts), plan.page_count)
   cores.fold(
-    List.filled_by(part_count, k => k),
+    plan.parts(),
     if draws { :in_order } else { :any_order },
     Totals {},
-    k => with_own_handle(archive, path, own => {
-      (first, end) = (plan.page_count * k / part_count, plan.page_count * (k + 1) / part_count)
+    ((first, end)) => with_own_handle(archive, path, own => {
       forest = report.Search { archive: own, phrase, plan, draws }.follow(first, end)
-      var out = List<u8>()
+      var out = Buffer.new()
       forest.draw(edit out, _ => {})
-      (Totals.of(forest), out)
+      (Totals.of(forest), out.into_list())
     }),
     (edit totals, take part) => {
       totals.add(part.0)

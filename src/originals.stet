@@ -16,8 +16,13 @@ import ./unreadable { Unreadable }
 
 const max_run_pages = 32
 const max_skipped_pages = 3  // Reading this many pages costs less than a read of its own.
+const min_parts = 12
+const max_part_work = 2000
+const min_part_size = 128
 const scan_size = 1 << 17
-const cached_text_pages = 256
+
+// Checking joints follows chains of references, which pays for a larger cache if there are many.
+const many_joints = 2000
 
 // Where to look. `pages` is none if it's all of them.
 pub type Plan { pages: List<Size>?, joints: List<Candidate>, pub readonly page_count: Size }
@@ -25,9 +30,13 @@ pub type Plan { pages: List<Size>?, joints: List<Candidate>, pub readonly page_c
 pub fn Plan.new(archive: Archive, phrase: Phrase) -> Plan {
   (contents, source) = (archive.contents, archive.pages)
   var cache = Cache.new(16), pages: List<Size>? = none
-  if Query.of(phrase) is some(query) {
-    var found = List<Size>()
+  if Query.of(phrase) is some(first_query) {
+    var found = List<Size>(), query = first_query
     for i, segment in contents.text.segments {
+      if i == 0 {
+        query.rank(source, edit cache, segment, contents.fresh_tables[i])
+      }
+
       query.find(source, edit cache, segment, contents.fresh_tables[i], edit found)
     }
 
@@ -40,6 +49,25 @@ pub fn Plan.new(archive: Archive, phrase: Phrase) -> Plan {
 
 // Returns how many pages and joints there are to look at.
 pub fn Plan.work(self) -> Int { (@pages?.size else @page_count) + @joints.size }
+
+// Divides the text pages into ranges for cores to take.
+pub fn Plan.parts(self) -> List<(Size, Size)> {
+  part_size = @page_count.ceil_div(max(@work() / max_part_work, min_parts))
+  var parts = List<(Size, Size)>(), first = 0
+  while first < @page_count {
+    // What's repeated most was first written early, so the first pages have the largest trees.
+    size = if @work() > max_part_work {
+      min(part_size, max(first, min_part_size))
+    } else {
+      part_size
+    }
+
+    parts.push((first, min(first + size, @page_count)))
+    first += size
+  }
+
+  parts
+}
 
 // An original at `at` in the text, and as much of the text on each side as came with it. If those
 // reach a newline that they don't include, the flags may say so.
@@ -55,8 +83,9 @@ pub data Original {
 // What one core reads an archive through.
 pub data Readers { text: TextReader, copies: CopyReader }
 
-pub fn Readers.new(archive: Archive) -> Readers {
-  Readers { text: archive.text_reader(cached_text_pages), copies: archive.copy_reader() }
+pub fn Readers.new(archive: Archive, plan: Plan) -> Readers {
+  cached_pages = if plan.joints.size >= many_joints { 512 } else { 16 }
+  Readers { text: archive.text_reader(cached_pages), copies: archive.copy_reader() }
 }
 
 // Passes `visit`, in order, each original that starts on the text pages from `first` up to `end`.

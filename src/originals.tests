@@ -9,10 +9,9 @@ fn expect_plain_answers(mail: Mail, max_depth: u8, phrases: [List<u8>]) {
   (division, pages_per_part) = each((Division {}, 1000), (tiny_division, 1))
   archive = archive_of(mail, max_depth, division)
   references = plain_parser.find_references(mail, max_depth)
-  var readers = Readers.new(archive)
   for phrase in phrases {
     plan = Plan.new(archive, phrase)
-    var found = List<Size>()
+    var found = List<Size>(), readers = Readers.new(archive, plan)
     for first in 0..plan.page_count by pages_per_part {
       end = min(first + pages_per_part, plan.page_count)
       plan.each_original(archive, edit readers, phrase, first, end, (_, original) => {
@@ -49,4 +48,15 @@ test "a phrase may cross from one page to the next, or be longer than a page" {
 test "a run of one byte has an occurrence at every position" {
   phrases = [1, 4, 70, 1100].map(size => copy "a".repeat(size).bytes)
   expect_plain_answers(mail_of(["a".repeat(2100)]), each(0, 1, 9), phrases)
+}
+
+test "the parts have each page once" {
+  (page_count, pages) = (each(0, 1, 13, 5000, 99_999), each(none, some(List<Size>())))
+  var next = 0
+  for (first, end) in Plan { pages, joints: [], page_count }.parts() {
+    expect first == next and first < end
+    next = end
+  }
+
+  expect next == page_count
 }

@@ -130,6 +130,8 @@ pub inline fn Run.checked(self, page: Size) -> [u8]? {
 // The most bytes that `Cache.view` returns.
 pub const max_view = 15 * page_size
 
+const view_spare_size = 64
+
 // Where several pages near each other are wanted, the rest of their group is read too.
 const group_size = 16
 const min_wanted_nearby = 3
@@ -147,6 +149,7 @@ pub type Cache {
   bytes: List<u8> = [],
   run: Run = Run {},
   misses: Size = 0,
+  pub reads_ahead: Bool = true,  // If not, it doesn't grow either.
 }
 
 pub fn Cache.new(max_slot_count: Size) -> Cache {
@@ -160,10 +163,10 @@ pub fn Cache.new(max_slot_count: Size) -> Cache {
 fn Cache.resize(edit self, slot_count: Size) {
   (@slot_count, @misses) = (slot_count, 0)
   @numbers = List.filled(slot_count + group_size, not_cached)
-  @bytes.grow_to(slot_count * page_size + spare_size, 0)
+  @bytes.grow_to(slot_count * page_size + view_spare_size, 0)
 }
 
-// Returns the `size` bytes at `at`, and some spare ones after them.
+// Returns the `size` bytes at `at`, and at least 8 spare ones after them.
 pub inline fn Cache.view(edit self, pages: Pages, at: Size, size: Size) -> edit [u8]
     fails Unreadable | io.Error {
   require size <= max_view
@@ -175,7 +178,7 @@ pub inline fn Cache.view(edit self, pages: Pages, at: Size, size: Size) -> edit 
   }
 
   start = slot * page_size + at % page_size
-  @bytes[start..start + size + spare_size]
+  @bytes[start..start + size + view_spare_size]
 }
 
 pub inline fn Cache.number(edit self, pages: Pages, at: Size, width: Width) -> Size {
@@ -190,11 +193,11 @@ fn Cache.load(edit self, pages: Pages, first: Size, last: Size) -> Size {
   }
 
   slot = first & (@slot_count - 1)
-  @bytes.grow_to((slot + last + 1 - first) * page_size + spare_size, 0)
+  @bytes.grow_to((slot + last + 1 - first) * page_size + view_spare_size, 0)
   for page in first..=last {
     if @numbers[slot + page - first] == page { continue }
     group = page - page % group_size
-    if slot + last - first < @slot_count and @is_dense_near(group) {
+    if @reads_ahead and slot + last - first < @slot_count and @is_dense_near(group) {
       @copy_in(pages, group, min(group + group_size, pages.count), slot - first)
     } else {
       @copy_in(pages, page, last + 1, slot - first)
@@ -218,7 +221,7 @@ fn Cache.is_dense_near(self, group: Size) -> Bool {
 // Reads pages into the slots that are `shift` from their numbers. A damaged one is left out.
 fn Cache.copy_in(edit self, pages: Pages, first: Size, end: Size, shift: Int) {
   @run.fetch(pages, first, end)
-  @misses += end - first
+  if @reads_ahead { @misses += end - first }
   for page in first..end {
     bytes = @run.checked(page) else continue
     @bytes.chunk(page + shift, page_size).copy_from(bytes[..page_size])

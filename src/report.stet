@@ -6,6 +6,7 @@
 //   │  └─ message 3, byte 126 · 6 Mar 1997 · Cy
 //   └─ message 4, byte 125 · 7 Mar 1997 · Di
 import ./archive { Archive, Phrase }
+import ./buffer { Buffer }
 import ./forest { Forest }
 import ./labels { add_printable }
 import ./originals { Original, Plan, Readers }
@@ -42,19 +43,20 @@ pub data Search { archive: read Archive, phrase: read Phrase, plan: read Plan, d
 
 // Returns the trees of the originals on the text pages from `first` up to `end`.
 pub fn Search.follow(self, first: Size, end: Size) -> Forest {
-  var readers = Readers.new(@archive), shown_phrase = copy "[".bytes
+  var readers = Readers.new(@archive, @plan), shown_phrase = Buffer.new()
   var forest = Forest.new(@phrase.size, @archive.contents.text.max_depth, @draws)
+  shown_phrase.add("[")
   add_printable(edit shown_phrase, @phrase)
-  shown_phrase.push(']')
+  shown_phrase.add("]")
   @plan.each_original(@archive, edit readers, @phrase, first, end, (edit part, original) => {
     Readers { text, copies } = edit part
     forest.add_original(edit copies, original.place, (edit out, record, has_repeats) => {
-      if has_repeats { out.extend("\n│  ") } else { out.extend("\n   ") }
+      if has_repeats { out.add("\n│  ") } else { out.add("\n   ") }
       add_before(edit out, edit text, original)
-      out.extend(shown_phrase)
+      out.add_part(shown_phrase, 0, shown_phrase.size)
       room = record.size - original.place.offset - @phrase.size
       if @phrase.last() != '\n' { add_after(edit out, edit text, original, @phrase.size, room) }
-      out.push('\n')
+      out.add("\n")
     })
   })
 
@@ -63,7 +65,7 @@ pub fn Search.follow(self, first: Size, end: Size) -> Forest {
 }
 
 // Appends what's just before an original on its line.
-inline fn add_before(edit out: List<u8>, edit text: TextReader, original: Original) {
+inline fn add_before(edit out: Buffer, edit text: TextReader, original: Original) {
   size = min(context_size, original.place.offset)
   known = original.before.last_items(size)
   if known.find_last('\n') is some(newline) { return add_printable(edit out, known[newline + 1..]) }
@@ -78,14 +80,14 @@ inline fn add_before(edit out: List<u8>, edit text: TextReader, original: Origin
   } else if size == original.place.offset {
     add_printable(edit out, before)
   } else {
-    out.extend("…")
+    out.add("…")
     add_printable(edit out, before[before.find_where(byte => not is_continuation(byte)) else 0..])
   }
 }
 
 // Appends what's just after it. Its message has `room` more bytes.
 inline fn add_after(
-  edit out: List<u8>,
+  edit out: Buffer,
   edit text: TextReader,
   original: Original,
   phrase_size: Size,
@@ -107,7 +109,7 @@ inline fn add_after(
     add_printable(edit out, after.cut('\n').0.trim_end())
   } else {
     add_printable(edit out, after.trim_partial_char())
-    out.extend("…")
+    out.add("…")
   }
 }
 

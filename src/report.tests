@@ -10,7 +10,7 @@ import ./samples {
 
 fn output_of(archive: Archive, phrase: Phrase, draws: Bool, pages_per_part: Size) -> List<u8> {
   plan = Plan.new(archive, phrase)
-  var out = List<u8>(), totals = Totals {}
+  var out = Buffer.new(), totals = Totals {}
   for first in 0..plan.page_count by pages_per_part {
     end = min(first + pages_per_part, plan.page_count)
     forest = Search { archive, phrase, plan, draws }.follow(first, end)
@@ -18,7 +18,7 @@ fn output_of(archive: Archive, phrase: Phrase, draws: Bool, pages_per_part: Size
     forest.draw(edit out, _ => {})
   }
 
-  concat([out, totals.line()])
+  concat([out.contents(), totals.line()])
 }
 
 // The first format's code is the plain version. Its own tests compare it with a look at every byte.
@@ -92,7 +92,7 @@ fn use_all_of(take pages: Pages) {
     _ = output_of(archive, copy phrase.bytes, true, 1)
   }
 
-  var readers = Readers.new(archive)
+  var readers = Readers.new(archive, Plan.new(archive, [0]))
   for index in 0..archive.message_count() {
     record = readers.copies.record(index)
     var message = List.filled(min(record.size, 1 << 16), u8(0))

@@ -95,7 +95,7 @@ pub fn Table.find(
       continue
     }
 
-    for at in 0..view.size - spare_size by width {
+    for at in 0..count * width by width {
       entry = view.load_le64(at)
       if (entry & known) == bits { places.push(Int(entry & place_mask)) }
     }

@@ -11,7 +11,6 @@ import ./text_page { Step }
 import ./unreadable { Unreadable }
 
 const cells_per_page = 4
-const directory_slots = 1024
 const bytes_per_memory = 512  // A read remembers a reference for this many bytes that it returns.
 
 // Text pages are numbered on from `first`, and are the archive's pages from `place` on.
@@ -68,7 +67,7 @@ pub type TextReader {
   text: read StoredText,
   cell_bits: Int,
   width: Width,
-  directory: Cache = Cache.new(directory_slots),
+  directory: Cache,
   cache: Cache,
   waiting: List<Reference> = [],
 }
@@ -80,6 +79,7 @@ pub fn TextReader.new(pages: Pages, text: StoredText, max_cached: Size) -> TextR
     text,
     cell_bits: cell_bits(text.size, text.page_count()),
     width: width_for(text.page_count()),
+    directory: Cache.new(max_cached),
     cache: Cache.new(max_cached),
   }
 }
