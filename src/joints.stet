@@ -26,13 +26,17 @@ fn shape_for(count: Size) -> Shape {
 
 // A signature has the low bits of the 3 bytes on each side, from the joint outward, and then a hash
 // of 4 more bytes on each side. Most joints are followed by quotation marks, which say little, so
-// the tail's 4 bytes are taken from after those.
+// the tail's 4 bytes are taken from after those. A phrase may end among them, so some of the bits
+// depend on the first byte alone, and some on the first two.
 inline fn signature(around: [u8]) -> u64 {
   require around.size == head_size + tail_size
 
   far_tail = far_tail_at(around)
+  (bytes, marks) = (around.load_le32(far_tail), u32(far_tail) << 8)
   near_bits(around.load_le64(head_size - 4))
-    | (hash(around.load_le32(far_tail) +% u32(far_tail)) & far_tail_bits)
+    | (hash((bytes & 255) ^ marks) & far_byte_bits)
+    | ((hash((bytes & 65535) ^ (marks << 8)) >> 4) & far_pair_bits)
+    | ((hash(bytes ^ marks) >> 7) & far_tail_bits)
     | ((hash(around.load_le32(1)) >> 10) & far_head_bits)
 }
 
@@ -48,7 +52,9 @@ inline fn near_bits(bytes: u64) -> u64 {
     | (((bytes >> 48) & 15) << 32)
 }
 
-const far_tail_bits = u64(1023) << 22
+const far_byte_bits = u64(15) << 28
+const far_pair_bits = u64(7) << 25
+const far_tail_bits = u64(7) << 22
 const far_head_bits = u64(15) << 18
 
 inline fn far_tail_at(around: [u8]) -> Int {
@@ -154,6 +160,9 @@ fn pattern_at(phrase: [u8], split: Size) -> Pattern {
   near = (~u64(0) <<% (8 * max(4 - head, 0))) & (~u64(0) >> (8 * max(4 - tail, 0)))
   var known = near_bits(near)
   if head >= head_size - 1 { known |= far_head_bits }
-  if far_tail_at(around) + 4 <= head_size + tail { known |= far_tail_bits }
+  far_size = head_size + tail - far_tail_at(around)
+  if far_size >= 1 { known |= far_byte_bits }
+  if far_size >= 2 { known |= far_pair_bits }
+  if far_size >= 4 { known |= far_tail_bits }
   Pattern { known, bits: signature(around) & known }
 }
