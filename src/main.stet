@@ -201,9 +201,14 @@ fn print_trees(
     }),
     (edit totals, take part) => {
       totals.add(part.0)
-      Stdout.write(part.1)
+      print_part(part.1)
     },
   )
+}
+
+// Prints for whichever core's turn it is. It fails as soon as any output has been lost.
+fn print_part(bytes: [u8]) {
+  io.with_stdout(print => for block in bytes.chunks(show_part_size) { print(block) })
 }
 
 // Cores that read through one handle slow each other down. They only share it if the archive can't
@@ -265,7 +270,7 @@ fn print_text(
       var reader = own.text_reader(show_cached_pages)
       reader.bytes(at, min(at + show_part_size, end))
     }),
-    (_, take bytes) => Stdout.write(bytes),
+    (_, take bytes) => print_part(bytes),
   )
 }
 

@@ -52,6 +52,13 @@ club = list(club_mail.messages(20_000))
 check(club, 16, [b"zzz", b"Club", *excerpts(club, [6, 8, 9, 12, 20, 30, 40, 60, 200, 2000] * 2)])
 assert os.path.getsize("archive") < 0.85 * os.path.getsize("mail")
 
+# Output that the cores take turns to print can be lost too, and there may be any amount of it.
+run("build", "mail", "mail", "-o", "archive")
+for command in [["show", "archive"], ["search", "archive", " "]]:
+    with open("/dev/full", "wb") as full:
+        done = subprocess.run([os.environ["PROGRAM"], *command], stdout=full, stderr=subprocess.PIPE)
+    assert (done.returncode, done.stderr) == (2, b"quotes: standard output: the disk is full\n")
+
 for depth in [0, 1, 2, 255]:
     check(club[:1500], depth, excerpts(club[:1500], [3, 8, 9, 17, 40, 500]))
 

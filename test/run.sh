@@ -36,12 +36,23 @@ expect_exit 1 "$PROGRAM" search club absent
 cat mbox | expect_exit 0 "$PROGRAM" build - -o piped
 cmp club piped
 
-# An archive that the first release wrote still reads, so the format hasn't changed by accident.
+# Archives that earlier releases wrote still read, so no format has changed by accident.
 here=$(dirname "$0")
-expect_exit 0 "$PROGRAM" show "$here/club.format1"
-cmp "$here/../examples/club.mbox" out
-expect_exit 0 "$PROGRAM" search "$here/club.format1" 'tape drive'
-expect_text out '5 occurrences: 2 originals and 3 repeats'
+for archive in "$here/club.format1" "$here/club.format2"; do
+  expect_exit 0 "$PROGRAM" show "$archive"
+  cmp "$here/../examples/club.mbox" out
+  expect_exit 0 "$PROGRAM" search "$archive" 'tape drive'
+  expect_text out '5 occurrences: 2 originals and 3 repeats'
+  expect_exit 0 "$PROGRAM" search "$archive" '> Bad news: the tape'
+  expect_text out '2 occurrences: 1 original and 1 repeat'
+done
+
+# Either kind is replaced by a build, and refused as mail.
+cat "$here/club.format1" > old
+expect_exit 2 "$PROGRAM" build old -o other
+expect_text err 'is an archive'
+expect_exit 0 "$PROGRAM" build mbox -o old
+cmp club old
 
 expect_exit 2 "$PROGRAM" show missing
 expect_text err 'no such file or folder'
