@@ -69,9 +69,9 @@ fn finish<E>(
   max_depth: Depth,
   write: nonblocking fn([u8]) fails E,
 ) -> Built {
-  // The file isn't finished until its references have passed the proved check.
-  claim before Draft.end_file(_, _, _) {
-    pieces.are_sound(mail.text, chains.references, _, max_depth) returned true
+  // A build only succeeds if its references pass the proved check.
+  claim if succeeds {
+    pieces.are_sound(mail.text, chains.references, chains.evidence(), max_depth)
   }
 
   (references, page_starts, span) =

@@ -34,7 +34,7 @@ pub fn are_sound(
   max_depth: Depth,
 ) -> Bool {
   // Following the references from any byte leads to an equal byte, within the chosen depth.
-  tested claim if result {
+  claim if result {
     every at in 0..text.size {
       0 <= origin(references, at) <= at
         and text[origin(references, at)] == text[at]
@@ -43,7 +43,7 @@ pub fn are_sound(
   }
 
   // The references are in order, don't overlap, and each repeats text that ends before it starts.
-  tested claim if result {
+  claim if result {
     every i, reference in references {
       reference.size > 0
         and reference.source + reference.size <= reference.start
@@ -61,12 +61,25 @@ pub fn are_sound(
     are_true(text, references, evidence, max_depth, first, min(first + batch_size, references.size))
   })
 
-  verdicts.all(verdict => verdict)
+  if not verdicts.all(verdict => verdict) { return false }
+  prove every i in 0..references.size { is_true(text, references, evidence, max_depth, i) } by {
+    prove verdicts[i / batch_size]
+  }
+
+  proof all_lead_back(text, references, evidence, max_depth, text.size)
+  true
 }
 
 fn are_in_order(references: [Reference], text_size: Size) -> Bool {
+  claim if result {
+    is_ordered(references) and every reference in references { reference.end() <= text_size }
+  }
+
   var done = 0
-  for reference in references {
+  for i, reference in references {
+    invariant is_ordered(references[..i])
+    invariant every earlier in references[..i] { earlier.end() <= done }
+
     if reference.size == 0 or reference.start < done or reference.source_end() > reference.start {
       return false
     }
@@ -77,8 +90,6 @@ fn are_in_order(references: [Reference], text_size: Size) -> Bool {
   done <= text_size
 }
 
-// Whether the references from `first` to `end` repeat their sources, and keep to their ceilings if
-// the earlier ones do.
 fn are_true(
   text: [u8],
   references: [Reference],
@@ -87,7 +98,15 @@ fn are_true(
   first: Size,
   end: Size,
 ) -> Bool {
+  claim if result and is_ordered(references) {
+    every i in first..end { is_true(text, references, evidence, max_depth, i) }
+  }
+
   for i in first..end {
+    invariant if is_ordered(references) {
+      every k in first..i { is_true(text, references, evidence, max_depth, k) }
+    }
+
     prefetch_after(text, references, evidence, i)
     Reference { start, source, size } = references[i]
     ceiling = evidence.ceilings[i]
@@ -110,8 +129,8 @@ inline fn prefetch_after(text: [u8], references: [Reference], evidence: Evidence
   evidence.ceilings.prefetch(index)
 }
 
-// Whether no byte from `start` to `end` is deeper than `limit`, if the ceilings before `end` hold.
-// Only the references whose ceilings are too high to settle that are followed.
+// Whether no byte from `start` to `end` is deeper than `limit`. Only the references whose ceilings
+// are too high to settle that are followed.
 fn is_within(
   references: [Reference],
   evidence: Evidence,
@@ -119,9 +138,23 @@ fn is_within(
   end: Size,
   limit: Depth,
 ) -> Bool {
+  claim if result and is_ordered(references) and ceilings_hold(references, evidence, end) {
+    every at in start..end { hops(references, at) <= limit }
+  }
+
+  spec trusted = is_ordered(references) and ceilings_hold(references, evidence, end)
+  proof steps(references)
   first = evidence.cells.get(start / cell_size) else return false
   if first > references.size or (first > 0 and references[first - 1].end() > start) { return false }
   for i in first..references.size {
+    invariant if trusted {
+      every k in 0..i {
+        every at in start..end {
+          if covers(references[k], at) { hops(references, at) <= limit }
+        }
+      }
+    }
+
     reference = references[i]
     if reference.start >= end { break }
     if reference.end() <= start or evidence.ceilings[i] <= limit { continue }
@@ -155,5 +188,105 @@ spec fn hops(references: [Reference], at: Int) -> Int {
     1 + hops(earlier, at - last.start + last.source)
   } else {
     hops(earlier, at)
+  }
+}
+
+// The references don't overlap, and each repeats text that ends before it starts.
+spec fn is_ordered(references: [Reference]) -> Bool {
+  every i, reference in references {
+    reference.size > 0
+      and reference.source + reference.size <= reference.start
+      and every k in 0..i { references[k].start + references[k].size <= reference.start }
+  }
+}
+
+// No byte before `end` is deeper than the ceiling of the reference that covers it.
+spec fn ceilings_hold(references: [Reference], evidence: Evidence, end: Int) -> Bool {
+  every i, reference in references {
+    every at in 0..end {
+      if covers(reference, at) { hops(references, at) <= (evidence.ceilings.get(i) else 0) }
+    }
+  }
+}
+
+// Reference `i` repeats its source, and keeps to its ceiling if the bytes before it keep to theirs.
+spec fn is_true(
+  text: [u8],
+  references: [Reference],
+  evidence: Evidence,
+  max_depth: Depth,
+  i: Int,
+) -> Bool {
+  Reference { start, source, size } = references.get(i) else return false
+  ceiling = evidence.ceilings.get(i) else return false
+  max(start, source) + size <= text.size
+    and text[start..start + size] == text[source..source + size]
+    and ceiling <= max_depth
+    and if ceilings_hold(references, evidence, source + size) {
+      every at in source..source + size { hops(references, at) < ceiling }
+    }
+}
+
+// With the references in order, a chain can be followed one step at a time through the whole list.
+proof fn steps(references: [Reference]) {
+  claim every at: Int {
+    if every reference in references { not covers(reference, at) } {
+      origin(references, at) == at and hops(references, at) == 0
+    }
+  } by {
+    stays(references, at)
+  }
+
+  claim every i, reference in references {
+    every at: Int {
+      if is_ordered(references) and covers(reference, at) {
+        origin(references, at) == origin(references, at - reference.start + reference.source)
+          and hops(references, at) == 1 + hops(references, at - reference.start + reference.source)
+      }
+    }
+  } by {
+    moves(references, i, at)
+  }
+}
+
+proof fn stays(references: [Reference], at: Int) {
+  claim if every reference in references { not covers(reference, at) } {
+    origin(references, at) == at and hops(references, at) == 0
+  }
+
+  if references.size > 0 { stays(references[..references.size - 1], at) }
+}
+
+proof fn moves(references: [Reference], i: Int, at: Int) {
+  claim if is_ordered(references)
+      and references.get(i) is some(reference)
+      and covers(reference, at) {
+    origin(references, at) == origin(references, at - reference.start + reference.source)
+      and hops(references, at) == 1 + hops(references, at - reference.start + reference.source)
+  }
+
+  if references.size > 0 { moves(references[..references.size - 1], i, at) }
+}
+
+// Each reference was checked on the assumption that the bytes before it are sound. So they all are.
+proof fn all_lead_back(
+  text: [u8],
+  references: [Reference],
+  evidence: Evidence,
+  max_depth: Depth,
+  end: Int,
+) {
+  require is_ordered(references), 0 <= end <= text.size
+  require every i in 0..references.size { is_true(text, references, evidence, max_depth, i) }
+  claim ceilings_hold(references, evidence, end)
+  claim every at in 0..end {
+    0 <= origin(references, at) <= at
+      and text[origin(references, at)] == text[at]
+      and hops(references, at) <= max_depth
+  }
+
+  if end > 0 {
+    all_lead_back(text, references, evidence, max_depth, end - 1)
+    steps(references)
   }
 }
