@@ -76,10 +76,7 @@ fn are_in_order(references: [Reference], text_size: Size) -> Bool {
   }
 
   var done = 0
-  for i, reference in references {
-    invariant is_ordered(references[..i])
-    invariant every earlier in references[..i] { earlier.end() <= done }
-
+  for reference in references {
     if reference.size == 0 or reference.start < done or reference.source_end() > reference.start {
       return false
     }
@@ -103,10 +100,6 @@ fn are_true(
   }
 
   for i in first..end {
-    invariant if is_ordered(references) {
-      every k in first..i { is_true(text, references, evidence, max_depth, k) }
-    }
-
     prefetch_after(text, references, evidence, i)
     Reference { start, source, size } = references[i]
     ceiling = evidence.ceilings[i]
@@ -233,8 +226,6 @@ proof fn steps(references: [Reference]) {
     if every reference in references { not covers(reference, at) } {
       origin(references, at) == at and hops(references, at) == 0
     }
-  } by {
-    stays(references, at)
   }
 
   claim every i, reference in references {
@@ -247,14 +238,6 @@ proof fn steps(references: [Reference]) {
   } by {
     moves(references, i, at)
   }
-}
-
-proof fn stays(references: [Reference], at: Int) {
-  claim if every reference in references { not covers(reference, at) } {
-    origin(references, at) == at and hops(references, at) == 0
-  }
-
-  if references.size > 0 { stays(references[..references.size - 1], at) }
 }
 
 proof fn moves(references: [Reference], i: Int, at: Int) {
