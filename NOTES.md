@@ -2,8 +2,8 @@
 
 ## Open questions about the spec
 - **How is a phrase found inside fresh text, if only the places where pieces meet are indexed?**
-  Fresh text is cut into pieces of at most 8 bytes, so a longer phrase always crosses such a place,
-  or lies inside a reference. For a phrase of 8 bytes or fewer, the fresh text is scanned as well.
+  Fresh text is cut into pieces of at most 4 bytes, so a phrase of that size or more always touches
+  such a place, or lies inside a reference. For a shorter one, the fresh text is scanned as well.
 - **Must text be stored afresh at the depth limit, if a shallower source has it too?** We take it
   that it needn't be. The builder refers to the shallower source, which keeps the quotation in its
   original's tree, and stores afresh whatever it finds no such source for.
@@ -17,9 +17,11 @@
 3. Each repeat is shown under the earlier occurrence that it's stored as a copy of.
 4. Any message reads back byte for byte.
 5. No byte is more references away from fresh text than the depth that I chose.
-6. The archive grows with the fresh text and the number of references, and not with their length.
+6. The archive grows with the fresh text and the number of references and messages, and not with
+   the references' length.
 7. A damaged archive is refused and never misread, and a build never harms my mail or leaves half
    an archive.
+8. An archive that an earlier release wrote still opens, and gives the same answers.
 
 ## Other rules
 - "Earlier" means earlier in the files as they were given. Dates aren't used for the order.
@@ -35,6 +37,7 @@
 - Originals are printed in the order of the text, and so are the repeats under each occurrence.
 - A search shows up to 60 bytes on each side of an original, and 80 of a header's field. Control
   characters and bytes that aren't UTF-8 are replaced there, but never by `show`.
+- The same mail and depth always give the same archive, on any number of cores.
 - A build replaces only an archive or an empty file, and refuses an archive as its input. To add
   mail, build again.
 - Damage is only noticed in the pages that a command reads, so it may print some correct output

@@ -4,6 +4,9 @@
 // position that isn't covered yet is looked up among them, and a hit is extended both ways. The
 // sample at a line's start is what makes "> > text" a copy of "> text", and not of "text".
 //
+// A reference and its source each lie within one message. So if a phrase runs from one message into
+// the next, it has no copies, and a search can drop it.
+//
 // Each choice depends on the ones before it, so one core makes them all, a round of text at a time.
 // Meanwhile the others look up the next round's windows in the table of old samples. The parser
 // itself only searches the recent samples, which weren't in that table yet. The references are
@@ -65,8 +68,7 @@ pub fn Parser.new(mail: Mail, max_depth: Depth, part_size: Size = usual_part_siz
   parser
 }
 
-// A reference and its source each lie within one message. So if a phrase runs from one message into
-// the next, it has no copies, and a search can drop it.
+// Parses all of the mail at once.
 pub fn parse(mail: Mail, max_depth: Depth) -> Chains {
   var parser = Parser.new(mail, max_depth)
   parser.parse_past(mail, mail.text.size)
