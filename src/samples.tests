@@ -146,3 +146,31 @@ pub fn positions_of(text: [u8], phrase: [u8]) -> List<Size> {
 
   found
 }
+
+// Hundreds of short messages. Each quotes lines from just before it or from long ago, so that trees
+// are wide and deep, and reach over stretches of messages that have none of their branches.
+pub fn busy_mail(seed: u16) -> Mail {
+  var rng = random.new(u64(seed)), mail = Mail.new(), lines = List<Text>()
+  words = "tape drive eats every third backup on fire again".words().list()
+  rarity = 1 + rng.below(12)
+  for _ in 0..130 + rng.below(300) {
+    var message = ""
+    while rng.below(rarity + 1) == 0 {
+      line = if lines.is_empty() or rng.below(6) == 0 {
+        List.filled_by(6, _ => words[rng.below(words.size)]).join(" ") + "\n"
+      } else {
+        choices = if rng.below(2) == 0 { lines.first_items(2) } else { lines.last_items(4) }
+        ["> ", ">", ""][rng.below(3)] + choices[rng.below(choices.size)]
+      }
+
+      message.add(line)
+      lines.push(line)
+    }
+
+    mail.add_message(
+      if message.is_empty() { "ta" } else if rng.below(9) == 0 { "pe{message}" } else { message }
+    )
+  }
+
+  mail
+}
