@@ -32,6 +32,38 @@ test "the archive grows with the fresh text, and hardly at all with its repeats"
   expect archive_file(mail, 4).size - once < 20 * 20 + 1000
 }
 
+// Threads in which each reply quotes all of the last message, with a new mark on each line.
+fn quoted_mail(reply_count: Size, line_size: Size) -> Mail {
+  var mail = Mail.new()
+  for thread in 0..8 {
+    lines = List.filled_by(25, i => noise(line_size, u64(25 * thread + i)).replace("\n", " "))
+    for depth in 0..=reply_count {
+      mail.add_message(lines.flat_map(line => concat(["> ".repeat(depth), line, "\n"])))
+    }
+  }
+
+  mail
+}
+
+fn built_from(mail: Mail) -> Built {
+  build(mail, 16, Division {}, _ => {})
+}
+
+// README.md gives this figure and the next.
+test "a fresh byte takes about 2.1 bytes" {
+  var mail = Mail.new()
+  mail.add_message(noise(200_000, 1))
+  expect built_from(mail).file_size <= 424_000
+}
+
+test "a line that's quoted takes one reference of about 25 bytes, however long it is" {
+  line_size = each(40, 72, 1000)
+  (written, quoted) = (built_from(quoted_mail(0, line_size)), built_from(quoted_mail(8, line_size)))
+  (line_count, marks) = (8 * 8 * 25, quoted.fresh_size - written.fresh_size)
+  expect quoted.reference_count <= line_count and marks <= 2 * line_count
+  expect quoted.file_size - written.file_size <= 25 * line_count + marks * 21 / 10
+}
+
 fn open(take file: List<u8>) -> Archive { Archive.open(Pages.in_memory(file)) }
 
 test "a file that's cut short is refused, even between pages" {

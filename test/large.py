@@ -10,6 +10,7 @@ sys.dont_write_bytecode = True
 import club_mail
 
 PLACE = re.compile(r"^([│├└─ ]*)message (\d+), byte (\d+)", re.MULTILINE)
+LABEL = re.compile(rb"From: (.*) <.*\n.*\nDate: ..., (.{11}).*\nSubject: (.*)")
 
 
 def run(*arguments, exit_code=0):
@@ -30,7 +31,7 @@ def check(messages, depth, phrases):
     mail = b"".join(messages)
     with open("mail", "wb") as file:
         file.write(mail)
-    run("build", "mail", "-o", "archive", "--depth", str(depth))
+    summary = run("build", "mail", "-o", "archive", "--depth", str(depth))
     assert run("show", "archive") == mail
     for phrase in phrases:
         expected = list(plain_search(messages, phrase))
@@ -38,6 +39,7 @@ def check(messages, depth, phrases):
         lines = PLACE.findall(output.decode())
         assert sorted((int(number), int(at)) for _, number, at in lines) == expected, phrase
         assert all(len(indent) <= 3 * depth for indent, _, _ in lines), phrase
+    return [int(number.replace(b",", b"")) for number in re.findall(rb"\d[\d,]*", summary)]
 
 
 def excerpts(messages, sizes):
@@ -49,8 +51,17 @@ def excerpts(messages, sizes):
 
 rng = random.Random(2)
 club = list(club_mail.messages(20_000))
-check(club, 16, [b"zzz", b"Club", *excerpts(club, [6, 8, 9, 12, 20, 30, 40, 60, 200, 2000] * 2)])
-assert os.path.getsize("archive") < 0.85 * os.path.getsize("mail")
+phrases = [b"zzz", b"Club", *excerpts(club, [6, 8, 9, 12, 20, 30, 40, 60, 200, 2000] * 2)]
+_, _, fresh, references, _, size = check(club, 16, phrases)
+assert size == os.path.getsize("archive") < 0.85 * os.path.getsize("mail")
+
+# The costs that README.md gives. They can't be met by storing quotations afresh, or in many pieces.
+labels = sum(len(b"".join(LABEL.search(message).groups())) for message in club)
+assert size <= 2.1 * fresh + 25 * references + labels, (size, fresh, references, labels)
+lines = [line for message in club for line in message.splitlines(keepends=True)]
+quoted = [line for line in lines if line.startswith(b"> ")]
+written = sum(map(len, lines)) - sum(map(len, quoted))
+assert fresh <= written and references <= len(quoted), (fresh, references)
 
 # Output that the cores take turns to print can be lost too, and there may be any amount of it.
 run("build", "mail", "mail", "-o", "archive")
