@@ -133,3 +133,24 @@ test "two commands at once act as if one ran after the other" (
 ) with scenarios {
   with_tool(() => check_concurrent(first.arguments, second.arguments))
 }
+
+const quoted = "this is about the old tape drive"
+
+// In each line, "drive:" runs from a reference into fresh text. The archive's layout is the same
+// for any name of three letters, so its checksums wouldn't tell one from another.
+fn mail_with_many_joints(name: Str) -> Text {
+  lines = List.filled_by(min_shared_work, i => "{quoted}:{i}\n")
+  "From: {name}\n\n{lines.join("")}"
+}
+
+test "a search on all cores keeps to the archive that it opened, if a build replaces it"
+    with scenarios {
+  scenarios.run(main, autostart: false, () => {
+    write_file("first", "{quoted}.")
+    for name in ["Ann", "Bob"] { write_file(name, mail_with_many_joints(name)) }
+    expect run_command("build first Ann -o club --depth 1").exit_code == 0
+    archive = Archive.open(Pages.in_memory(read_file_bytes("club") else panic("it was just built")))
+    expect Plan.new(archive, copy "drive:".bytes).work() >= min_shared_work
+    check_concurrent("search club drive:", "build first Bob -o club --depth 1")
+  })
+}
