@@ -128,7 +128,7 @@ test "so it is where trees reach across hundreds of messages" (seed: u16, depth:
 }
 
 test "so it is in a club's mail" {
-  expect_trees(club_mail(30), each(1, 16), phrases_of(["é", "Ann", "drive eats", "\n> > the"]))
+  expect_trees(club_mail(30), each(1, 16), phrases_of(["é", "Ann", "keeps the", "\n> > the"]))
 }
 
 test "so it is for a line that every message repeats" {
@@ -151,4 +151,12 @@ test "a long stretch of joints is searched in chunks, which lose nothing between
   count = size - phrase_size + 1
   expect search_in_parts(archive, List.filled(phrase_size, 'a'), false, false).1
     == Totals { originals: count, occurrences: count }
+}
+
+test "a tree that's deeper than the archive says is refused" {
+  line = "the tape drive eats every third backup\n"
+  archive = archive_of(mail_of([line, "> {line}", "> > {line}"]), 2)
+  var copies = archive.copy_reader(), forest = Forest.new(4, 1, true)
+  forest.add_original(edit copies, Place { message: 0, offset: 4 }, (_, _, _) => {})
+  expect forest.finish(edit copies) fails Unreadable.damaged
 }

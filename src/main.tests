@@ -3,7 +3,8 @@ import server/scenarios {
   CommandResult, check_all_or_nothing, check_concurrent, read_file, read_file_bytes, run_command,
   write_file,
 }
-import ./samples { thread }
+import ./format1/writer
+import ./samples { archive_file, club_mail, thread, tiny_division }
 
 // Runs a test's commands on a machine that has the thread in `mbox`, and its archive in `club`.
 fn with_tool(scene: fn()) {
@@ -114,6 +115,43 @@ test "a file that isn't a whole archive is refused" with scenarios {
     file[300] ^= 1
     write_file("flipped", file)
     expect run_command("show flipped") == refusal("flipped: the archive is damaged")
+  })
+}
+
+test "damage to any page stops a command that reads it, and never changes an answer"
+    with scenarios {
+  mail = club_mail(24)
+  file = if each(true, false) {
+    archive_file(mail, 16, tiny_division)
+  } else {
+    writer.file_of(mail, 16)
+  }
+
+  command = each(
+    "show club",
+    "show club 20",
+    "search club é",
+    "search club 'keeps the'",
+    "search club '> > ' -c",
+  )
+  scenarios.run(main, autostart: false, () => {
+    write_file("club", file)
+    right = run_command(command)
+    expect right.exit_code == 0
+    var refusals = 0
+    for at in pages.signature.size..file.size by 509 {
+      var damaged = copy file
+      damaged[at] ^= u8(1) << (at % 8)
+      write_file("club", damaged)
+      answer = run_command(command)
+      if answer == right { continue }
+      expect answer
+        == CommandResult { ..refusal("club: the archive is damaged"), stdout: answer.stdout }
+      expect right.stdout.starts_with(answer.stdout)
+      refusals += 1
+    }
+
+    expect refusals > 0
   })
 }
 
