@@ -1,0 +1,37 @@
+#!/usr/bin/env python3
+"""Reads archives that earlier releases wrote, with enough pages and joints to use all of each index.
+
+forty.format1 and forty.format2 hold the 40 messages of `club_mail.py 40`, at a depth of 3. Never
+write them again with a later release.
+"""
+import hashlib
+import os
+import re
+import subprocess
+
+HERE = os.path.dirname(os.path.abspath(__file__))
+
+
+def run(*arguments):
+    return subprocess.run([os.environ["PROGRAM"], *arguments], stdout=subprocess.PIPE,
+                          check=True).stdout
+
+
+for name in ["forty.format1", "forty.format2"]:
+    archive = os.path.join(HERE, name)
+    mail = run("show", archive)
+    assert hashlib.sha1(mail).hexdigest() == "6bff954e8a4a30db34d4e683516cd17c107a0640", name
+    messages = [run("show", archive, str(number)) for number in range(1, 41)]
+    assert b"".join(messages) == mail, name
+
+    # Some of the phrases are within a line, and the others run over the marks that start one.
+    phrases = [mail[at:at + 2 + at % 29] for at in range(0, len(mail), 701)]
+    marks = [found.start() for found in re.finditer(b"\n>", mail)][::7]
+    phrases += [mail[at - 1 - at % 9:at + 1 + at % 23] for at in marks]
+    answers = hashlib.sha1()
+    for phrase in phrases:
+        if any(phrase in message for message in messages):
+            answers.update(run("search", archive, "--", phrase))
+
+    # This is what each of those releases printed.
+    assert answers.hexdigest() == "301b175ca53d2fa373cb8e70fa0d51a74f413f45", name
