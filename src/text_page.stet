@@ -12,7 +12,8 @@
 // starts and ends with a newline. Those save following it just to find that an excerpt's line ends
 // there. The codes are kept apart so that finding one doesn't wait for the step before it.
 import ./mail { Mail }
-import ./numbers { Width, load, position_width, spare_size, store }
+import ./numbers { Width, load, position_limit, position_width, spare_size, store }
+import ./page_format { Page, as_stored, lay_out, number_in, numbers_in, page_in, references_in }
 import ./pages { page_size }
 import ./pieces { Reference }
 import ./unreadable { Unreadable }
@@ -36,11 +37,32 @@ inline fn distance_bits(distance: Size) -> Int {
 
 // Appends the pages for the messages from `first` up to `end`, which have these references.
 pub fn write(edit out: List<u8>, mail: Mail, first: Size, end: Size, references: [Reference]) {
+  require first <= end, mail.bounds[first] <= mail.text.size < position_limit
+  claim (old out).is_prefix_of(out)
+  claim lay_out(out[old out.size..], mail, mail.bounds[first], mail.bounds[end])
+  claim references_in(out[old out.size..]) == as_stored(references)
+
+  // The pages grow with the fresh text and the number of steps, and not with the references' size.
+  claim (out.size - old out.size - page_size) * 986
+    <= page_size * budget(mail.bounds[end] - mail.bounds[first], references, end - first)
+
   var draft = Draft {}, at = mail.bounds[first], next = 0
+  spec (before, start) = (out, at)
   draft.begin(at, first, at)
   for message in first..end {
+    invariant draft.is_at(at, message, 0) and at == mail.bounds[message]
+
     message_end = mail.bounds[message + 1]
     loop {
+      invariant draft.follows(out[before.size..], mail, start, references[..next])
+      invariant draft.is_at(at, message, 0)
+      invariant draft.is_within_budget(
+        out.size - before.size,
+        at - start,
+        references[..next],
+        message - first,
+      )
+
       if references.get(next + prefetch_distance) is some(ahead) {
         mail.text.prefetch(ahead.start)
         mail.text.prefetch(ahead.end())
@@ -49,29 +71,60 @@ pub fn write(edit out: List<u8>, mail: Mail, first: Size, end: Size, references:
       has_reference = next < references.size and references[next].start < message_end
       run_end = if has_reference { references[next].start } else { message_end }
       while run_end - at + max_step_size > draft.room() {
+        invariant draft.follows(out[before.size..], mail, start, references[..next])
+        invariant draft.is_at(at, message, 0)
+        invariant draft.is_within_budget(
+          out.size - before.size,
+          at - start,
+          references[..next],
+          message - first,
+        )
+
         part = min(run_end - at, draft.room())
-        draft.add_fresh(mail.text[at..at + part])
+        draft.add_fresh(mail, at, at + part)
         at += part
+        spec done = out[before.size..]
         draft.finish(edit out)
+        prove out[before.size..][..done.size] == done
+        prove out[before.size..][done.size..] == out[out.size - page_size..]
         draft.begin(at, message, mail.bounds[message])
       }
 
-      draft.add_fresh(mail.text[at..run_end])
+      draft.add_fresh(mail, at, run_end)
       if not has_reference {
-        draft.add_step(run_end - at, 0, 0, 0)
+        draft.add_step(proof_only(mail), run_end - at, 0, 0, 0)
         at = run_end
         break
       }
 
       reference = references[next]
+      if reference.size == 0 or reference.end() > message_end {
+        panic("a reference is empty, or runs into the next message")
+      }
+
       newlines = Int(mail.text[reference.start] == '\n') * starts_with_newline
         + Int(mail.text[reference.end() - 1] == '\n') * ends_with_newline
-      draft.add_step(run_end - at, reference.size, reference.start - reference.source, newlines)
+      draft.add_step(
+        proof_only(mail),
+        run_end - at,
+        reference.size,
+        reference.start - reference.source,
+        newlines,
+      )
+      prove references[..next + 1] == references[..next] + [reference]
       (at, next) = (reference.end(), next + 1)
     }
   }
 
+  if next < references.size { panic("a reference is past the last message") }
   draft.finish(edit out)
+}
+
+// A byte for each that's fresh, and 15 for each reference and each message.
+spec fn budget(text_size: Int, references: [Reference], message_count: Int) -> Int {
+  text_size
+    - references.sum(reference => Int(reference.size))
+    + 15 * (references.size + message_count)
 }
 
 type Draft {
@@ -83,34 +136,176 @@ type Draft {
   fresh_size: Size = 0,
 }
 
+spec fn Draft.fits(self) -> Bool {
+  header_size <= @front_size and @front_size + @numbers_size + @fresh_size <= page_size
+}
+
+// What the page would say if it were finished now.
+spec fn Draft.page(self) -> Page {
+  require @fits()
+
+  Page {
+    start: number_in(@front, 0, 6),
+    message: number_in(@front, 6, 6),
+    message_start: number_in(@front, 12, 6),
+    codes: @front[header_size..@front_size],
+    numbers: @numbers[..@numbers_size],
+    fresh: @fresh[..@fresh_size],
+  }
+}
+
+// The steps so far end at `at` in this message, and a run of this size follows them.
+spec fn Draft.is_at(self, at: Int, message: Int, run: Int) -> Bool {
+  @fits()
+    and @page().last().at == at
+    and @page().last().message == message
+    and @page().last().numbers_used == @numbers_size
+    and @page().last().fresh_used + run == @fresh_size
+}
+
+// The pages that are done and this one have the mail from `start` on, with these references.
+spec fn Draft.follows(self, done: [u8], mail: Mail, start: Int, references: [Reference]) -> Bool {
+  @fits()
+    and @page().is_true_to(mail)
+    and lay_out(done, mail, start, @page().start)
+    and references_in(done) + @page().references() == as_stored(references)
+}
+
+// Each page that's done has at least 986 bytes of the budget.
+spec fn Draft.is_within_budget(
+  self,
+  done: Int,
+  text_size: Int,
+  references: [Reference],
+  message_count: Int,
+) -> Bool {
+  done * 986 + page_size * (page_size - header_size - @room())
+    <= page_size * budget(text_size, references, message_count)
+}
+
 fn Draft.begin(edit self, start: Size, message: Size, message_start: Size) {
-  (@front_size, @numbers_size, @fresh_size) = (0, 0, 0)
-  for number in [start, message, message_start] {
-    store(edit @front, edit @front_size, number, position_width)
+  claim @fits() and @front_size == header_size
+  claim if max(start, max(message, message_start)) < position_limit {
+    @page() == Page { start, message, message_start, codes: [], numbers: [], fresh: [] }
   }
 
+  (@front_size, @numbers_size, @fresh_size) = (0, 0, 0)
+  store(edit @front, edit @front_size, start, position_width)
+  store(edit @front, edit @front_size, message, position_width)
+  store(edit @front, edit @front_size, message_start, position_width)
   @front_size = header_size
 }
 
 inline fn Draft.room(self) -> Int { page_size - @front_size - @numbers_size - @fresh_size }
 
-inline fn Draft.add_fresh(edit self, bytes: [u8]) {
+inline fn Draft.add_fresh(edit self, mail: Mail, start: Size, end: Size) {
+  proved require @fits() and end - start <= @room()
+  proved require @page().is_true_to(mail) and @page().end() == start
+  proved require @page().last().message + 1 < mail.bounds.size
+    and end <= mail.bounds[@page().last().message + 1]
+  claim start <= end <= mail.text.size
+  claim @fits() and @page().is_true_to(mail) and @page().last() == (old self).page().last()
+  claim @page().start == (old self).page().start and @fresh_size == old @fresh_size + end - start
+  claim @front_size == old @front_size and @numbers_size == old @numbers_size
+
+  bytes = mail.text[start..end]
   @fresh[@fresh_size..@fresh_size + bytes.size].copy_from(bytes)
   @fresh_size += bytes.size
 }
 
-inline fn Draft.add_step(edit self, run: Size, size: Size, distance: Size, newlines: Int) {
+inline fn Draft.add_step(
+  edit self,
+  mail: ProofOnly<Mail>,
+  run: Size,
+  size: Size,
+  distance: Size,
+  newlines: Int,
+) {
+  spec before = (old self).page()
+  spec last = before.last()
+  proved require @fits() and max_step_size <= @room() and @is_at(last.at, last.message, run)
+  proved require before.is_true_to(mail) and last.message + 1 < mail.bounds.size
+  proved require before.end() + size <= min(mail.bounds[last.message + 1], mail.text.size)
+  proved require size > 0 or before.end() == mail.bounds[last.message + 1]
+  proved require size < position_limit
+    and distance < position_limit
+    and newlines is 0 | 64 | 128 | 192
+  claim @fits() and @page().is_true_to(mail) and @page().start == before.start
+  claim @room() >= (old self).room() - max_step_size
+  claim @is_at(last.at + run + size, if size == 0 { last.message + 1 } else { last.message }, 0)
+  claim @page().references()
+    == last.references
+      + if size == 0 {
+        []
+      } else {
+        [page_format.Stored { start: last.at + run, source: last.at + run - distance, size }]
+      }
+
   code = size_bits(run) | (size_bits(size) << 2) | (distance_bits(distance) << 4) | newlines
   @front[@front_size] = u8(code)
   @front_size += 1
   var at = @numbers_size
-  store(edit @numbers, edit at, run, size_width(code))
-  store(edit @numbers, edit at, size, size_width(code >> 2))
-  store(edit @numbers, edit at, distance, distance_width(code >> 4))
+  proof code_has_room(code, run, size, distance, newlines)
+  store_numbers(edit @numbers, edit at, code, run, size, distance)
+  spec added = @numbers[@numbers_size..at]
   @numbers_size = at
+  prove @page()
+    == Page { ..before, codes: before.codes + [u8(code)], numbers: before.numbers + added }
+  proof page_format.adding_step(before, u8(code), added, mail)
+}
+
+// A code's widths are enough for these numbers.
+spec fn has_room(code: Int, run: Int, size: Int, distance: Int) -> Bool {
+  0 <= code < 256
+    and run < 1 << (8 * page_format.run_width(code))
+    and size < 1 << (8 * page_format.size_width(code))
+    and distance < 1 << (8 * page_format.distance_width(code))
+}
+
+proof fn code_has_room(code: Int, run: Size, size: Size, distance: Size, newlines: Int) {
+  require run <= page_size,
+    size < position_limit,
+    distance < position_limit,
+    newlines is 0 | 64 | 128 | 192
+  require code
+    == size_bits(run) | (size_bits(size) << 2) | (distance_bits(distance) << 4) | newlines
+  claim has_room(code, run, size, distance) and page_format.run_width(code) <= 2
+}
+
+proof fn widths_agree(code: Int) {
+  require 0 <= code < 256
+  claim size_width(code) == page_format.run_width(code)
+  claim size_width(code >> 2) == page_format.size_width(code)
+  claim distance_width(code >> 4) == page_format.distance_width(code)
+}
+
+inline fn store_numbers(
+  edit numbers: [u8],
+  edit at: Size,
+  code: Int,
+  run: Size,
+  size: Size,
+  distance: Size,
+) {
+  proved require has_room(code, run, size, distance)
+  claim old at <= at <= numbers.size and numbers[..old at] == (old numbers)[..old at]
+  claim numbers_in(numbers[..at], old at, code)
+    == page_format.Numbers { run, size, distance, width: at - old at }
+
+  proof widths_agree(code)
+  spec start = at
+  store(edit numbers, edit at, run, size_width(code))
+  spec (first, size_at) = (numbers, at)
+  store(edit numbers, edit at, size, size_width(code >> 2))
+  store(edit numbers, edit at, distance, distance_width(code >> 4))
+  prove numbers[..at][start..size_at] == first[start..size_at]
 }
 
 fn Draft.finish(edit self, edit out: List<u8>) {
+  proved require @fits()
+  claim (old out).is_prefix_of(out) and out.size == old out.size + page_size
+  claim page_in(out[old out.size..]) == (old self).page()
+
   @front.store_le16(header_size - 6, u16(@front_size))
   @front.store_le16(header_size - 4, u16(@front_size + @numbers_size))
   @front.store_le16(header_size - 2, u16(page_size - @room()))
