@@ -19,30 +19,59 @@ const write_size = 1 << 19
 // The page's number is the seed, so that a good page in the wrong place is noticed.
 fn checksum(page: Size, bytes: [u8]) -> u32 { crc.crc32c(u32.wrap(page), bytes) }
 
+// Where in the file the byte with this address is.
+pub spec fn offset_of(address: Int) -> Int { 8 + address + 4 * (address / 1024) }
+
+// A file's pages have these bytes from `address` on.
+pub spec fn has_at(file: [u8], address: Int, bytes: [u8]) -> Bool {
+  every i in 0..bytes.size { file.get(offset_of(address + i)) == bytes[i] }
+}
+
 // Turns an archive's contents into its file, and passes that on a block at a time.
 pub type Sealer {
   pub readonly address: Size = 0,  // Where the next byte goes.
   pending: List<u8> = copy signature.bytes,
+  pub readonly added: ProofOnly<List<u8>> = proof_only([]),
+  sent: ProofOnly<List<u8>> = proof_only([]),
+}
+  claim @added.size == @address and @sent.size + @pending.size == offset_of(@address)
+  claim has_at(@sent + @pending, 0, @added)
+
+pub fn Sealer.new() -> Sealer {
+  claim result.added == []
+
+  Sealer {}
 }
 
-pub fn Sealer.new() -> Sealer { Sealer {} }
-
 pub inline fn Sealer.add<E>(edit self, contents: [u8], write: fn([u8]) fails E) {
+  claim if succeeds { @added == old @added + contents }
+
   var done = 0
   while done < contents.size {
     done += @add_to_page(contents[done..])
-    if @pending.size >= write_size + sealed_size {
-      write(@pending[..write_size])
-      @pending.remove_range(0, write_size)
-    }
+    if @pending.size >= write_size + sealed_size { @send(write_size, write) }
   }
+}
+
+// This is the only caller of `write`, so `sent` is the file so far.
+inline fn Sealer.send<E>(edit self, size: Size, write: fn([u8]) fails E) {
+  claim @added == old @added
+  claim if succeeds { @pending.size == old @pending.size - size }
+
+  write(@pending[..size])
+  @sent = proof_only(@sent + @pending[..size])
+  @pending.remove_range(0, size)
 }
 
 // Returns how many of the bytes fitted.
 fn Sealer.add_to_page(edit self, contents: [u8]) -> Size {
+  require not contents.is_empty()
+  claim result <= contents.size and @added == old @added + contents[..result]
+
   part = contents.first_items(page_size - @address % page_size)
   @pending.extend(part)
   @address += part.size
+  @added = proof_only(@added + part)
   if @address % page_size == 0 {
     @pending.put_le32(checksum(@address / page_size - 1, @pending.last_items(page_size)))
   }
@@ -52,16 +81,27 @@ fn Sealer.add_to_page(edit self, contents: [u8]) -> Size {
 
 // Adds zeros, so that a page will end after `more` bytes.
 pub fn Sealer.pad(edit self, more: Size = 0) {
+  claim (old @added).is_prefix_of(@added) and (@address + more) % page_size == 0
+
   var zeros = List.filled((-@address - more).floor_mod(page_size), u8(0))
-  while not zeros.is_empty() { zeros.remove_range(0, @add_to_page(zeros)) }
+  while not zeros.is_empty() {
+    invariant (old @added).is_prefix_of(@added) and (@address + zeros.size + more) % page_size == 0
+
+    zeros.remove_range(0, @add_to_page(zeros))
+  }
 }
 
 // Passes on the rest of the file, and returns the file's size.
 pub inline fn Sealer.finish<E>(edit self, write: fn([u8]) fails E) -> Size {
+  claim if succeeds { @file().size == result and has_at(@file(), 0, old @added) }
+
   @pad()
-  write(@pending)
+  @send(@pending.size, write)
   signature.size + @address / page_size * sealed_size
 }
+
+// All that has been passed to `write`.
+pub spec fn Sealer.file(self) -> [u8] { @sent }
 
 type Medium = file(io.File) | memory(List<u8>)
 
