@@ -7,14 +7,43 @@ import ./copies { Batch, Copies }
 import ./fresh_seams
 import ./joints { JointTable }
 import ./mail { Mail }
-import ./pages { Sealer, page_size }
+import ./page_format { Stored, as_stored, references_in }
+import ./pages { Sealer, has_at, page_size }
 import ./parser { Parser }
 import ./pieces { Depth, Reference }
-import ./stored_text { Segment, StoredText }
+import ./stored_text { Segment, StoredText, are_placed, staying_placed }
 import ./text_page
 
 // What went into an archive.
-pub data Built { file_size: Size, fresh_size: Size, reference_count: Size, seam_count: Size }
+pub data Built {
+  file_size: Size,
+  fresh_size: Size,
+  reference_count: Size,
+  seam_count: Size,
+  parts: ProofOnly<Parts> = proof_only(Parts {}),
+}
+
+// The file that a build wrote, and what's in it.
+pub spec data Parts {
+  file: [u8] = [],
+  contents: [u8] = [],  // The file without its signature and checksums.
+  segments: [Segment] = [],
+  pages: [u8] = [],  // Of text.
+  references: [Reference] = [],
+}
+
+// The file's pages of text have all the mail, as fresh bytes and exactly these references.
+pub spec fn Parts.store(self, mail: Mail) -> Bool {
+  has_at(@file, 0, @contents)
+    and are_placed(@segments, @pages, @contents)
+    and page_format.lay_out(@pages, mail, 0, mail.text.size)
+    and references_in(@pages) == as_stored(@references)
+}
+
+pub spec fn Parts.are_sound(self, mail: Mail, max_depth: Depth) -> Bool {
+  (every reference in @references { pieces.repeats(mail.text, reference) })
+    and every at in 0..mail.text.size { pieces.hops(@references, at) <= max_depth }
+}
 
 // How the work is divided. Tests make these small. Each segment costs every search a few reads.
 pub data Division {
@@ -30,9 +59,20 @@ pub fn build<E>(
   division: Division,
   write: nonblocking fn([u8]) fails E,
 ) -> Built {
+  require mail.bounds[0] == 0, mail.bounds.last() == mail.text.size
+
+  // The file holds the mail. Its references are true, and no chain of them is too long.
+  claim if succeeds {
+    result.parts.store(mail) and result.parts.are_sound(mail, max_depth)
+  }
+
   var parser = Parser.new(mail, max_depth), draft = Draft { division }
-  var first = 0, end = 0, references = List<Reference>(), taken = 0
+  var first = 0, end = 0, references = List<Reference>()
   while end < mail.message_count() {
+    invariant 0 <= first <= end < mail.bounds.size
+      and (first < end or (end == 0 and references == []))
+    invariant as_stored(parser.settled()) == draft.references() + as_stored(references)
+
     next_end = mail.bounds[end + 1..mail.message_count()].partition_point(bound => {
       bound - mail.bounds[end] < division.batch_size
     })
@@ -52,10 +92,7 @@ pub fn build<E>(
     }
 
     (first, end) = (end, next_end)
-    parsed = parser.references()[taken..]
-    references.clear()
-    references.extend(parsed[..parsed.partition_point(r => r.start < mail.bounds[end])])
-    taken += references.size
+    parser.settle(mail.bounds[end], edit references)
   }
 
   if first < end { draft.lay_out(mail, first, end, references) }
@@ -69,6 +106,13 @@ fn finish<E>(
   max_depth: Depth,
   write: nonblocking fn([u8]) fails E,
 ) -> Built {
+  require chains.settled_count == chains.references.size
+  proved require draft.reaches(mail, mail.text.size)
+    and draft.references() == as_stored(chains.settled())
+  claim if succeeds {
+    result.parts.store(mail) and result.parts.are_sound(mail, max_depth)
+  }
+
   // A build only succeeds if its references pass the proved check.
   claim if succeeds {
     pieces.are_sound(mail.text, chains.references, chains.evidence(), max_depth)
@@ -84,6 +128,7 @@ fn finish<E>(
     ),
   )
 
+  spec with_text = draft
   (contents, is_sound) = parallel.both_complete(
     () => draft.write_tables(mail, max_depth, page_starts, tables, batches, write),
     () => pieces.are_sound(mail.text, references, chains.evidence(), max_depth),
@@ -93,11 +138,23 @@ fn finish<E>(
     panic("the parser proposed a reference that's wrong or too deep")
   }
 
+  spec added = draft.sealer.added
+  proof staying_placed(draft.segments, draft.pages, with_text.sealer.added, added)
+  file_size = draft.end_file(contents, write)
   Built {
-    file_size: draft.end_file(contents, write),
+    file_size,
     fresh_size: mail.text.size - references.sum(reference => Int(reference.size)),
     reference_count: references.size,
     seam_count: draft.seam_count,
+    parts: proof_only(
+      Parts {
+        file: draft.sealer.file(),
+        contents: added,
+        segments: contents.text.segments,
+        pages: draft.pages,
+        references,
+      }
+    ),
   }
 }
 
@@ -110,20 +167,57 @@ type Draft {
   segments: List<Segment> = [],
   fresh_tables: List<Size> = [],
   seam_count: Size = 0,
+  pages: ProofOnly<List<u8>> = proof_only([]),  // The pages of text that have been written.
 }
 
+spec fn Draft.is_placed(self) -> Bool {
+  are_placed(@segments, @pages, @sealer.added) and @unwritten.size % page_size == 0
+}
+
+// The pages so far have the mail up to `end`.
+spec fn Draft.reaches(self, mail: Mail, end: Int) -> Bool {
+  @is_placed() and page_format.lay_out(@pages + @unwritten, mail, 0, end)
+}
+
+spec fn Draft.references(self) -> [Stored] { references_in(@pages + @unwritten) }
+
 fn Draft.lay_out(edit self, mail: Mail, first: Size, end: Size, references: [Reference]) {
+  proved require first <= end < mail.bounds.size and @reaches(mail, mail.bounds[first])
+  claim @reaches(mail, mail.bounds[end])
+  claim @references() == (old self).references() + as_stored(references)
+
   start = @unwritten.size
+  spec before = @pages + @unwritten
   text_page.write(edit @unwritten, mail, first, end, references)
+  proof page_format.joining(
+    before,
+    @unwritten[start..],
+    mail,
+    0,
+    mail.bounds[first],
+    mail.bounds[end],
+  )
   for page in @unwritten[start..].chunks(page_size) { @page_starts.push(text_page.start_of(page)) }
 }
 
 // Writes the pages that have been laid out, in segments that are each followed by their seams.
 // Those that don't fill a segment may be kept until there are more.
 fn Draft.write_text<E>(edit self, keeps_last_part: Bool, write: nonblocking fn([u8]) fails E) {
+  proved require @is_placed()
+  claim if succeeds {
+    @is_placed() and @pages + @unwritten == old @pages + old @unwritten
+  }
+
+  claim if succeeds and not keeps_last_part { @unwritten == [] }
+
   size = @division.segment_pages * page_size
   end = if keeps_last_part { @unwritten.size / size * size } else { @unwritten.size }
-  for text in @unwritten[..end].chunks(size) {
+  for start in 0..end by size {
+    invariant start % page_size == 0 and @pages == old @pages + @unwritten[..min(start, end)]
+    invariant are_placed(@segments, @pages, @sealer.added)
+
+    text = @unwritten[start..min(start + size, end)]
+    spec before = self
     @sealer.pad()
     first = if @segments.last() is some(last) { last.first + last.count } else { 0 }
     @segments.push(Segment {
@@ -136,6 +230,10 @@ fn Draft.write_text<E>(edit self, keeps_last_part: Bool, write: nonblocking fn([
     @seam_count += fresh_seams.build(edit @table, text)
     @fresh_tables.push(@sealer.address)
     @sealer.add(@table, write)
+    @pages = proof_only(@pages + text)
+    proof staying_placed(before.segments, before.pages, before.sealer.added, @sealer.added)
+    prove @segments[..before.segments.size] == before.segments
+      and @pages[..before.pages.size] == before.pages
   }
 
   @unwritten.remove_range(0, end)
@@ -166,6 +264,10 @@ fn Draft.write_tables<E>(
   batches: [Batch],
   write: nonblocking fn([u8]) fails E,
 ) -> Contents {
+  claim if succeeds {
+    (old @sealer).added.is_prefix_of(@sealer.added) and result.text.segments == @segments
+  }
+
   var joint_tables = List<JointTable>()
   for part in tables {
     joint_tables.push(JointTable { start: part.start, count: part.most, address: @sealer.address })
@@ -186,6 +288,8 @@ fn Draft.write_tables<E>(
 
 // Until this is done, the file isn't an archive. Returns its size.
 fn Draft.end_file<E>(edit self, contents: Contents, write: nonblocking fn([u8]) fails E) -> Size {
+  claim if succeeds { has_at(@sealer.file(), 0, (old @sealer).added) }
+
   last_bytes = contents.encode(pages_before: @sealer.address / page_size)
   @sealer.pad(last_bytes.size)
   @sealer.add(last_bytes, write)

@@ -10,6 +10,7 @@ const block_size = 1 << 16
 pub type Chains {
   max_depth: Depth,
   pub readonly references: List<Reference> = [],
+  pub readonly settled_count: Size = 0,  // These first references may no longer change.
   ceilings: List<Depth> = [],
   // For each cell of the text, a number of references that all end by the cell's start. There are
   // entries up to the end of the last reference.
@@ -18,13 +19,28 @@ pub type Chains {
   blocks: List<List<u8>>,
   has_bits: List<Bool>,  // The same in brief, so that it stays in a cache.
 }
+  claim @settled_count <= @references.size
 
 pub fn Chains.new(text_size: Size, max_depth: Depth) -> Chains {
+  claim result.settled() == []
+
   count = text_size / block_size + 1
   Chains { max_depth, blocks: List.filled(count, []), has_bits: List.filled(count, false) }
 }
 
 pub fn Chains.evidence(self) -> Evidence { Evidence { ceilings: @ceilings, cells: @cells } }
+
+pub spec fn Chains.settled(self) -> [Reference] { @references[..@settled_count] }
+
+// Settles the references that start before `end`, and makes `batch` those that weren't already.
+pub fn Chains.settle(edit self, end: Size, edit batch: List<Reference>) {
+  claim @settled() == (old self).settled() + batch
+
+  open = @references[@settled_count..]
+  batch.clear()
+  batch.extend(open[..open.partition_point(reference => reference.start < end)])
+  @settled_count += batch.size
+}
 
 // Returns where the last reference ends.
 pub inline fn Chains.covered(self) -> Int {
@@ -33,6 +49,8 @@ pub inline fn Chains.covered(self) -> Int {
 
 // Adds a reference after the others. No byte of its source may be at the limit.
 pub inline fn Chains.push(edit self, reference: Reference) {
+  claim @settled() == (old self).settled()
+
   var deepest = 0, index = @first_past(reference.source)
   while index < @references.size and @references[index].start < reference.source_end() {
     deepest = max(deepest, @ceilings[index])
@@ -55,6 +73,9 @@ pub inline fn Chains.push(edit self, reference: Reference) {
 
 // Cuts the last reference down to `size` bytes, or removes it if that's 0. The rest becomes fresh.
 pub fn Chains.shorten_last(edit self, size: Size) {
+  require @settled_count < @references.size
+  claim @settled() == (old self).settled()
+
   last = @references.pop() else panic("there's a reference to shorten")
   if @ceilings[@references.size] == @max_depth {
     for at in last.start + size..last.end() {

@@ -138,6 +138,8 @@ pub spec fn Page.is_true_to(self, mail: Mail) -> Bool {
 
 // These pages are all true to the mail, and have its text from `start` to `end` with no gap.
 pub spec fn lay_out(pages: [u8], mail: Mail, start: Int, end: Int) -> Bool {
+  claim if result { pages.size % 1024 == 0 }
+
   if pages.size < 1024 { return pages.size == 0 and start == end }
   last = page_in(pages[pages.size - 1024..])
   last.is_true_to(mail)
@@ -174,4 +176,16 @@ pub proof fn adding_step(page: Page, code: u8, numbers: [u8], mail: Mail) {
   claim longer.is_true_to(mail) and longer.last() == page.last().then(step)
 
   appending(page, longer, page.codes.size)
+}
+
+pub proof fn joining(first: [u8], second: [u8], mail: Mail, start: Int, middle: Int, end: Int) {
+  require lay_out(first, mail, start, middle), lay_out(second, mail, middle, end)
+  decreases second.size
+  claim lay_out(first + second, mail, start, end)
+  claim references_in(first + second) == references_in(first) + references_in(second)
+
+  if second.size >= 1024 {
+    spec (rest, last) = (second[..second.size - 1024], second[second.size - 1024..])
+    joining(first, rest, mail, start, middle, page_in(last).start)
+  }
 }

@@ -57,6 +57,8 @@ type Cursor {
 }
 
 pub fn Parser.new(mail: Mail, max_depth: Depth, part_size: Size = usual_part_size) -> Parser {
+  claim result.settled() == []
+
   var parser = Parser {
     part_size,
     windows: Windows.new(mail.text.size),
@@ -77,10 +79,26 @@ pub fn parse(mail: Mail, max_depth: Depth) -> Chains {
 
 pub fn Parser.references(self) -> [Reference] { @cursor.chains.references }
 
-pub fn Parser.into_chains(take self) -> Chains { take @cursor.chains }
+pub spec fn Parser.settled(self) -> [Reference] { @cursor.chains.settled() }
+
+// Makes `batch` the references that start before `end` and haven't been given out. They never
+// change.
+pub fn Parser.settle(edit self, end: Size, edit batch: List<Reference>) {
+  claim @settled() == (old self).settled() + batch
+
+  @cursor.chains.settle(end, edit batch)
+}
+
+pub fn Parser.into_chains(take self) -> Chains {
+  claim result.settled() == (old self).settled()
+
+  take @cursor.chains
+}
 
 // Goes on until the references of each message that ends by `end` are final.
 pub fn Parser.parse_past(edit self, mail: Mail, end: Size) {
+  claim @settled() == (old self).settled()
+
   while @round_start < end {
     (size, next_start) = (@part_size, @round_start + parts_per_round * @part_size)
     is_last = next_start >= mail.text.size
@@ -117,11 +135,15 @@ fn part_at(mail: Mail, start: Size, size: Size) -> Findings {
 }
 
 fn Cursor.parse_round(edit self, mail: Mail, windows: Windows, round: [Findings]) {
+  claim @chains.settled() == (old @chains).settled()
+
   @lookups = 0
   for part in round { @parse_part(mail, windows, part) }
 }
 
 simd fn Cursor.parse_part(edit self, mail: Mail, windows: Windows, part: Findings) {
+  claim @chains.settled() == (old @chains).settled()
+
   text = mail.text[..]
   for hit in part.hits { @chains.prefetch_cell(hit.source) }
   for hit in part.hits { @chains.prefetch_references(hit.source) }
@@ -281,6 +303,8 @@ simd fn Cursor.extend_slowly(self, mail: Mail, at: Size, source: Size) -> Refere
 }
 
 inline fn Cursor.add(edit self, text: [u8], part: Findings, reference: Reference) {
+  claim @chains.settled() == (old @chains).settled()
+
   // Earlier references give way to this one, and become fresh text if too little of them is left.
   while @chains.references.last() is some(last) and last.end() > reference.start {
     kept = reference.start - last.start

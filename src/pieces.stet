@@ -52,6 +52,10 @@ pub fn are_sound(
     }
   }
 
+  claim if result {
+    every reference in references { repeats(text, reference) }
+  }
+
   if evidence.ceilings.size != references.size or not are_in_order(references, text.size) {
     return false
   }
@@ -162,6 +166,12 @@ fn is_within(
   true
 }
 
+pub spec fn repeats(text: [u8], reference: Reference) -> Bool {
+  Reference { start, source, size } = reference
+  source + size <= start <= text.size - size
+    and text[start..start + size] == text[source..source + size]
+}
+
 spec fn covers(reference: Reference, at: Int) -> Bool {
   reference.start <= at < reference.start + reference.size
 }
@@ -174,7 +184,7 @@ spec fn origin(references: [Reference], at: Int) -> Int {
 }
 
 // How many references are followed on the way there.
-spec fn hops(references: [Reference], at: Int) -> Int {
+pub spec fn hops(references: [Reference], at: Int) -> Int {
   last = references.last() else return 0
   earlier = references[..references.size - 1]
   if covers(last, at) {

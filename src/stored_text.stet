@@ -27,6 +27,24 @@ pub fn StoredText.page_count(self) -> Size {
   if @segments.last() is some(last) { last.first + last.count } else { 0 }
 }
 
+// The segments have these pages of text in order, and the archive's contents have the segments.
+pub spec fn are_placed(segments: [Segment], pages: [u8], contents: [u8]) -> Bool {
+  last = segments.last() else return pages.size == 0
+  before = last.first * page_size
+  pages.size == before + last.count * page_size
+    and appears_at(contents, pages[before..], last.place * page_size)
+    and are_placed(segments[..segments.size - 1], pages[..before], contents)
+}
+
+pub proof fn staying_placed(segments: [Segment], pages: [u8], contents: [u8], longer: [u8]) {
+  require are_placed(segments, pages, contents), contents.is_prefix_of(longer)
+  claim are_placed(segments, pages, longer)
+
+  if segments.last() is some(last) {
+    staying_placed(segments[..segments.size - 1], pages[..last.first * page_size], contents, longer)
+  }
+}
+
 // Returns which of the archive's pages a text page is.
 pub fn StoredText.place_of(self, page: Size) -> Size {
   segment = @segment_of(page)
