@@ -107,6 +107,28 @@ type Medium = file(io.File) | memory(List<u8>)
 
 pub type Pages { medium: Medium, pub readonly count: Size }
 
+// Whether the file has these bytes, going by every read of it so far.
+pub spec fn Pages.come_from(self, file: [u8]) -> Bool {
+  match @medium {
+    :file(handle) => io.holds(handle.name, file)
+    :memory(bytes) => bytes == file
+  }
+}
+
+// A page of a file, without its checksum.
+pub spec fn page_of(file: [u8], page: Int) -> [u8] {
+  at = 8 + 1028 * page
+  if page >= 0 and at + 1024 <= file.size { file[at..at + 1024] } else { [] }
+}
+
+// Whether a file has this page, and a checksum that matches it.
+pub spec fn is_intact(file: List<u8>, page: Int) -> Bool {
+  at = 8 + 1028 * page
+  page >= 0
+    and at + 1028 <= file.size
+    and crc.crc32c(u32.wrap(page), file[at..at + 1024]) == file.load_le32(at + 1024)
+}
+
 pub fn starts_with(file: io.File, start: Str) -> Bool {
   file.read_exact(0, start.size) is some(bytes) and bytes[..] == start.bytes
 }
@@ -145,7 +167,19 @@ pub fn Run.new() -> Run { Run {} }
 
 pub fn Run.has(self, page: Size) -> Bool { @first <= page < @end }
 
+pub spec fn Run.agrees_with(self, file: [u8]) -> Bool {
+  size = (@end - @first) * sealed_size
+  0 <= size <= @bytes.size
+    and appears_at(file, @bytes[..size], signature.size + @first * sealed_size)
+}
+
 pub fn Run.fetch(edit self, pages: Pages, first: Size, end: Size) {
+  claim every file: List<u8> {
+    if succeeds and pages.come_from(file) and first < end { @agrees_with(file) }
+  }
+
+  claim if succeeds { @first == first and @end == end }
+
   if not (first <= end <= pages.count) { fail Unreadable.damaged }
   (at, size) = (signature.size + first * sealed_size, (end - first) * sealed_size)
   (@first, @end) = (0, 0)
@@ -161,6 +195,13 @@ pub fn Run.fetch(edit self, pages: Pages, first: Size, end: Size) {
 // Returns a page and some spare bytes after it, or none if it's damaged.
 pub inline fn Run.checked(self, page: Size) -> [u8]? {
   require @has(page)
+  claim every file: List<u8> {
+    if @agrees_with(file) and result is some(bytes) {
+      is_intact(file, page)
+        and bytes.size >= page_size
+        and bytes[..page_size] == page_of(file, page)
+    }
+  }
 
   at = (page - @first) * sealed_size
   bytes = @bytes[at..at + page_size + spare_size]
@@ -192,8 +233,17 @@ pub type Cache {
   pub reads_ahead: Bool = true,  // If not, it doesn't grow either.
 }
 
+// Each slot that's in use has an intact page of the file.
+pub spec fn Cache.agrees_with(self, file: List<u8>) -> Bool {
+  every slot, page in @numbers {
+    page == not_cached
+      or (is_intact(file, page) and appears_at(@bytes, page_of(file, page), slot * page_size))
+  }
+}
+
 pub fn Cache.new(max_slot_count: Size) -> Cache {
   require max_slot_count.is_power_of_two()
+  claim every file: List<u8> { result.agrees_with(file) }
 
   var cache = Cache { slot_count: 0, max_slot_count }
   cache.resize(group_size)
@@ -201,6 +251,8 @@ pub fn Cache.new(max_slot_count: Size) -> Cache {
 }
 
 fn Cache.resize(edit self, slot_count: Size) {
+  claim every page in @numbers { page == not_cached }
+
   (@slot_count, @misses) = (slot_count, 0)
   @numbers = List.filled(slot_count + group_size, not_cached)
   @bytes.grow_to(slot_count * page_size + view_spare_size, 0)
@@ -209,7 +261,21 @@ fn Cache.resize(edit self, slot_count: Size) {
 // Returns the `size` bytes at `at`, and at least 8 spare ones after them.
 pub inline fn Cache.view(edit self, pages: Pages, at: Size, size: Size) -> edit [u8]
     fails Unreadable | io.Error {
+  start = @position_of(pages, at, size)
+  @bytes[start..start + size + view_spare_size]
+}
+
+// Loads those bytes if need be, and returns where they are in the cache.
+inline fn Cache.position_of(edit self, pages: Pages, at: Size, size: Size) -> Size
+    fails Unreadable | io.Error {
   require size <= max_view
+
+  // They're the file's own bytes, from pages whose checksums match.
+  claim every file: List<u8> {
+    if succeeds and pages.come_from(file) and (old self).agrees_with(file) {
+      @agrees_with(file) and are_checked(@bytes, result, file, at, size)
+    }
+  }
 
   (first, last) = (at / page_size, (at + max(size, 1) - 1) / page_size)
   var slot = first & (@slot_count - 1)
@@ -217,8 +283,45 @@ pub inline fn Cache.view(edit self, pages: Pages, at: Size, size: Size) -> edit 
     slot = @load(pages, first, last)
   }
 
-  start = slot * page_size + at % page_size
-  @bytes[start..start + size + view_spare_size]
+  prove every file: List<u8> {
+    if @agrees_with(file) {
+      are_checked(@bytes, slot * page_size + at % page_size, file, at, size)
+    }
+  } by {
+    side_by_side(self, file, slot, at, size)
+  }
+
+  slot * page_size + at % page_size
+}
+
+// From `start` on, these are the file's `size` bytes at address `at`, and their pages are intact.
+pub spec fn are_checked(bytes: [u8], start: Int, file: List<u8>, at: Int, size: Int) -> Bool {
+  every i in 0..size {
+    0 <= start + i < bytes.size
+      and file.get(offset_of(at + i)) == bytes[start + i]
+      and is_intact(file, (at + i) / page_size)
+  }
+}
+
+proof fn side_by_side(cache: Cache, file: List<u8>, slot: Int, at: Size, size: Size) {
+  spec first = at / page_size
+
+  require cache.agrees_with(file)
+  require every page in first..(at + max(size, 1) - 1) / page_size + 1 {
+    cache.numbers.get(slot + page - first) == page
+  }
+
+  claim are_checked(cache.bytes, slot * page_size + at % page_size, file, at, size)
+
+  spec start = slot * page_size + at % page_size
+  prove every i in 0..size {
+    0 <= start + i < cache.bytes.size
+      and file.get(offset_of(at + i)) == cache.bytes[start + i]
+      and is_intact(file, (at + i) / page_size)
+  } by {
+    spec (page, offset) = ((at + i) / page_size, (at + i) % page_size)
+    prove cache.numbers.get(slot + page - first) == page
+  }
 }
 
 pub inline fn Cache.number(edit self, pages: Pages, at: Size, width: Width) -> Size {
@@ -227,6 +330,14 @@ pub inline fn Cache.number(edit self, pages: Pages, at: Size, width: Width) -> S
 
 // Returns the slot of the first page.
 fn Cache.load(edit self, pages: Pages, first: Size, last: Size) -> Size {
+  claim if succeeds {
+    every page in first..last + 1 { @numbers.get(result + page - first) == page }
+  }
+
+  claim every file: List<u8> {
+    if succeeds and pages.come_from(file) and (old self).agrees_with(file) { @agrees_with(file) }
+  }
+
   if last >= pages.count { fail Unreadable.damaged }
   if @misses > misses_per_slot * @slot_count and @slot_count < @max_slot_count {
     @resize(min(@slot_count * 4, @max_slot_count))
@@ -234,7 +345,7 @@ fn Cache.load(edit self, pages: Pages, first: Size, last: Size) -> Size {
 
   slot = first & (@slot_count - 1)
   @bytes.grow_to((slot + last + 1 - first) * page_size + view_spare_size, 0)
-  for page in first..=last {
+  for page in first..last + 1 {
     if @numbers[slot + page - first] == page { continue }
     group = page - page % group_size
     if @reads_ahead and slot + last - first < @slot_count and @is_dense_near(group) {
@@ -260,6 +371,12 @@ fn Cache.is_dense_near(self, group: Size) -> Bool {
 
 // Reads pages into the slots that are `shift` from their numbers. A damaged one is left out.
 fn Cache.copy_in(edit self, pages: Pages, first: Size, end: Size, shift: Int) {
+  claim @numbers.size == old @numbers.size
+  claim every slot, page in @numbers { page == (old @numbers)[slot] or page == slot - shift }
+  claim every file: List<u8> {
+    if succeeds and pages.come_from(file) and (old self).agrees_with(file) { @agrees_with(file) }
+  }
+
   @run.fetch(pages, first, end)
   if @reads_ahead { @misses += end - first }
   for page in first..end {
