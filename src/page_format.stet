@@ -136,6 +136,18 @@ pub spec fn Page.is_true_to(self, mail: Mail) -> Bool {
   }
 }
 
+pub spec fn Stored.repeats_in(self, text: [u8]) -> Bool {
+  0 <= @source
+    and @source + @size <= @start
+    and @start + @size <= text.size
+    and every i in 0..@size { text[@start + i] == text[@source + i] }
+}
+
+// A page can be read for the mail: it's true to it, and so are its references.
+pub spec fn Page.is_sound(self, mail: Mail) -> Bool {
+  @is_true_to(mail) and every reference in @references() { reference.repeats_in(mail.text) }
+}
+
 // These pages are all true to the mail, and have its text from `start` to `end` with no gap.
 pub spec fn lay_out(pages: [u8], mail: Mail, start: Int, end: Int) -> Bool {
   claim if result { pages.size % 1024 == 0 }
@@ -188,4 +200,12 @@ pub proof fn joining(first: [u8], second: [u8], mail: Mail, start: Int, middle: 
     spec (rest, last) = (second[..second.size - 1024], second[second.size - 1024..])
     joining(first, rest, mail, start, middle, page_in(last).start)
   }
+}
+
+pub proof fn keeping_references(page: Page, steps: Int, more: Int) {
+  require 0 <= steps <= more <= page.codes.size
+  decreases more
+  claim page.after(steps).references.is_prefix_of(page.after(more).references)
+
+  if steps < more { keeping_references(page, steps, more - 1) }
 }

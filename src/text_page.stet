@@ -12,8 +12,10 @@
 // starts and ends with a newline. Those save following it just to find that an excerpt's line ends
 // there. The codes are kept apart so that finding one doesn't wait for the step before it.
 import ./mail { Mail }
-import ./numbers { Width, load, position_limit, position_width, spare_size, store }
-import ./page_format { Page, as_stored, lay_out, number_in, numbers_in, page_in, references_in }
+import ./numbers { Width, load, low_bytes, position_limit, position_width, spare_size, store }
+import ./page_format {
+  Page, Stored, as_stored, lay_out, number_in, numbers_in, page_in, references_in,
+}
 import ./pages { page_size }
 import ./pieces { Reference }
 import ./unreadable { Unreadable }
@@ -238,7 +240,7 @@ inline fn Draft.add_step(
       + if size == 0 {
         []
       } else {
-        [page_format.Stored { start: last.at + run, source: last.at + run - distance, size }]
+        [Stored { start: last.at + run, source: last.at + run - distance, size }]
       }
 
   code = size_bits(run) | (size_bits(size) << 2) | (distance_bits(distance) << 4) | newlines
@@ -345,8 +347,73 @@ pub type Step {
   fresh_end: Size,
 }
 
+// Whether the page in these bytes can be read for the mail.
+pub spec fn is_sound(bytes: [u8], mail: Mail) -> Bool {
+  bytes.size >= page_size and page_in(bytes[..page_size]).is_sound(mail)
+}
+
+// The run has the mail's bytes, the reference repeats earlier ones, and the message is right.
+pub spec fn Step.is_true_to(self, bytes: [u8], mail: Mail) -> Bool {
+  middle = @start + @run_end - @run_start
+  @run_start <= @run_end <= bytes.size
+    and appears_at(mail.text, bytes[@run_start..@run_end], @start)
+    and (@size == 0
+      or Stored { start: middle, source: middle - @distance, size: @size }.repeats_in(mail.text))
+    and mail.bounds.get(@message) == @message_start
+    and @message_start <= @start
+    and (middle + @size == @start or middle + @size <= (mail.bounds.get(@message + 1) else -1))
+}
+
+// All but the step's own numbers are as the format has them after `k` steps.
+spec fn Step.begins(self, page: Page, k: Int) -> Bool {
+  from = page.after(k)
+  fresh_start = header_size + page.codes.size + page.numbers.size
+  0 <= k <= page.codes.size
+    and @codes_end == header_size + page.codes.size
+    and @fresh_end == fresh_start + page.fresh.size
+    and @start == from.at
+    and @message == from.message
+    and @message_start == from.message_start
+    and @run_start == fresh_start + from.fresh_used
+}
+
+// The step is one of this page's.
+pub spec fn Step.is_in(self, bytes: [u8]) -> Bool {
+  if bytes.size < page_size { return false }
+  page = page_in(bytes[..page_size])
+  if @is_last {
+    return @begins(page, page.codes.size) and @run_end == @fresh_end and @size == 0
+  }
+
+  k = @next_code_at - header_size - 1
+  if not (@begins(page, k) and k < page.codes.size) { return false }
+  numbers = numbers_in(page.numbers, page.after(k).numbers_used, page.codes[k])
+  @run_end == @run_start + numbers.run
+    and @size == numbers.size
+    and @distance == numbers.distance
+    and @next_number_at == @codes_end + page.after(k + 1).numbers_used
+}
+
+pub proof fn steps_are_true(step: Step, bytes: [u8], mail: Mail) {
+  require is_sound(bytes, mail), step.is_in(bytes)
+  claim step.is_true_to(bytes, mail)
+
+  spec page = page_in(bytes[..page_size])
+  spec k = step.next_code_at - header_size - 1
+  if not step.is_last {
+    page_format.keeping_references(page, k + 1, page.codes.size)
+    if step.size > 0 {
+      prove page.references()[page.after(k).references.size].repeats_in(mail.text)
+    }
+  }
+}
+
 // The page has to have spare bytes after it.
 pub inline fn Step.first(page: [u8]) -> Step {
+  claim every mail: Mail {
+    if succeeds and is_sound(page, mail) { result.is_in(page) }
+  }
+
   (fresh_start, fresh_end) = fresh_bounds(page)
   codes_end = Int(page.load_le16(header_size - 6))
   var step = Step {
@@ -366,6 +433,11 @@ pub inline fn Step.first(page: [u8]) -> Step {
 }
 
 pub inline fn Step.next(edit self, page: [u8]) {
+  claim if succeeds { @start == (old self).end() }
+  claim every mail: Mail {
+    if succeeds and is_sound(page, mail) and (old self).is_in(page) { @is_in(page) }
+  }
+
   if @is_last { fail Unreadable.damaged }
   @start = Size.of(@end()) else fail Unreadable.damaged
   if @size == 0 { (@message, @message_start) = (@message + 1, @start) }
@@ -374,12 +446,28 @@ pub inline fn Step.next(edit self, page: [u8]) {
 }
 
 inline fn Step.decode(edit self, page: [u8]) {
+  spec format = page_in(page.first_items(page_size))
+  spec k = old @next_code_at - header_size
+  claim @start == old @start
+  claim every mail: Mail {
+    if succeeds
+        and is_sound(page, mail)
+        and (old self).begins(format, k)
+        and not old @is_last
+        and old @next_number_at == old @codes_end + format.after(k).numbers_used {
+      @is_in(page)
+    }
+  } by {
+    numbers_read(page, mail, k)
+  }
+
   if @next_code_at >= @codes_end {
     (@run_end, @size, @code, @is_last) = (@fresh_end, 0, 0, true)
     return
   }
 
   (code, at) = (Int(page[@next_code_at]), @next_number_at)
+  proof masks_read(page, at, u8(code))
   layout = layouts[code & 63]
   if at + layout.end > page_size { fail Unreadable.damaged }
   @run_end = @run_start + Int(page.load_le16(at) & layout.run_mask)
@@ -410,6 +498,47 @@ const layouts: List<Layout> = List.filled_by(64, code => {
     end: u8(run + size + distance),
   }
 })
+
+// The table of layouts gives the numbers that the format does.
+proof fn numbers_read(bytes: [u8], mail: Mail, k: Int) {
+  spec page = page_in(bytes.first_items(page_size))
+  claim if is_sound(bytes, mail) and 0 <= k < page.codes.size {
+    at = header_size + page.codes.size + page.after(k).numbers_used
+    numbers = numbers_in(page.numbers, page.after(k).numbers_used, page.codes[k])
+    numbers == numbers_in(bytes, at, bytes[header_size + k]) and numbers.run <= page_size
+  }
+}
+
+proof fn masks_read(bytes: [u8], at: Size, code: u8) {
+  spec layout = layouts[code & 63]
+  spec numbers = numbers_in(bytes, at, code)
+  claim layout.end == numbers.width
+  claim if at + layout.distance_at + 8 <= bytes.size {
+    (numbers.run > page_size or numbers.run == bytes.load_le16(at) & layout.run_mask)
+      and numbers.size == bytes.load_le64(at + layout.size_at) & layout.size_mask
+      and numbers.distance == bytes.load_le64(at + layout.distance_at) & layout.distance_mask
+  }
+
+  layouts_agree(code)
+  if at + layout.distance_at + 8 <= bytes.size {
+    loads_16(bytes, at)
+    low_bytes(bytes, at + layout.size_at, page_format.size_width(code))
+    low_bytes(bytes, at + layout.distance_at, page_format.distance_width(code))
+  }
+}
+
+proof fn layouts_agree(code: u8) {
+  spec layout = layouts[code & 63]
+  spec run = page_format.run_width(code)
+  spec size = page_format.size_width(code)
+  spec distance = page_format.distance_width(code)
+  claim layout.size_at == run
+    and layout.distance_at == run + size
+    and layout.end == run + size + distance
+  claim layout.size_mask == (1 << (8 * size)) - 1
+    and layout.distance_mask == (1 << (8 * distance)) - 1
+  claim layout.run_mask == (1 << (8 * min(run, 2))) - 1
+}
 
 // Returns where in the text the run ends, and any reference starts.
 pub inline fn Step.middle(self) -> Int { @start + (@run_end - @run_start) }
