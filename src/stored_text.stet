@@ -4,10 +4,11 @@
 // number of the page that each cell of the text starts in, and then the number of the last page.
 // Cells are sized by the pages, so that the directory doesn't grow with the repeated text.
 import io
+import ./mail { Mail }
 import ./numbers { Width, bits_for, spare_size, width_for }
-import ./pages { Cache, Pages, page_size }
-import ./pieces { Depth, Reference }
-import ./text_page { Step }
+import ./pages { Cache, Pages, page_of, page_size }
+import ./pieces { Depth, Reference, repeats }
+import ./text_page { Step, is_sound }
 import ./unreadable { Unreadable }
 
 const cells_per_page = 4
@@ -51,6 +52,13 @@ pub fn StoredText.place_of(self, page: Size) -> Size {
   segment.place + (page - segment.first)
 }
 
+// Each page of this text, where the file has it, can be read for the mail.
+pub spec fn StoredText.is_of(self, file: [u8], mail: Mail) -> Bool {
+  every page: Size {
+    if @place_of(page) returns place { is_sound(page_of(file, place), mail) }
+  }
+}
+
 // Returns the first text page after this one that isn't in the same segment.
 pub fn StoredText.segment_end(self, page: Size) -> Size {
   segment = @segment_of(page)
@@ -90,8 +98,20 @@ pub type TextReader {
   waiting: List<Reference> = [],
 }
 
+// The reader's file has this mail's pages, and it has cached nothing else. Nothing is asked of the
+// directory, since each page says where it is.
+pub spec fn TextReader.is_for(self, file: List<u8>, mail: Mail) -> Bool {
+  @text.is_of(file, mail) and @cache.agrees_with(file)
+}
+
 // `max_cached` is in pages.
 pub fn TextReader.new(pages: Pages, text: StoredText, max_cached: Size) -> TextReader {
+  claim every file: List<u8> {
+    every mail: Mail {
+      if text.is_of(file, mail) { result.is_for(file, mail) }
+    }
+  }
+
   TextReader {
     pages,
     text,
@@ -106,10 +126,24 @@ inline fn TextReader.page(edit self, number: Size) -> edit [u8] fails Unreadable
   @cache.view(@pages, @text.place_of(number) * page_size, page_size)
 }
 
-pub fn TextReader.page_start(edit self, number: Size) -> Size { text_page.start_of(@page(number)) }
+pub fn TextReader.page_start(edit self, number: Size) -> Size {
+  claim every file: List<u8> {
+    if succeeds and @pages.come_from(file) and (old @cache).agrees_with(file) {
+      @cache.agrees_with(file)
+    }
+  }
+
+  text_page.start_of(@page(number))
+}
 
 // Returns the number of the page that has the byte at `at`.
 fn TextReader.page_at(edit self, at: Size) -> Size {
+  claim every file: List<u8> {
+    if succeeds and @pages.come_from(file) and (old @cache).agrees_with(file) {
+      @cache.agrees_with(file)
+    }
+  }
+
   if at >= @text.size { fail Unreadable.damaged }
   entries = @directory.view(@pages, @text.directory + (at >> @cell_bits) * @width, 2 * @width)
   var low = numbers.load(entries, 0, @width), high = numbers.load(entries, @width, @width)
@@ -123,15 +157,51 @@ fn TextReader.page_at(edit self, at: Size) -> Size {
 
 // Returns the step whose run or reference has the byte at `at`.
 pub fn TextReader.step_at(edit self, at: Size) -> Step {
+  // The step has that byte, and gives its true message.
+  claim every file: List<u8> {
+    every mail: Mail {
+      if succeeds and @pages.come_from(file) and (old self).is_for(file, mail) {
+        result.start <= at < result.end()
+          and mail.bounds.get(result.message) == result.message_start
+          and result.message_start <= at < (mail.bounds.get(result.message + 1) else 0)
+          and @is_for(file, mail)
+      }
+    }
+  }
+
   number = @page_at(at)
   page = @page(number)
   var step = Step.first(page)
   if at < step.start { fail Unreadable.damaged }
-  while step.end() <= at { step.next(page) }
+  while step.end() <= at {
+    invariant step.start <= at
+    invariant every mail: Mail {
+      if is_sound(page, mail) { step.is_in(page) }
+    }
+
+    step.next(page)
+  }
+
+  prove every mail: Mail {
+    if is_sound(page, mail) { step.is_true_to(page, mail) }
+  } by {
+    text_page.steps_are_true(step, page, mail)
+  }
+
   step
 }
 
 pub fn TextReader.bytes(edit self, start: Size, end: Size) -> List<u8> {
+  claim every file: List<u8> {
+    every mail: Mail {
+      if succeeds and @pages.come_from(file) and (old self).is_for(file, mail) {
+        result.size == end - start
+          and has_text(result, start, mail, start, end)
+          and @is_for(file, mail)
+      }
+    }
+  }
+
   var out = List.filled(end - start, u8(0))
   @read(start, edit out)
   out
@@ -139,11 +209,55 @@ pub fn TextReader.bytes(edit self, start: Size, end: Size) -> List<u8> {
 
 // Fills `into` with the text from `start` on.
 pub fn TextReader.read(edit self, start: Size, edit into: [u8]) {
+  claim never uses files except [files.read]
+
+  // A read that succeeds gives the mail's own bytes.
+  claim every file: List<u8> {
+    every mail: Mail {
+      if succeeds and @pages.come_from(file) and (old self).is_for(file, mail) {
+        has_text(into, start, mail, start, start + into.size) and @is_for(file, mail)
+      }
+    }
+  }
+
   if start + into.size > @text.size { fail Unreadable.damaged }
   if into.is_empty() { return }
   var followed =
     List.filled(into.size / bytes_per_memory, Reference { start: 0, source: 0, size: 0 })
   @read_within(start, edit into, @text.max_depth, edit followed)
+}
+
+// `bytes` is for the text at `start`, and has the mail's own byte at this position.
+pub spec fn has_byte(bytes: [u8], start: Int, mail: Mail, at: Int) -> Bool {
+  0 <= at - start < bytes.size and 0 <= at < mail.text.size and bytes[at - start] == mail.text[at]
+}
+
+pub spec fn has_text(bytes: [u8], start: Int, mail: Mail, from: Int, to: Int) -> Bool {
+  every at in from..to { has_byte(bytes, start, mail, at) }
+}
+
+// These gaps are in order between `from` and `to`.
+spec fn lie_between(gaps: [Reference], from: Int, to: Int) -> Bool {
+  every i, gap in gaps {
+    from <= gap.start
+      and gap.start + gap.size <= to
+      and gap.size > 0
+      and every k in 0..i { gaps[k].start + gaps[k].size <= gap.start }
+  }
+}
+
+// `bytes` has the text up to `to`, apart from these gaps, which repeat earlier text.
+spec fn has_all_but(gaps: [Reference], bytes: [u8], start: Int, mail: Mail, to: Int) -> Bool {
+  (every gap in gaps { repeats(mail.text, gap) }) and every at in start..to {
+    has_byte(bytes, start, mail, at) or any gap in gaps { gap.start <= at < gap.start + gap.size }
+  }
+}
+
+spec fn are_done(followed: [Reference], mail: Mail, start: Int, end: Int) -> Bool {
+  every reference in followed {
+    reference.size == 0
+      or (start <= reference.start <= end - reference.size and repeats(mail.text, reference))
+  }
 }
 
 // `followed` remembers references to text before `start` that have been copied to `into` already.
@@ -154,18 +268,48 @@ fn TextReader.read_within(
   depth_left: Depth,
   edit followed: [Reference],
 ) fails Unreadable | io.Error {
+  proved require every reference in followed { reference.size == 0 }
+  claim if succeeds { @waiting == old @waiting }
+  claim every file: List<u8> {
+    every mail: Mail {
+      if succeeds and @pages.come_from(file) and (old self).is_for(file, mail) {
+        has_text(into, start, mail, start, start + into.size) and @cache.agrees_with(file)
+      }
+    }
+  }
+
   var at = start, number = @page_at(start)
   while at < start + into.size {
+    invariant start <= at and @waiting == old @waiting
+    invariant every file: List<u8> {
+      every mail: Mail {
+        if @pages.come_from(file) and (old self).is_for(file, mail) {
+          @cache.agrees_with(file)
+            and has_text(into, start, mail, start, at)
+            and are_done(followed, mail, start, at)
+        }
+      }
+    }
+
     // Following a reference may push the page out of the cache, so they wait until it's been read.
     first = @waiting.size
-    at = read_page(
-      @cache.view(@pages, @text.place_of(number) * page_size, page_size),
-      at,
-      start,
-      edit into,
-      edit @waiting,
-    )
+    at = @read_page(number, at, start, edit into)
+    spec waiting = @waiting
+    spec gaps = @waiting[first..]
     for i in first..@waiting.size {
+      spec done = if i < waiting.size { waiting[i].start } else { at }
+
+      invariant @waiting == waiting
+      invariant every file: List<u8> {
+        every mail: Mail {
+          if @pages.come_from(file) and (old self).is_for(file, mail) {
+            @cache.agrees_with(file)
+              and has_all_but(gaps[i - first..], into, start, mail, at)
+              and are_done(followed, mail, start, done)
+          }
+        }
+      }
+
       Reference { start: target, source, size } = @waiting[i]
       if source >= start {
         into.copy_items(source - start, target - start, size)
@@ -194,20 +338,82 @@ fn TextReader.read_within(
   }
 }
 
+inline fn TextReader.read_page(
+  edit self,
+  number: Size,
+  from: Size,
+  start: Size,
+  edit into: [u8],
+) -> Size fails Unreadable | io.Error {
+  proved require start <= from < start + into.size
+  claim if succeeds {
+    from <= result <= start + into.size
+      and (old @waiting).is_prefix_of(@waiting)
+      and lie_between(@waiting[old @waiting.size..], from, result)
+  }
+
+  claim every file: List<u8> {
+    every mail: Mail {
+      if succeeds
+          and @pages.come_from(file)
+          and (old self).is_for(file, mail)
+          and has_text(old into, start, mail, start, from) {
+        @cache.agrees_with(file)
+          and has_all_but(@waiting[old @waiting.size..], into, start, mail, result)
+      }
+    }
+  }
+
+  place = @text.place_of(number)
+  page = @cache.view(@pages, place * page_size, page_size)
+  copy_fresh(page, from, start, edit into, edit @waiting)
+}
+
 // Copies a page's fresh bytes from `from` on to their places in `into`, which is for the text at
 // `start`, and appends the references for the gaps. Returns how far in the text it got.
-inline fn read_page(
+inline fn copy_fresh(
   page: [u8],
   from: Size,
   start: Size,
   edit into: [u8],
   edit gaps: List<Reference>,
 ) -> Size {
+  proved require start <= from < start + into.size
+  claim if succeeds {
+    from <= result <= start + into.size
+      and (old gaps).is_prefix_of(gaps)
+      and lie_between(gaps[old gaps.size..], from, result)
+  }
+
+  claim every mail: Mail {
+    if succeeds and is_sound(page, mail) and has_text(old into, start, mail, start, from) {
+      has_all_but(gaps[old gaps.size..], into, start, mail, result)
+    }
+  }
+
   end = start + into.size
   var step = Step.first(page), at = from
   if step.start > at { fail Unreadable.damaged }
-  while step.end() <= at and not step.is_last { step.next(page) }
+  while step.end() <= at and not step.is_last {
+    invariant step.start <= at
+
+    step.next(page)
+  }
+
   loop {
+    invariant step.start <= at and from <= at < end and (step.is_last or at <= step.end())
+    invariant every mail: Mail {
+      if is_sound(page, mail) and has_text(old into, start, mail, start, from) {
+        step.is_in(page) and has_all_but(gaps[old gaps.size..], into, start, mail, at)
+      }
+    }
+
+    prove every mail: Mail {
+      if is_sound(page, mail) and step.is_in(page) { step.is_true_to(page, mail) }
+    } by {
+      text_page.steps_are_true(step, page, mail)
+    }
+
     middle = step.middle()
     if at < middle {
       (offset, size) = (step.run_start + (at - step.start), min(middle, end) - at)
