@@ -8,8 +8,9 @@
 import io
 import ./copies { Copies, CopyReader }
 import ./joints { JointTable }
-import ./numbers { position_width }
-import ./pages { Cache, Pages, page_size }
+import ./numbers { position_limit, position_width }
+import ./page_format { number_in }
+import ./pages { Cache, Pages, offset_of, page_size, seals }
 import ./pieces { Depth }
 import ./stored_text { Segment, StoredText, TextReader }
 import ./unreadable { Unreadable }
@@ -23,30 +24,128 @@ pub data Contents {
   copies: Copies,
 }
 
+// The list of numbers that these contents end with.
+spec fn listed(contents: [u8], i: Int) -> Int {
+  count = number_in(contents, contents.size - 6, 6)
+  number_in(contents, contents.size - 6 * (count + 1 - i), 6)
+}
+
+// These contents end by saying how long the text is, and where its segments are.
+pub spec fn describe(contents: [u8], text_size: Int, segments: [Segment]) -> Bool {
+  listed(contents, 1) == text_size
+    and listed(contents, 7) == segments.size
+    and every i, segment in segments {
+      listed(contents, 8 + 3 * i) == segment.count and listed(contents, 9 + 3 * i) == segment.place
+    }
+}
+
 // Returns the archive's last bytes. They start with the number of pages before them, so that no
 // shorter file can pass for an archive.
 pub fn Contents.encode(self, pages_before: Size) -> List<u8> {
+  claim describe(result, @text.size, @text.segments)
+    and result.size == 6 * (number_in(result, result.size - 6, 6) + 1)
+  claim result.size >= 6 * (9 + 3 * @text.segments.size)
+
   var list: List<Size> = [pages_before, @text.size, @text.max_depth, @text.directory]
   list.extend([@copies.message_count, @copies.records, @copies.directory, @text.segments.size])
   for i, segment in @text.segments {
+    invariant list.size == 8 + 3 * i and lists(list, @text, i)
+
     list.extend([segment.count, segment.place, @fresh_tables[i]])
   }
 
   for table in @joint_tables { list.extend([table.start, table.count, table.address]) }
+
   list.push(list.size)
+  to_bytes(list)
+}
+
+spec fn lists(list: [Size], text: StoredText, count: Int) -> Bool {
+  0 <= count <= text.segments.size
+    and list.size >= 8 + 3 * count
+    and list[1] == text.size
+    and list[7] == text.segments.size
+    and every i in 0..count {
+      list[8 + 3 * i] == text.segments[i].count and list[9 + 3 * i] == text.segments[i].place
+    }
+}
+
+fn to_bytes(list: [Size]) -> List<u8> {
+  claim result.size == 6 * list.size
+    and every i, number in list { number_in(result, 6 * i, 6) == number }
+
   var out = List<u8>()
-  for number in list { numbers.append(edit out, number, position_width) }
+  for number in list {
+    if number >= position_limit { panic("no archive is that large") }
+    numbers.append(edit out, number, position_width)
+  }
+
   out
+}
+
+pub proof fn ending(before: [u8], last: [u8], text: StoredText) {
+  require describe(last, text.size, text.segments),
+    last.size == 6 * (number_in(last, last.size - 6, 6) + 1)
+  require last.size >= 6 * (9 + 3 * text.segments.size)
+  claim describe(before + last, text.size, text.segments)
+}
+
+// Returns the list of numbers at the end, and its address.
+fn read_list(pages: Pages) -> (List<Size>, Size) {
+  claim every file: List<u8> {
+    every contents: List<u8> {
+      if succeeds
+          and pages.come_from(file)
+          and seals(file, contents)
+          and contents.size == pages.count * page_size {
+        every i, number in result.0 { number == listed(contents, i) }
+      }
+    }
+  }
+
+  var cache = Cache.new(16), list = List<Size>()
+  last = pages.count * page_size - position_width
+  count = cache.number(pages, last, position_width)
+  start = Size.of(last - count * position_width) else fail Unreadable.damaged
+  for i in 0..count {
+    invariant list.size == i
+    invariant every file: List<u8> {
+      if pages.come_from(file) {
+        cache.agrees_with(file) and every contents: List<u8> {
+          if seals(file, contents) and contents.size == pages.count * page_size {
+            count == number_in(contents, last, 6)
+              and every k, number in list { number == listed(contents, k) }
+          }
+        }
+      }
+    }
+
+    list.push(cache.number(pages, start + i * position_width, position_width))
+  }
+
+  (list, start)
 }
 
 pub type Archive { pub readonly pages: Pages, pub readonly contents: Contents }
 
 pub fn Archive.open(take pages: Pages) -> Archive {
-  var cache = Cache.new(16)
-  last = pages.count * page_size - position_width
-  count = cache.number(pages, last, position_width)
-  start = Size.of(last - count * position_width) else fail Unreadable.damaged
-  list = List.filled_by(count, i => cache.number(pages, start + i * position_width, position_width))
+  claim never uses files except [files.read]
+  claim if succeeds {
+    identical(result.pages, old pages) and stored_text.are_numbered(result.contents.text.segments)
+  }
+
+  claim every file: List<u8> {
+    every contents: List<u8> {
+      if succeeds
+          and result.pages.come_from(file)
+          and seals(file, contents)
+          and contents.size == result.pages.count * page_size {
+        describe(contents, result.contents.text.size, result.contents.text.segments)
+      }
+    }
+  }
+
+  (list, start) = read_list(pages)
   [pages_before, size, depth, directory, message_count, records, by_message, segment_count, ..] =
     list else fail Unreadable.damaged
   rest = list[8..]
@@ -59,7 +158,14 @@ pub fn Archive.open(take pages: Pages) -> Archive {
   }
 
   var segments = List<Segment>(), fresh_tables = List<Size>(), first = 0
-  for row in rest[..3 * segment_count].chunks(3) {
+  for i in 0..segment_count {
+    invariant segments.size == i and stored_text.are_numbered(segments)
+    invariant first == if i == 0 { 0 } else { segments[i - 1].first + segments[i - 1].count }
+    invariant every k, segment in segments {
+      segment.count == list[8 + 3 * k] and segment.place == list[9 + 3 * k]
+    }
+
+    row = rest.chunk(i, 3)
     if first + row[0] > pages.count { fail Unreadable.damaged }
     segments.push(Segment { first, count: row[0], place: row[1] })
     fresh_tables.push(row[2])

@@ -1,14 +1,14 @@
 // Makes an archive. While one batch of messages is parsed, the one before it is indexed and
 // written.
 import parallel
-import ./archive { Contents }
+import ./archive { Contents, describe }
 import ./chains { Chains }
 import ./copies { Batch, Copies }
 import ./fresh_seams
 import ./joints { JointTable }
 import ./mail { Mail }
 import ./page_format { Stored, as_stored, references_in }
-import ./pages { Sealer, has_at, page_size }
+import ./pages { Sealer, page_size, seals }
 import ./parser { Parser }
 import ./pieces { Depth, Reference }
 import ./stored_text { Segment, StoredText, are_placed, staying_placed }
@@ -34,7 +34,8 @@ pub spec data Parts {
 
 // The file's pages of text have all the mail, as fresh bytes and exactly these references.
 pub spec fn Parts.store(self, mail: Mail) -> Bool {
-  has_at(@file, 0, @contents)
+  seals(@file, @contents)
+    and describe(@contents, mail.text.size, @segments)
     and are_placed(@segments, @pages, @contents)
     and page_format.lay_out(@pages, mail, 0, mail.text.size)
     and references_in(@pages) == as_stored(@references)
@@ -138,9 +139,8 @@ fn finish<E>(
     panic("the parser proposed a reference that's wrong or too deep")
   }
 
-  spec added = draft.sealer.added
-  proof staying_placed(draft.segments, draft.pages, with_text.sealer.added, added)
   file_size = draft.end_file(contents, write)
+  proof staying_placed(draft.segments, draft.pages, with_text.sealer.added, draft.sealer.added)
   Built {
     file_size,
     fresh_size: mail.text.size - references.sum(reference => Int(reference.size)),
@@ -149,7 +149,7 @@ fn finish<E>(
     parts: proof_only(
       Parts {
         file: draft.sealer.file(),
-        contents: added,
+        contents: draft.sealer.added,
         segments: contents.text.segments,
         pages: draft.pages,
         references,
@@ -265,7 +265,9 @@ fn Draft.write_tables<E>(
   write: nonblocking fn([u8]) fails E,
 ) -> Contents {
   claim if succeeds {
-    (old @sealer).added.is_prefix_of(@sealer.added) and result.text.segments == @segments
+    (old @sealer).added.is_prefix_of(@sealer.added)
+      and result.text.segments == @segments
+      and result.text.size == mail.text.size
   }
 
   var joint_tables = List<JointTable>()
@@ -288,10 +290,15 @@ fn Draft.write_tables<E>(
 
 // Until this is done, the file isn't an archive. Returns its size.
 fn Draft.end_file<E>(edit self, contents: Contents, write: nonblocking fn([u8]) fails E) -> Size {
-  claim if succeeds { has_at(@sealer.file(), 0, (old @sealer).added) }
+  claim if succeeds {
+    (old @sealer).added.is_prefix_of(@sealer.added)
+      and seals(@sealer.file(), @sealer.added)
+      and describe(@sealer.added, contents.text.size, contents.text.segments)
+  }
 
   last_bytes = contents.encode(pages_before: @sealer.address / page_size)
   @sealer.pad(last_bytes.size)
+  proof archive.ending(@sealer.added, last_bytes, contents.text)
   @sealer.add(last_bytes, write)
   @sealer.finish(write)
 }

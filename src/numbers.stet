@@ -32,6 +32,9 @@ pub inline fn store(edit bytes: [u8], edit at: Size, number: Size, width: Width)
 }
 
 pub inline fn append(edit bytes: List<u8>, number: Size, width: Width) {
+  claim (old bytes).is_prefix_of(bytes) and bytes.size == old bytes.size + width
+  claim if number < 1 << (8 * width) { number_in(bytes, old bytes.size, width) == number }
+
   size = bytes.size + width
   bytes.put_le64(u64(number))
   bytes.truncate(size)

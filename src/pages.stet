@@ -6,6 +6,7 @@
 import crc
 import io
 import ./numbers { Width, spare_size }
+import ./page_format { number_in }
 import ./unreadable { Unreadable }
 
 pub const signature = "QUOTES\t2"  // The last byte is the format's version.
@@ -82,6 +83,7 @@ fn Sealer.add_to_page(edit self, contents: [u8]) -> Size {
 // Adds zeros, so that a page will end after `more` bytes.
 pub fn Sealer.pad(edit self, more: Size = 0) {
   claim (old @added).is_prefix_of(@added) and (@address + more) % page_size == 0
+  claim @address < old @address + page_size
 
   var zeros = List.filled((-@address - more).floor_mod(page_size), u8(0))
   while not zeros.is_empty() {
@@ -93,7 +95,11 @@ pub fn Sealer.pad(edit self, more: Size = 0) {
 
 // Passes on the rest of the file, and returns the file's size.
 pub inline fn Sealer.finish<E>(edit self, write: fn([u8]) fails E) -> Size {
-  claim if succeeds { @file().size == result and has_at(@file(), 0, old @added) }
+  claim if succeeds {
+    @file().size == result and seals(@file(), @added) and (old @added).is_prefix_of(@added)
+  }
+
+  claim if succeeds and old @address % page_size == 0 { @added == old @added }
 
   @pad()
   @send(@pending.size, write)
@@ -106,6 +112,11 @@ pub spec fn Sealer.file(self) -> [u8] { @sent }
 type Medium = file(io.File) | memory(List<u8>)
 
 pub type Pages { medium: Medium, pub readonly count: Size }
+
+// A file has exactly these contents, in whole pages.
+pub spec fn seals(file: [u8], contents: [u8]) -> Bool {
+  contents.size % 1024 == 0 and file.size == offset_of(contents.size) and has_at(file, 0, contents)
+}
 
 // Whether the file has these bytes, going by every read of it so far.
 pub spec fn Pages.come_from(self, file: [u8]) -> Bool {
@@ -134,6 +145,10 @@ pub fn starts_with(file: io.File, start: Str) -> Bool {
 }
 
 pub fn Pages.open(take file: io.File) -> Pages {
+  claim every bytes: List<u8> {
+    if succeeds and result.come_from(bytes) { bytes.size == offset_of(result.count * page_size) }
+  }
+
   if not starts_with(file, signature) { fail Unreadable.not_archive }
   size = file.size()
   Pages.on(:file(file), size)
@@ -325,7 +340,19 @@ proof fn side_by_side(cache: Cache, file: List<u8>, slot: Int, at: Size, size: S
 }
 
 pub inline fn Cache.number(edit self, pages: Pages, at: Size, width: Width) -> Size {
-  numbers.load(@view(pages, at, width), 0, width)
+  claim every file: List<u8> {
+    if succeeds and pages.come_from(file) and (old self).agrees_with(file) {
+      @agrees_with(file) and every contents: List<u8> {
+        if has_at(file, 0, contents) and at + width <= contents.size {
+          result == number_in(contents, at, width)
+        }
+      }
+    }
+  }
+
+  bytes = @view(pages, at, width)
+
+  numbers.load(bytes, 0, width)
 }
 
 // Returns the slot of the first page.

@@ -28,6 +28,13 @@ pub fn StoredText.page_count(self) -> Size {
   if @segments.last() is some(last) { last.first + last.count } else { 0 }
 }
 
+// Each segment's pages are numbered on from those of the one before.
+pub spec fn are_numbered(segments: [Segment]) -> Bool {
+  every i, segment in segments {
+    segment.first == if i == 0 { 0 } else { segments[i - 1].first + segments[i - 1].count }
+  }
+}
+
 // The segments have these pages of text in order, and the archive's contents have the segments.
 pub spec fn are_placed(segments: [Segment], pages: [u8], contents: [u8]) -> Bool {
   last = segments.last() else return pages.size == 0
@@ -192,12 +199,11 @@ pub fn TextReader.step_at(edit self, at: Size) -> Step {
 }
 
 pub fn TextReader.bytes(edit self, start: Size, end: Size) -> List<u8> {
+  claim if succeeds { result.size == end - start }
   claim every file: List<u8> {
     every mail: Mail {
       if succeeds and @pages.come_from(file) and (old self).is_for(file, mail) {
-        result.size == end - start
-          and has_text(result, start, mail, start, end)
-          and @is_for(file, mail)
+        has_text(result, start, mail, start, start + result.size) and @is_for(file, mail)
       }
     }
   }
@@ -394,11 +400,7 @@ inline fn copy_fresh(
   end = start + into.size
   var step = Step.first(page), at = from
   if step.start > at { fail Unreadable.damaged }
-  while step.end() <= at and not step.is_last {
-    invariant step.start <= at
-
-    step.next(page)
-  }
+  while step.end() <= at and not step.is_last { step.next(page) }
 
   loop {
     invariant step.start <= at and from <= at < end and (step.is_last or at <= step.end())
