@@ -40,6 +40,64 @@ inline fn nearby_bits(before: u32, after: u32) -> u32 {
 
 inline fn signature(piece: u32, nearby: u32) -> u64 { (u64(piece) <<% 45) | (u64(nearby) <<% 30) }
 
+// Works out both halves of the signature for each seam of a page but the first.
+inline fn sign(
+  page: [u8],
+  edit pieces: [u32; pieces_per_page],
+  edit nearby: [u32; pieces_per_page],
+) {
+  require page.size == page_size
+
+  claim every k in 1..pieces_per_page { signature(pieces[k], nearby[k]) == signature_in(page, k) }
+
+  for k in 0..pieces_per_page { pieces[k] = piece_bits(page.load_le32(4 * k)) }
+  for k in 1..pieces_per_page - 1 {
+    nearby[k] = nearby_bits(page.load_le32(4 * k - 4), page.load_le32(4 * k + 4))
+  }
+
+  nearby[pieces_per_page - 1] = nearby_bits(page.load_le32(page_size - 8), 0)
+}
+
+spec fn signature_in(page: [u8], k: Int) -> u64 {
+  require page.size == page_size, 1 <= k < pieces_per_page
+
+  after = if k + 1 < pieces_per_page { page.load_le32(4 * k + 4) } else { 0 }
+  signature(piece_bits(page.load_le32(4 * k)), nearby_bits(page.load_le32(4 * k - 4), after))
+}
+
+// A seam's signature fits the pattern that's looked up for any phrase that lies across it.
+pub proof fn no_seam_is_ruled_out(page: List<u8>, k: Size, phrase: List<u8>, seam: Size) {
+  require page.size == page_size, 1 <= k < pieces_per_page, appears_at(page, phrase, 4 * k - seam)
+  claim pattern_at(phrase, seam).fits(signature_in(page, k))
+
+  spec (bytes, known) = around_seam(phrase, seam)
+  spec after = if k + 1 < pieces_per_page { page.load_le32(4 * k + 4) } else { 0 }
+  masked_load(page, 4 * k - 4, bytes, known, 0)
+  masked_load(page, 4 * k, bytes, known, 4)
+  if k + 1 < pieces_per_page { masked_load(page, 4 * k + 4, bytes, known, 8) }
+  prove after & known.load_le32(8) == bytes.load_le32(8)
+  masked_signature(
+    page.load_le32(4 * k - 4),
+    page.load_le32(4 * k),
+    after,
+    known.load_le32(0),
+    known.load_le32(4),
+    known.load_le32(8),
+  )
+}
+
+proof fn masked_load(page: [u8], at: Size, bytes: [u8], known: [u8], from: Size) {
+  require at + 4 <= page.size, from + 4 <= bytes.size, from + 4 <= known.size
+  require every i in 0..4 { page[at + i] & known[from + i] == bytes[from + i] }
+  claim page.load_le32(at) & known.load_le32(from) == bytes.load_le32(from)
+}
+
+proof fn masked_signature(before: u32, piece: u32, after: u32, a: u32, b: u32, c: u32) {
+  spec known = signature(piece_bits(b), nearby_bits(a, c))
+  claim signature(piece_bits(piece), nearby_bits(before, after)) & known
+    == signature(piece_bits(piece & b), nearby_bits(before & a, after & c)) & known
+}
+
 // Replaces `out` with the table for a segment's pages, and returns the number of seams.
 pub simd fn build(edit out: List<u8>, pages: [u8]) -> Size {
   shape = shape_for(pages.size / page_size) catch _ { panic("the segment is too long") }
@@ -47,12 +105,7 @@ pub simd fn build(edit out: List<u8>, pages: [u8]) -> Size {
     var pieces = [u32(0); pieces_per_page], nearby = [u32(0); pieces_per_page]
     for number in 0..pages.size / page_size {
       page = pages.chunk(number, page_size)
-      for k in 0..pieces_per_page { pieces[k] = piece_bits(page.load_le32(4 * k)) }
-      for k in 1..pieces_per_page - 1 {
-        nearby[k] = nearby_bits(page.load_le32(4 * k - 4), page.load_le32(4 * k + 4))
-      }
-
-      nearby[pieces_per_page - 1] = nearby_bits(page.load_le32(page_size - 8), 0)
+      sign(page, edit pieces, edit nearby)
       (start, end) = text_page.fresh_bounds(page) catch _ { panic("the page was just written") }
       for k in start.ceil_div(piece_size)..end.ceil_div(piece_size) {
         add(signature(pieces[k], nearby[k]), number)
@@ -98,12 +151,23 @@ pub fn Query.rank(edit self, pages: Pages, edit cache: Cache, segment: Segment, 
 }
 
 fn pattern_at(phrase: [u8], seam: Size) -> Pattern {
+  (bytes, known) = around_seam(phrase, seam)
+  Pattern { known: signature_of(known), bits: signature_of(bytes) }
+}
+
+// Returns the phrase's bytes in the three pieces around a seam, and a mask of those that it has.
+fn around_seam(phrase: [u8], seam: Size) -> ([u8; 3 * piece_size], [u8; 3 * piece_size]) {
+  claim every k in 0..3 * piece_size {
+    byte = phrase.get(seam + k - piece_size)
+    result.0[k] == (byte else 0) and result.1[k] == if byte is none { 0 } else { 255 }
+  }
+
   var bytes = [u8(0); 3 * piece_size], known = [u8(0); 3 * piece_size]
   for k in 0..bytes.size {
     if phrase.get(seam + k - piece_size) is some(byte) { (bytes[k], known[k]) = (byte, 255) }
   }
 
-  Pattern { known: signature_of(known), bits: signature_of(bytes) }
+  (bytes, known)
 }
 
 fn signature_of(bytes: [u8]) -> u64 {

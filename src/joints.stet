@@ -33,11 +33,19 @@ inline fn signature(around: [u8]) -> u64 {
 
   far_tail = far_tail_at(around)
   (bytes, marks) = (around.load_le32(far_tail), u32(far_tail) << 8)
-  near_bits(around.load_le64(head_size - 4))
-    | (hash((bytes & 255) ^ marks) & far_byte_bits)
-    | ((hash((bytes & 65535) ^ (marks << 8)) >> 4) & far_pair_bits)
-    | ((hash(bytes ^ marks) >> 7) & far_tail_bits)
-    | ((hash(around.load_le32(1)) >> 10) & far_head_bits)
+  near_bits(around.load_le64(head_size - 4)) | far_bits(
+    hash((bytes & 255) ^ marks),
+    hash((bytes & 65535) ^ (marks << 8)),
+    hash(bytes ^ marks),
+    hash(around.load_le32(1)),
+  )
+}
+
+inline fn far_bits(byte: u64, pair: u64, tail: u64, head: u64) -> u64 {
+  (byte & far_byte_bits)
+    | ((pair >> 4) & far_pair_bits)
+    | ((tail >> 7) & far_tail_bits)
+    | ((head >> 10) & far_head_bits)
 }
 
 // Its best bits are the highest of the 32.
@@ -58,13 +66,24 @@ const far_tail_bits = u64(7) << 22
 const far_head_bits = u64(15) << 18
 
 inline fn far_tail_at(around: [u8]) -> Int {
+  require around.size == head_size + tail_size
+  claim never panics
+  claim head_size + 3 <= result <= head_size + tail_size - 4
+  claim result == head_size + 3 or every k in head_size..result { is_mark(around[k]) }
+  claim result == head_size + tail_size - 4
+    or any k in head_size..result + 1 { not is_mark(around[k]) }
+
   tail = around[head_size..head_size + tail_size]
   marks = masks.bitmask_x32(k => (tail[k] == '>') | (tail[k] == ' '))
   head_size + (~marks).trailing_zeros().clamp(3, tail_size - 4)
 }
 
+spec fn is_mark(byte: u8) -> Bool { byte == '>' or byte == ' ' }
+
 // Returns the bytes around a place in a text or a phrase, with zeros past its ends.
 fn padded_around(text: [u8], at: Size) -> [u8; head_size + tail_size] {
+  claim every k in 0..head_size + tail_size { result[k] == (text.get(at - head_size + k) else 0) }
+
   var around = [u8(0); head_size + tail_size]
   (head, tail) = (text[..at].last_items(head_size), text[at..].first_items(tail_size))
   around[head_size - head.size..head_size].copy_from(head)
@@ -72,7 +91,88 @@ fn padded_around(text: [u8], at: Size) -> [u8; head_size + tail_size] {
   around
 }
 
+// The signature that's stored for a joint at `at` fits the pattern that's looked up for any phrase
+// that crosses it there.
+pub proof fn no_crossing_is_ruled_out(text: List<u8>, at: Size, phrase: List<u8>, split: Size) {
+  require 0 < split < phrase.size, appears_at(text, phrase, at - split)
+  claim pattern_at(phrase, split).fits(signature_at(text, at))
+
+  spec (stored, wanted) = (padded_around(text, at), padded_around(phrase, split))
+
+  agreeing(stored, wanted, split, phrase.size - split)
+  prove signature_at(text, at) == signature(stored)
+  spec known = known_bits(wanted, split, phrase.size - split)
+  prove pattern_at(phrase, split) == Pattern { known, bits: signature(wanted) & known }
+}
+
+proof fn agreeing(
+  stored: [u8; head_size + tail_size],
+  wanted: [u8; head_size + tail_size],
+  head: Size,
+  tail: Size,
+) {
+  require head > 0, tail > 0
+  require every k in 0..head_size + tail_size {
+    if -head <= k - head_size < tail { stored[k] == wanted[k] }
+  }
+
+  claim signature(stored) & known_bits(wanted, head, tail)
+    == signature(wanted) & known_bits(wanted, head, tail)
+
+  spec (far, mask) = (far_tail_at(wanted), near_mask(head, tail))
+  spec far_size = head_size + tail - far
+  spec (x, y) = (stored.load_le64(head_size - 4), wanted.load_le64(head_size - 4))
+  prove x & mask == y & mask
+
+  prove if far_size >= 1 { far_tail_at(stored) == far }
+  prove if far_size >= 1 { stored.load_le32(far) & 255 == wanted.load_le32(far) & 255 }
+  prove if far_size >= 2 {
+    stored.load_le32(far) & 65535 == wanted.load_le32(far) & 65535
+  }
+
+  prove signature(stored) == joined(x, hashes_of(stored))
+    and signature(wanted) == joined(y, hashes_of(wanted))
+  prove known_bits(wanted, head, tail) == known_of(mask, head >= head_size - 1, far_size)
+  joining(x, y, mask, hashes_of(stored), hashes_of(wanted), head >= head_size - 1, far_size)
+}
+
+spec data Hashes { byte: u64, pair: u64, tail: u64, head: u64 }
+
+spec fn hashes_of(around: [u8; head_size + tail_size]) -> Hashes {
+  far = far_tail_at(around)
+  (bytes, marks) = (around.load_le32(far), u32(far) << 8)
+  Hashes {
+    byte: hash((bytes & 255) ^ marks),
+    pair: hash((bytes & 65535) ^ (marks << 8)),
+    tail: hash(bytes ^ marks),
+    head: hash(around.load_le32(1)),
+  }
+}
+
+spec fn joined(near: u64, far: Hashes) -> u64 {
+  near_bits(near) | far_bits(far.byte, far.pair, far.tail, far.head)
+}
+
+spec fn known_of(mask: u64, has_head: Bool, far_size: Int) -> u64 {
+  near_bits(mask)
+    | (if has_head { far_head_bits } else { 0 })
+    | (if far_size >= 1 { far_byte_bits } else { 0 })
+    | (if far_size >= 2 { far_pair_bits } else { 0 })
+    | (if far_size >= 4 { far_tail_bits } else { 0 })
+}
+
+proof fn joining(x: u64, y: u64, mask: u64, a: Hashes, b: Hashes, has_head: Bool, far_size: Int) {
+  require x & mask == y & mask, not has_head or a.head == b.head
+  require far_size < 1 or a.byte == b.byte,
+    far_size < 2 or a.pair == b.pair,
+    far_size < 4 or a.tail == b.tail
+  claim joined(x, a) & known_of(mask, has_head, far_size)
+    == joined(y, b) & known_of(mask, has_head, far_size)
+}
+
 inline fn signature_at(text: [u8], at: Size) -> u64 {
+  claim result == signature(padded_around(text, at))
+
   if head_size <= at <= text.size - tail_size {
     signature(text[at - head_size..at + tail_size])
   } else {
@@ -156,13 +256,22 @@ pub fn find(
 
 fn pattern_at(phrase: [u8], split: Size) -> Pattern {
   around = padded_around(phrase, split)
-  (head, tail) = (split, phrase.size - split)
-  near = (~u64(0) <<% (8 * max(4 - head, 0))) & (~u64(0) >> (8 * max(4 - tail, 0)))
-  var known = near_bits(near)
+  known = known_bits(around, split, phrase.size - split)
+  Pattern { known, bits: signature(around) & known }
+}
+
+// Returns the bits of a signature that depend only on this many bytes on each side of its joint.
+inline fn known_bits(around: [u8], head: Size, tail: Size) -> u64 {
+  var known = near_bits(near_mask(head, tail))
   if head >= head_size - 1 { known |= far_head_bits }
   far_size = head_size + tail - far_tail_at(around)
   if far_size >= 1 { known |= far_byte_bits }
   if far_size >= 2 { known |= far_pair_bits }
   if far_size >= 4 { known |= far_tail_bits }
-  Pattern { known, bits: signature(around) & known }
+  known
+}
+
+// Returns the bits of the 4 bytes on each side of a joint that the phrase has.
+inline fn near_mask(head: Size, tail: Size) -> u64 {
+  (~u64(0) <<% (8 * max(4 - head, 0))) & (~u64(0) >> (8 * max(4 - tail, 0)))
 }

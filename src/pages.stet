@@ -86,11 +86,7 @@ pub fn Sealer.pad(edit self, more: Size = 0) {
   claim @address < old @address + page_size
 
   var zeros = List.filled((-@address - more).floor_mod(page_size), u8(0))
-  while not zeros.is_empty() {
-    invariant (old @added).is_prefix_of(@added) and (@address + zeros.size + more) % page_size == 0
-
-    zeros.remove_range(0, @add_to_page(zeros))
-  }
+  while not zeros.is_empty() { zeros.remove_range(0, @add_to_page(zeros)) }
 }
 
 // Passes on the rest of the file, and returns the file's size.

@@ -14,11 +14,64 @@ pub data Shape { bucket_bits: Int, place_bits: Int, entry_width: Width }
 // The bits of a signature that a phrase gives, and their values. Signatures start at the top bit.
 pub data Pattern { known: u64, bits: u64 }
 
+pub spec fn Pattern.fits(self, signature: u64) -> Bool { signature & @known == @bits & @known }
+
 inline fn Shape.bucket(self, signature: u64) -> Int { Int(signature >> (64 - @bucket_bits)) }
 
 // Returns the part of a signature that an entry has, where it is in the entry.
 inline fn Shape.rest(self, signature: u64) -> u64 {
   ((signature <<% @bucket_bits) >> (64 - 8 * @entry_width)) & (~u64(0) <<% @place_bits)
+}
+
+inline fn Shape.entry(self, signature: u64, place: u64) -> u64 { @rest(signature) | place }
+
+// Returns the range of the buckets that begin with the bits that a pattern gives.
+inline fn Shape.buckets_for(self, pattern: Pattern) -> (Int, Int) {
+  claim 0 <= result.0 and result.1 <= 1 << @bucket_bits
+  claim every signature: u64 {
+    if pattern.fits(signature) { result.0 <= @bucket(signature) < result.1 }
+  }
+
+  free_bits = max(@bucket_bits - (~pattern.known).leading_zeros(), 0)
+  bucket = (@bucket(pattern.bits) >> free_bits) << free_bits
+  (bucket, bucket + (1 << free_bits))
+}
+
+// Returns the bits of an entry that a pattern gives, their values, and the bits of its place.
+inline fn Shape.masks_for(self, pattern: Pattern) -> (u64, u64, u64) {
+  // The entry for a seam that fits passes the test, and gives back its place.
+  claim every signature: u64 {
+    every place: u64 {
+      if pattern.fits(signature) and place >> @place_bits == 0 {
+        @entry(signature, place) & result.0 == result.1
+          and @entry(signature, place) & result.2 == place
+      }
+    }
+  } by {
+    keeping_bits(self, pattern, signature, place)
+  }
+
+  (@rest(pattern.known), @rest(pattern.bits & pattern.known), (u64(1) << @place_bits) - 1)
+}
+
+proof fn keeping_bits(shape: Shape, pattern: Pattern, signature: u64, place: u64) {
+  spec entry = shape.entry(signature, place)
+  claim if pattern.fits(signature) and place >> shape.place_bits == 0 {
+    entry & shape.rest(pattern.known) == shape.rest(pattern.bits & pattern.known)
+      and entry & ((u64(1) << shape.place_bits) - 1) == place
+  }
+
+  prove shape.rest(signature & pattern.known)
+    == shape.rest(signature) & shape.rest(pattern.known) by bits
+  prove shape.rest(signature) & ((u64(1) << shape.place_bits) - 1) == 0 by bits
+  prove shape.rest(pattern.known) & ((u64(1) << shape.place_bits) - 1) == 0 by bits
+  masking(shape.rest(signature), place, shape.rest(pattern.known), (u64(1) << shape.place_bits) - 1)
+}
+
+proof fn masking(rest: u64, place: u64, known: u64, place_mask: u64) {
+  claim if place & place_mask == place and rest & place_mask == 0 and known & place_mask == 0 {
+    (rest | place) & known == rest & known and (rest | place) & place_mask == place
+  }
 }
 
 fn Shape.directory_size(self) -> Int { 4 * ((1 << @bucket_bits) + 1) }
@@ -44,7 +97,7 @@ pub inline fn build(edit out: List<u8>, shape: Shape, visit: fn(fn(u64, Size))) 
   edit entries = out[shape.directory_size()..]
   visit((signature, place) => {
     edit index = next[shape.bucket(signature)]
-    (at, entry) = (Int(index) * shape.entry_width, shape.rest(signature) | u64(place))
+    (at, entry) = (Int(index) * shape.entry_width, shape.entry(signature, u64(place)))
     index += 1
     entries.store_le32(at, u32.wrap(entry))
     if shape.entry_width > 4 {
@@ -67,10 +120,9 @@ pub fn Rows.count(self) -> Size { @end - @first }
 
 // Returns the rows that may fit a pattern.
 pub fn Table.rows(self, pages: Pages, edit cache: Cache, pattern: Pattern) -> Rows {
-  free_bits = max(@shape.bucket_bits - (~pattern.known).leading_zeros(), 0)
-  bucket = (@shape.bucket(pattern.bits) >> free_bits) << free_bits
-  first = cache.number(pages, @address + 4 * bucket, 4)
-  end = cache.number(pages, @address + 4 * (bucket + (1 << free_bits)), 4)
+  (first_bucket, end_bucket) = @shape.buckets_for(pattern)
+  first = cache.number(pages, @address + 4 * first_bucket, 4)
+  end = cache.number(pages, @address + 4 * end_bucket, 4)
   if first > end { fail Unreadable.damaged }
   Rows { first, end }
 }
@@ -85,8 +137,7 @@ pub fn Table.find(
   edit places: List<Size>,
 ) {
   (width, entries) = (@shape.entry_width, @address + @shape.directory_size())
-  (known, bits) = (@shape.rest(pattern.known), @shape.rest(pattern.bits & pattern.known))
-  place_mask = (u64(1) << @shape.place_bits) - 1
+  (known, bits, place_mask) = @shape.masks_for(pattern)
   for first in rows.first..rows.end by max_view / 8 {
     count = min(max_view / 8, rows.end - first)
     view = cache.view(pages, entries + first * width, count * width)
