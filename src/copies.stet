@@ -17,6 +17,7 @@ import ./buffer { Buffer }
 import ./labels
 import ./mail { Mail }
 import ./numbers { Width, load, position_width, spare_size, store, width_for }
+import ./page_format { number_in }
 import ./pages { Cache, Pages }
 import ./pieces { Reference }
 import ./unreadable { Unreadable }
@@ -126,6 +127,11 @@ fn write_record(
 
   var below = at, node_size = 2 * own + step + other, count = copies.size
   for copied in copies {
+    // A search only looks for copies in the message that has the occurrence.
+    if not (start <= copied.source <= start + size - copied.size) {
+      panic("a reference's source isn't within one message")
+    }
+
     store(edit out, edit at, copied.source - start, own)
     store(edit out, edit at, copied.source - start + copied.size, own)
     store(edit out, edit at, copied.message - message, step)
@@ -328,12 +334,29 @@ inline fn covering_nodes(
   start: Size,
   end: Size,
 ) -> u32 {
+  claim if count <= 32 {
+    every k in 0..32 {
+      ((result >> k) & 1 == 1) == (k < count and reaches(nodes, k * node_size, own, start, end))
+    }
+  }
+
   var covering = u32(0)
   for k in reverse 0..count {
+    invariant if count <= 32 {
+      every bit in 0..32 {
+        ((covering >> bit) & 1 == 1)
+          == (k + bit < count and reaches(nodes, (k + bit) * node_size, own, start, end))
+      }
+    }
+
     covers =
       (load(nodes, k * node_size, own) <= start) & (load(nodes, k * node_size + own, own) >= end)
     covering = (covering <<% 1) | u32(Int(covers))
   }
 
   covering
+}
+
+spec fn reaches(nodes: [u8], at: Int, own: Int, start: Int, end: Int) -> Bool {
+  number_in(nodes, at, own) <= start and end <= number_in(nodes, at + own, own)
 }

@@ -38,9 +38,33 @@ pub type Forest {
   nodes: List<Node> = [],
   roots: List<Size> = [],
   lines: Buffer = Buffer.new(),
+  // For proofs: the repeats that the table of copies has given, and those that were followed.
+  given: ProofOnly<List<Place>> = proof_only([]),
+  followed: ProofOnly<List<Place>> = proof_only([]),
+}
+
+spec fn Forest.times_waiting(self, place: Place) -> Int {
+  @waiting.sum(block => block.count(repeat => repeat.place == place))
+}
+
+// Each repeat that was given is counted, and has either been followed or is ahead of the sweep.
+pub spec fn Forest.is_in_order(self) -> Bool {
+  @repeat_count == @given.size
+    and (every block, repeats in @waiting { block >= @swept or repeats.is_empty() })
+    and every place: Place {
+      @given.count_of(place) == @followed.count_of(place) + @times_waiting(place)
+    }
+}
+
+// The sweep has followed each repeat that it was given, exactly once.
+pub spec fn Forest.is_complete(self) -> Bool {
+  @repeat_count == @given.size
+    and every place: Place { @given.count_of(place) == @followed.count_of(place) }
 }
 
 pub fn Forest.new(phrase_size: Size, max_depth: Depth, draws: Bool) -> Forest {
+  claim result.is_in_order()
+
   Forest { phrase_size, max_depth, draws }
 }
 
@@ -52,6 +76,8 @@ pub inline fn Forest.add_original<E>(
   place: Place,
   describe: fn(edit Buffer, Record, Bool) fails E | Unreadable | io.Error,
 ) {
+  claim if succeeds and (old self).is_in_order() { @is_in_order() }
+
   record = copies.record(place.message)
   if @original_count == 0 { @first_block = place.message / block_size }
   @original_count += 1
@@ -75,10 +101,16 @@ pub inline fn Forest.add_original<E>(
 }
 
 // Visits all the repeats that are left.
-pub fn Forest.finish(edit self, edit copies: CopyReader) { @sweep_to(edit copies, 1 << 48) }
+pub fn Forest.finish(edit self, edit copies: CopyReader) {
+  claim if succeeds and (old self).is_in_order() { @is_complete() }
+
+  @sweep_to(edit copies, 1 << 48)
+}
 
 // A visit may add repeats to this block, or to blocks that weren't there before.
 fn Forest.sweep_to(edit self, edit copies: CopyReader, end: Size) {
+  claim if succeeds and (old self).is_in_order() { @is_in_order() and @swept == end }
+
   if @swept >= @waiting.size {
     copies.read_ahead(replace(edit @visits, 0) >= min_dense_visits)
   }
@@ -87,7 +119,13 @@ fn Forest.sweep_to(edit self, edit copies: CopyReader, end: Size) {
     block = @swept
     copies.read_ahead(@waiting[block].size + @visits >= min_dense_visits)
     @visits = 0
-    while @waiting[block].pop() is some(repeat) { @visit(edit copies, repeat) }
+    while @waiting[block].pop() is some(repeat) {
+      invariant if (old self).is_in_order() { @is_in_order() }
+
+      @followed = proof_only(@followed + [repeat.place])
+      @visit(edit copies, repeat)
+    }
+
     if block + 1 < @waiting.size and @waiting[block + 1].is_empty() {
       @waiting.swap(block, block + 1)  // Its memory can be used again.
     } else {
@@ -101,6 +139,9 @@ fn Forest.sweep_to(edit self, edit copies: CopyReader, end: Size) {
 }
 
 inline fn Forest.visit(edit self, edit copies: CopyReader, repeat: Repeat) {
+  claim if succeeds and (old self).is_in_order() { @is_in_order() }
+  claim @swept == old @swept and @waiting.size >= old @waiting.size
+
   record = copies.record(repeat.place.message)
   first = @add_repeats(edit copies, record, repeat.place.offset, repeat.depth)
   if not @draws { return }
@@ -120,6 +161,9 @@ inline fn Forest.add_repeats(
   offset: Size,
   depth: Depth,
 ) -> Size {
+  claim if succeeds and (old self).is_in_order() { @is_in_order() }
+  claim @swept == old @swept and @waiting.size >= old @waiting.size
+
   @visits += 1
   if offset + @phrase_size > record.size { fail Unreadable.damaged }
   copies.find(record, offset, offset + @phrase_size, edit @found)
@@ -127,7 +171,15 @@ inline fn Forest.add_repeats(
   if depth >= @max_depth { fail Unreadable.damaged }
   first = @nodes.size
   @repeat_count += @found.size
+  @given = proof_only(@given + @found)
   for i, place in @found {
+    invariant if (old self).is_in_order() {
+      (every block, repeats in @waiting { block >= @swept or repeats.is_empty() })
+        and every other: Place {
+          @times_waiting(other) == (old self).times_waiting(other) + @found[..i].count_of(other)
+        }
+    }
+
     block = place.message / block_size - @first_block
     if block < @swept { fail Unreadable.damaged }
     if block >= @waiting.size { @waiting.grow_to(block + 1, []) }

@@ -52,9 +52,14 @@ pub fn Plan.work(self) -> Int { (@pages?.size else @page_count) + @joints.size }
 
 // Divides the text pages into ranges for cores to take.
 pub fn Plan.parts(self) -> List<(Size, Size)> {
+  // Each page is in exactly one part, and the parts are in order.
+  claim divide(result, @page_count)
+
   part_size = @page_count.ceil_div(max(@work() / max_part_work, min_parts))
   var parts = List<(Size, Size)>(), first = 0
   while first < @page_count {
+    invariant divide(parts, min(first, @page_count))
+
     // What's repeated most was first written early, so the first pages have the largest trees.
     size = if @work() > max_part_work {
       min(part_size, max(first, min_part_size))
@@ -67,6 +72,13 @@ pub fn Plan.parts(self) -> List<(Size, Size)> {
   }
 
   parts
+}
+
+// These ranges aren't empty, and follow each other from 0 to `end`.
+spec fn divide(parts: [(Size, Size)], end: Int) -> Bool {
+  (if parts.last() is some(last) { last.1 } else { 0 }) == end and every i, part in parts {
+    part.0 < part.1 and part.0 == if i == 0 { 0 } else { parts[i - 1].1 }
+  }
 }
 
 // An original at `at` in the text, and as much of the text on each side as came with it. If those
@@ -137,8 +149,23 @@ pub inline fn Plan.each_original<E>(
 }
 
 fn Plan.pages_between(self, first: Size, end: Size) -> List<Size> {
+  claim if @pages is none {
+    result.size == end - first and every i, page in result { page == first + i }
+  }
+
+  claim if @pages is some(all) and is_rising(all) {
+    is_rising(result)
+      and every page: Size { result.has(page) == (all.has(page) and first <= page < end) }
+  }
+
   pages = @pages else return List.filled_by(end - first, i => first + i)
   copy pages[pages.partition_point(page => page < first)..pages.partition_point(page => page < end)]
+}
+
+spec fn is_rising(numbers: [Size]) -> Bool {
+  every i in 0..numbers.size {
+    every k in 0..i { numbers[k] < numbers[i] }
+  }
 }
 
 // Returns how many pages to read at once, from the first that's wanted.
@@ -152,9 +179,11 @@ fn run_size(archive: Archive, wanted: [Size]) -> Size {
   min(last + 1, archive.contents.text.segment_end(wanted[0])) - wanted[0]
 }
 
-// Appends each offset from `start` on where a page has the phrase, without passing `end`.
+// Makes `offsets` each one from `start` on where a page has the phrase, without passing `end`.
 simd fn find_all(page: [u8], start: Size, end: Size, phrase: [u8], edit offsets: List<Size>) {
   require not phrase.is_empty(), start <= end <= page_size, page.size >= page_size
+  proved require offsets.is_empty()
+  claim are_matches(offsets, page, phrase, start, end - phrase.size + 1)
 
   (last, middle) = (phrase.size - 1, phrase.size / 2)
   starts_end = end - last
@@ -173,12 +202,32 @@ simd fn find_all(page: [u8], start: Size, end: Size, phrase: [u8], edit offsets:
     (heads, middles, tails) = (page[at..][..64], page[at + middle..][..64], page[at + last..][..64])
     var likely =
       masks.bitmask_x64(k => (heads[k] == a) & (middles[k] == b) & (tails[k] == c)) >> (from - at)
+    spec var done = 0
     while likely != 0 {
+      invariant 0 <= done <= 64 and from + done <= starts_end
+      invariant are_matches(offsets, page, phrase, start, from + done)
+      invariant every k in 0..64 {
+        if (likely >> k) & 1 == 1 {
+          done <= k < starts_end - from
+        } else {
+          not (done <= k < starts_end - from and appears_at(page, phrase, from + k))
+        }
+      }
+
       offset = from + likely.trailing_zeros()
       if page[offset..offset + phrase.size] == phrase { offsets.push(offset) }
+      spec done = offset - from + 1
       likely &= likely - 1
     }
   }
+}
+
+// These are all the places from `start` up to `end` where the phrase starts, once each and in
+// order.
+spec fn are_matches(offsets: [Size], page: [u8], phrase: [u8], start: Int, end: Int) -> Bool {
+  is_rising(offsets)
+    and (every at in offsets { start <= at < end and appears_at(page, phrase, at) })
+    and every at in start..end { not appears_at(page, phrase, at) or offsets.has(at) }
 }
 
 // A range of positions in the text.
@@ -256,9 +305,15 @@ fn piece_around(step: Step, at: Size) -> (Int, Int) {
 // Joins the spans that overlap, so that no text is searched twice, and no occurrence is found
 // twice.
 fn merged(take spans: List<Span>) -> List<Span> {
+  claim are_apart(result)
+  claim every span in old spans { is_inside(span, result) }
+
   spans.sort_by_int(span => span.start)
   var joined = List<Span>()
-  for span in spans {
+  for i, span in spans {
+    invariant are_apart(joined) and every k in 0..i { is_inside(spans[k], joined) }
+    invariant every done in joined { i > 0 and done.start <= spans[i - 1].start }
+
     if edit joined.last() is some(last) and span.start < last.end {
       last.end = max(last.end, span.end)
     } else {
@@ -267,4 +322,14 @@ fn merged(take spans: List<Span>) -> List<Span> {
   }
 
   joined
+}
+
+spec fn are_apart(spans: [Span]) -> Bool {
+  every i in 0..spans.size {
+    every k in 0..i { spans[k].end <= spans[i].start }
+  }
+}
+
+spec fn is_inside(span: Span, spans: [Span]) -> Bool {
+  any outer in spans { outer.start <= span.start and span.end <= outer.end }
 }

@@ -43,12 +43,16 @@ pub data Search { archive: read Archive, phrase: read Phrase, plan: read Plan, d
 
 // Returns the trees of the originals on the text pages from `first` up to `end`.
 pub fn Search.follow(self, first: Size, end: Size) -> Forest {
+  claim if succeeds { result.is_complete() }
+
   var readers = Readers.new(@archive, @plan), shown_phrase = Buffer.new()
   var forest = Forest.new(@phrase.size, @archive.contents.text.max_depth, @draws)
   shown_phrase.add("[")
   add_printable(edit shown_phrase, @phrase)
   shown_phrase.add("]")
   @plan.each_original(@archive, edit readers, @phrase, first, end, (edit part, original) => {
+    invariant forest.is_in_order()
+
     Readers { text, copies } = edit part
     forest.add_original(edit copies, original.place, (edit out, record, has_repeats) => {
       if has_repeats { out.add("\n│  ") } else { out.add("\n   ") }
