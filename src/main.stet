@@ -18,6 +18,11 @@ import ./report { Totals, count }
 import ./stored_text { TextReader }
 import ./unreadable { Unreadable }
 
+// The only file that's ever written is the archive. It's replaced whole, and only after a look has
+// shown that nothing else is there.
+claim never uses files except [files.read, file_changes.save_by_writer, file_changes.Writer.add]
+claim before file_changes.save_by_writer(path: out) { last is_replaceable(out) returned true }
+
 const huge_page_size = 1 << 21
 const output_block_size = 1 << 16
 
@@ -122,6 +127,12 @@ fn size_if_plain_file(mailbox: cli.FileOrDash) -> Size? {
 
 // This keeps a slip such as `-o *.mbox` from destroying mail.
 fn is_replaceable(path: Path) -> Bool {
+  claim if succeeds and result {
+    io.stat(path) returned none or any io.stat(looked_at) returned some(stat) {
+      looked_at == path and stat.kind == :file and (stat.size == 0 or is_signature returned true)
+    }
+  }
+
   stat = io.stat(path) else return true
   stat.kind == :file and (stat.size == 0 or is_signature(signature_of(io.open(path))))
 }
