@@ -3,6 +3,8 @@
 // Each segment of the text has a table that leads from the bytes around a seam to its page. An
 // occurrence of 4 bytes or more in a run of fresh text always touches the start of a piece. A
 // phrase can lie across the pieces in four ways, and each is looked up.
+part proofs/fresh_seams
+
 import ./numbers { bits_for }
 import ./pages { Cache, Pages, page_size }
 import ./seam_table { Pattern, Shape, Table }
@@ -84,18 +86,6 @@ pub proof fn no_seam_is_ruled_out(page: List<u8>, k: Size, phrase: List<u8>, sea
     known.load_le32(4),
     known.load_le32(8),
   )
-}
-
-proof fn masked_load(page: [u8], at: Size, bytes: [u8], known: [u8], from: Size) {
-  require at + 4 <= page.size, from + 4 <= bytes.size, from + 4 <= known.size
-  require every i in 0..4 { page[at + i] & known[from + i] == bytes[from + i] }
-  claim page.load_le32(at) & known.load_le32(from) == bytes.load_le32(from)
-}
-
-proof fn masked_signature(before: u32, piece: u32, after: u32, a: u32, b: u32, c: u32) {
-  spec known = signature(piece_bits(b), nearby_bits(a, c))
-  claim signature(piece_bits(piece), nearby_bits(before, after)) & known
-    == signature(piece_bits(piece & b), nearby_bits(before & a, after & c)) & known
 }
 
 // Replaces `out` with the table for a segment's pages, and returns the number of seams.

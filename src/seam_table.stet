@@ -4,6 +4,8 @@
 // bucket starts. An entry has the seam's place in its low bits, and more of the signature above. A
 // phrase gives some of a signature's bits, so a search reads the buckets that begin with those, and
 // tests each entry for the rest. What it finds still has to be checked against the text.
+part proofs/seam_table
+
 import ./numbers { Width, spare_size }
 import ./pages { Cache, Pages, max_view }
 import ./unreadable { Unreadable }
@@ -52,26 +54,6 @@ inline fn Shape.masks_for(self, pattern: Pattern) -> (u64, u64, u64) {
   }
 
   (@rest(pattern.known), @rest(pattern.bits & pattern.known), (u64(1) << @place_bits) - 1)
-}
-
-proof fn keeping_bits(shape: Shape, pattern: Pattern, signature: u64, place: u64) {
-  spec entry = shape.entry(signature, place)
-  claim if pattern.fits(signature) and place >> shape.place_bits == 0 {
-    entry & shape.rest(pattern.known) == shape.rest(pattern.bits & pattern.known)
-      and entry & ((u64(1) << shape.place_bits) - 1) == place
-  }
-
-  prove shape.rest(signature & pattern.known)
-    == shape.rest(signature) & shape.rest(pattern.known) by bits
-  prove shape.rest(signature) & ((u64(1) << shape.place_bits) - 1) == 0 by bits
-  prove shape.rest(pattern.known) & ((u64(1) << shape.place_bits) - 1) == 0 by bits
-  masking(shape.rest(signature), place, shape.rest(pattern.known), (u64(1) << shape.place_bits) - 1)
-}
-
-proof fn masking(rest: u64, place: u64, known: u64, place_mask: u64) {
-  claim if place & place_mask == place and rest & place_mask == 0 and known & place_mask == 0 {
-    (rest | place) & known == rest & known and (rest | place) & place_mask == place
-  }
 }
 
 fn Shape.directory_size(self) -> Int { 4 * ((1 << @bucket_bits) + 1) }

@@ -3,6 +3,8 @@
 // The pages are in segments, since each is written as soon as it's parsed. A directory has the
 // number of the page that each cell of the text starts in, and then the number of the last page.
 // Cells are sized by the pages, so that the directory doesn't grow with the repeated text.
+part proofs/stored_text
+
 import io
 import ./mail { Mail }
 import ./numbers { Width, bits_for, spare_size, width_for }
@@ -42,15 +44,6 @@ pub spec fn are_placed(segments: [Segment], pages: [u8], contents: [u8]) -> Bool
   pages.size == before + last.count * page_size
     and appears_at(contents, pages[before..], last.place * page_size)
     and are_placed(segments[..segments.size - 1], pages[..before], contents)
-}
-
-pub proof fn staying_placed(segments: [Segment], pages: [u8], contents: [u8], longer: [u8]) {
-  require are_placed(segments, pages, contents), contents.is_prefix_of(longer)
-  claim are_placed(segments, pages, longer)
-
-  if segments.last() is some(last) {
-    staying_placed(segments[..segments.size - 1], pages[..last.first * page_size], contents, longer)
-  }
 }
 
 // Returns which of the archive's pages a text page is.
@@ -240,30 +233,6 @@ pub spec fn has_byte(bytes: [u8], start: Int, mail: Mail, at: Int) -> Bool {
 
 pub spec fn has_text(bytes: [u8], start: Int, mail: Mail, from: Int, to: Int) -> Bool {
   every at in from..to { has_byte(bytes, start, mail, at) }
-}
-
-// These gaps are in order between `from` and `to`.
-spec fn lie_between(gaps: [Reference], from: Int, to: Int) -> Bool {
-  every i, gap in gaps {
-    from <= gap.start
-      and gap.start + gap.size <= to
-      and gap.size > 0
-      and every k in 0..i { gaps[k].start + gaps[k].size <= gap.start }
-  }
-}
-
-// `bytes` has the text up to `to`, apart from these gaps, which repeat earlier text.
-spec fn has_all_but(gaps: [Reference], bytes: [u8], start: Int, mail: Mail, to: Int) -> Bool {
-  (every gap in gaps { repeats(mail.text, gap) }) and every at in start..to {
-    has_byte(bytes, start, mail, at) or any gap in gaps { gap.start <= at < gap.start + gap.size }
-  }
-}
-
-spec fn are_done(followed: [Reference], mail: Mail, start: Int, end: Int) -> Bool {
-  every reference in followed {
-    reference.size == 0
-      or (start <= reference.start <= end - reference.size and repeats(mail.text, reference))
-  }
 }
 
 // `followed` remembers references to text before `start` that have been copied to `into` already.
