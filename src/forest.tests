@@ -5,7 +5,7 @@ import ./mail { Mail }
 import ./originals { Plan }
 import ./report { Search, Totals }
 import ./samples {
-  archive_of, busy_mail, club_mail, mail_of, phrases_from, positions_of, tangled_mail,
+  archive_of, busy_mail, club_mail, mail_of, noise, phrases_from, positions_of, tangled_mail,
   tiny_division,
 }
 
@@ -142,6 +142,13 @@ test "a phrase that runs from one message into the next isn't found, even if it'
   expect_trees(mail, 9, phrases_of(["sa", "endsand", first + second]))
   expect search_in_parts(archive_of(mail, 9), copy "endsand".bytes, true, false).0
     == ["message 4, byte 32"]
+}
+
+test "an original that runs into a reference is found wherever the edge of a part falls" {
+  line = "the tape drive eats every third backup\n"
+  var mail = mail_of([line])
+  mail.add_message(concat([noise(each(935..965), 1), "so ", line, "!"]))
+  expect_trees(mail, 2, phrases_of([" the", "so the", "\n!"]))
 }
 
 test "a long stretch of joints is searched in chunks, which lose nothing between them" {

@@ -49,7 +49,7 @@ def expect_shown(chunks):
 # messages, and they quote each other and the earlier ones.
 club = list(club_mail.messages(3000))
 early, late = club[:1000], club[1000:]
-attachment = bytes(range(128, 256)) * (1 << 17)
+attachment = bytes(range(128, 256)) * 150_000
 count, rest = divmod(LIMIT - sum(map(len, club[:1500])), len(attachment))
 files = {"early": b"".join(early), "attachment": attachment, "rest": attachment[:rest],
          "late": b"".join(late)}
@@ -59,6 +59,7 @@ names = ["early", *["attachment"] * count, "rest", "late"]
 run("build", *names, "-o", "archive", "--depth", "255")
 expect_shown(files[name] for name in names)
 
+assert run("show", "archive", str(len(early) + 2)) == attachment
 numbered = [*enumerate(early, 1), *enumerate(late, len(early) + count + 2)]
 samples = [numbered[i] for i in [0, 999, 1000, 1499, 1500, 2000, 2999]]
 for number, message in samples:

@@ -70,6 +70,11 @@ for command in [["show", "archive"], ["search", "archive", " "]]:
         done = subprocess.run([os.environ["PROGRAM"], *command], stdout=full, stderr=subprocess.PIPE)
     assert (done.returncode, done.stderr) == (2, b"quotes: standard output: the disk is full\n")
 
+# One line has more copies than 16 bits can count, and they're more messages away than that.
+motto = b"the tape drive eats every third backup\n"
+check([b"From a@club Tue Mar  4 09:00:00 1997\n\n%d %s\n" % (i, motto) for i in range(70_000)], 1,
+      [b"tape drive", b"9 the", b"a@club"])
+
 for depth in [0, 1, 2, 255]:
     check(club[:1500], depth, excerpts(club[:1500], [3, 8, 9, 17, 40, 500]))
 
