@@ -36,6 +36,13 @@ expect_exit 1 "$PROGRAM" search club absent
 cat mbox | expect_exit 0 "$PROGRAM" build - -o piped
 cmp club piped
 
+# Mail that gets to the archive's name during a build is kept. The pipe opens once that has begun.
+mkfifo slow
+{ cat mbox > late; cat mbox; } > slow &
+expect_exit 2 "$PROGRAM" build slow -o late
+expect_text err "late isn't an archive"
+cmp mbox late
+
 # Archives that earlier releases wrote still read, so no format has changed by accident.
 here=$(dirname "$0")
 for archive in "$here/club.format1" "$here/club.format2"; do
