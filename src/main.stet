@@ -64,6 +64,11 @@ Search is cli.Cli { count as "-c --count" }
 type Refused { message: Text }
 
 fn build(options: Build) {
+  // A build takes a while, so what it replaces is looked at once the archive has been written.
+  claim if succeeds {
+    after builder.build returned _ { is_replaceable(options.out.path()) returned true }
+  }
+
   out = options.out.path()
   if not is_replaceable(out) {
     fail Refused { message: "{options.out.text()} isn't an archive, so it won't be replaced" }

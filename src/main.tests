@@ -1,4 +1,5 @@
 // These tests run the real main on a simulated machine.
+import sim
 import server/scenarios {
   CommandResult, check_all_or_nothing, check_concurrent, read_file, read_file_bytes, run_command,
   write_file,
@@ -101,6 +102,36 @@ test "a build replaces nothing but an archive" with scenarios {
     expect run_command("build lost -o club") == refusal("lost: no such file or folder")
     expect read_file("mbox") == thread.join("")
     expect run_command("show club").stdout == thread.join("")
+  })
+}
+
+test "mail that arrives at the archive's name is kept, until just before the rename"
+    with scenarios {
+  has_archive = each(true, false)
+  with_tool(() => {
+    archive = read_file_bytes("club") else panic("it was just built")
+    var losses = 0
+    for operation in 1..=40 {
+      out = "out{operation}"
+      if has_archive { write_file(out, archive) }
+      (answer, arrival) = sim.pause_at_file_operation(
+        operation,
+        1m,
+        () => run_command("build mbox -o {out}"),
+        _ => write_file(out, "mail"),
+      )
+
+      if operation == 40 { expect arrival is none }  // So no operation was left out.
+      if arrival is none { continue }
+      if answer.exit_code != 0 {
+        expect answer == refusal("{out} isn't an archive, so it won't be replaced")
+      }
+
+      if read_file(out) != "mail" { losses += 1 }
+    }
+
+    // A save ends with a sync and a rename, and the build can't look between those.
+    expect losses <= 2
   })
 }
 
