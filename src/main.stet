@@ -20,7 +20,13 @@ import ./unreadable { Unreadable }
 
 // The only file that's ever written is the archive. It's replaced whole, and only after a look has
 // shown that nothing else is there.
-claim never uses files except [files.read, file_changes.save_by_writer, file_changes.Writer.add]
+claim never uses files except [
+  files.read,
+  file_changes.save_by_writer,
+  file_changes.Writer.add,
+  file_changes.Writer.sync,
+]
+
 claim before file_changes.save_by_writer(path: out) { last is_replaceable(out) returned true }
 
 const huge_page_size = 1 << 21
@@ -69,15 +75,15 @@ fn build(options: Build) {
     after builder.build returned _ { is_replaceable(options.out.path()) returned true }
   }
 
-  out = options.out.path()
-  if not is_replaceable(out) {
-    fail Refused { message: "{options.out.text()} isn't an archive, so it won't be replaced" }
-  }
-
+  check_replaceable(options.out)
   mail = read_mail(options.mailboxes)
   var built = Built { file_size: 0, fresh_size: 0, reference_count: 0, seam_count: 0 }
-  file_changes.save_by_writer(out, f: (edit file) => {
+  file_changes.save_by_writer(options.out.path(), f: (edit file) => {
     built = builder.build(mail, options.depth, Division {}, block => file.add(block))
+
+    // Mail may have been put there meanwhile. The slow sync comes first, so this look is fresh.
+    file.sync()
+    check_replaceable(options.out)
   })
 
   Console.print("{count(mail.message_count(), "message")} of {count(mail.text.size, "byte")}")
@@ -87,6 +93,12 @@ fn build(options: Build) {
   Console.print(
     "{count(built.seam_count, "seam")} indexed, in an archive of {count(built.file_size, "byte")}"
   )
+}
+
+fn check_replaceable(out: cli.File) {
+  if not is_replaceable(out.path()) {
+    fail Refused { message: "{out.text()} isn't an archive, so it won't be replaced" }
+  }
 }
 
 // Reads the files straight into one list, which is made as large as they seem to be.
