@@ -43,6 +43,12 @@ expect_exit 2 "$PROGRAM" build slow -o late
 expect_text err "late isn't an archive"
 cmp mbox late
 
+# Output that can't be written is an error like any other, for each command.
+for command in 'build mbox -o club' 'search club bytes' 'search club bytes -c' 'show club'; do
+  expect_exit 2 sh -c "exec \"\$PROGRAM\" $command > /dev/full"
+  expect_text err 'quotes: standard output: the disk is full'
+done
+
 # Archives that earlier releases wrote still read, so no format has changed by accident.
 here=$(dirname "$0")
 for archive in "$here/club.format1" "$here/club.format2"; do
