@@ -86,13 +86,13 @@ fn build(options: Build) {
     check_replaceable(options.out)
   })
 
-  Console.print("{count(mail.message_count(), "message")} of {count(mail.text.size, "byte")}")
-  Console.print(
-    "{count(built.fresh_size, "fresh byte")} and {count(built.reference_count, "reference")}"
-  )
-  Console.print(
-    "{count(built.seam_count, "seam")} indexed, in an archive of {count(built.file_size, "byte")}"
-  )
+  io.with_stdout(print => {
+    print("{count(mail.message_count(), "message")} of {count(mail.text.size, "byte")}\n")
+    print("{count(built.fresh_size, "fresh byte")} ")
+    print("and {count(built.reference_count, "reference")}\n")
+    print("{count(built.seam_count, "seam")} indexed, ")
+    print("in an archive of {count(built.file_size, "byte")}\n")
+  })
 }
 
 fn check_replaceable(out: cli.File) {
