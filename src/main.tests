@@ -83,6 +83,15 @@ test "files are numbered on in the order given, and may be empty" with scenarios
   })
 }
 
+test "the first message keeps its label if the mbox begins with an empty line" with scenarios {
+  with_tool(() => {
+    write_file("padded", "\n{thread[0]}")
+    expect run_command("build padded -o club").exit_code == 0
+    expect run_command("search club tape").stdout.lines()[0]
+      == "message 1, byte 122 · 4 Mar 1997 · Ann · Backups"
+  })
+}
+
 test "the depth is chosen, and checked" with scenarios {
   with_tool(() => {
     expect run_command("build mbox -o club --depth 0").stdout.contains(" and 0 references\n")
