@@ -11,12 +11,18 @@ pub const max_size = 2 * (3 * field_size + " · …".size)
 // Appends a message's date, author and subject, each after a separator unless it's empty. Returns
 // the size of the first two.
 pub fn write(edit out: Buffer, message: [u8]) -> Size {
-  (start, summary) = (out.size, headers.summarize(message))
+  (start, summary) = (out.size, headers.summarize(without_padding(message)))
   add_field(edit out, summary.date)
   add_field(edit out, summary.author)
   size = out.size - start
   add_field(edit out, summary.subject)
   size
+}
+
+// An mbox file may have blank lines before its first "From " line. They don't end a header.
+fn without_padding(message: [u8]) -> [u8] {
+  rest = message.trim_start()
+  if rest.starts_with("From ") { rest } else { message }
 }
 
 fn add_field(edit out: Buffer, field: [u8]) {
