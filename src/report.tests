@@ -77,11 +77,27 @@ test "an excerpt is cut at the same place, wherever a reference or a line is" {
   expect_plain_output(mail, 3, [copy "key".bytes])
 }
 
+fn contents_to_forge() -> List<u8> {
+  file = archive_file(mail_of(thread.map(message => message[..]).repeat(2)), 3)
+  file[signature.size..].chunks(page_size + 4).map(page => copy page[..page_size]).flatten()
+}
+
+test "a segment that's said to be far past the end of the file is refused" {
+  var contents = contents_to_forge()
+  list_start = contents.size - 6 * (contents[contents.size - 6] + 1)
+  contents[list_start + 6 * 9 + 5] = 255  // The highest byte of the first segment's place.
+  expect first_byte_of(samples.sealed_pages(contents)) fails Unreadable.damaged
+}
+
+fn first_byte_of(take pages: Pages) -> u8 {
+  archive = Archive.open(pages)
+  var text = archive.text_reader(16)
+  text.bytes(0, 1)[0]
+}
+
 // Checksums catch accidents. This is for a file that someone has altered and sealed again.
 test "a forged archive can't cause a panic" (position: u16, byte: u8) {
-  file = archive_file(mail_of(thread.map(message => message[..]).repeat(2)), 3)
-  var contents =
-    file[signature.size..].chunks(page_size + 4).map(page => copy page[..page_size]).flatten()
+  var contents = contents_to_forge()
   contents[position % contents.size] = byte
   use_all_of(samples.sealed_pages(contents)) catch Unreadable(_) {}
 }
