@@ -99,19 +99,32 @@ fn first_byte_of(take pages: Pages) -> u8 {
 test "a forged archive can't cause a panic" (position: u16, byte: u8) {
   var contents = contents_to_forge()
   contents[position % contents.size] = byte
-  use_all_of(samples.sealed_pages(contents)) catch Unreadable(_) {}
+  use_all_of(samples.sealed_pages(contents))
 }
 
+test "nor can one with a huge number or a zero at any place" {
+  (contents, byte, size) = (contents_to_forge(), each(u8(0), 255), each(1, 6))
+  for at in 0..=contents.size - size {
+    var forged = copy contents
+    forged[at..at + size].fill(byte)
+    if forged != contents { use_all_of(samples.sealed_pages(forged)) }
+  }
+}
+
+// Each use is tried even if another was refused, as it would be by a command of its own.
 fn use_all_of(take pages: Pages) {
-  archive = Archive.open(pages)
+  archive = Archive.open(pages) catch Unreadable(_) { return }
   for phrase in ["e", "tape drive", "Subject: Re: Backups\n\n> Bad"] {
-    _ = output_of(archive, copy phrase.bytes, true, 1)
+    for draws in [true, false] {
+      _ = output_of(archive, copy phrase.bytes, draws, 1) catch Unreadable(_) {}
+    }
   }
 
-  var readers = Readers.new(archive, Plan.new(archive, [0]))
+  var text = archive.text_reader(16), records = archive.copy_reader()
+  _ = text.bytes(0, min(archive.contents.text.size, 1 << 16)) catch Unreadable(_) {}
   for index in 0..archive.message_count() {
-    record = readers.copies.record(index)
+    record = records.record(index) catch Unreadable(_) { continue }
     var message = List.filled(min(record.size, 1 << 16), u8(0))
-    readers.text.read(record.start, edit message)
+    text.read(record.start, edit message) catch Unreadable(_) {}
   }
 }
