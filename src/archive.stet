@@ -166,7 +166,7 @@ pub fn Archive.open(take pages: Pages) -> Archive {
     }
 
     row = rest.chunk(i, 3)
-    if first + row[0] > pages.count { fail Unreadable.damaged }
+    if max(first, row[1]) + row[0] > pages.count { fail Unreadable.damaged }
     segments.push(Segment { first, count: row[0], place: row[1] })
     fresh_tables.push(row[2])
     first += row[0]
