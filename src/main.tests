@@ -158,6 +158,19 @@ test "a file that isn't a whole archive is refused" with scenarios {
   })
 }
 
+test "an archive that another has begun to overwrite is refused" with scenarios {
+  with_tool(() => {
+    write_file("edited", thread.join("").replace("Ann", "Eve").replace("Bad", "Old"))
+    expect run_command("build edited -o other").exit_code == 0
+    var file = read_file_bytes("club") else panic("it was just built")
+    other = read_file_bytes("other") else panic("it was just built")
+    half = pages.signature.size + file.size / 2 / 1028 * 1028  // In whole pages.
+    file[..half].copy_from(other[..half])
+    write_file("club", file)
+    expect run_command("search club news") == refusal("club: the archive is damaged")
+  })
+}
+
 test "damage to any page stops a command that reads it, and never changes an answer"
     with scenarios {
   mail = club_mail(24)
