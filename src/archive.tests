@@ -1,0 +1,69 @@
+import random
+import ./buffer
+import ./mail { Mail }
+import ./originals { Plan }
+import ./report { Search }
+import ./samples { archive_file, club_mail }
+
+const sealed_size = page_size + 4
+
+// What each message's `show` and some searches give, or none where they're refused.
+fn answers_from(file: [u8], message_count: Size) -> List<List<u8>?> {
+  archive = Archive.open(Pages.in_memory(copy file)) catch Unreadable(_) { return [] }
+  shown = List.filled_by(message_count, i => some(message_in(archive, i)) catch _ { none })
+  shown
+    + ["e", "Ann", "keeps the"].list().map(word => some(trees_in(archive, word)) catch _ { none })
+}
+
+fn message_in(archive: Archive, index: Size) -> List<u8> {
+  var text = archive.text_reader(16), records = archive.copy_reader()
+  record = records.record(index)
+  text.bytes(record.start, record.start + record.size)
+}
+
+fn trees_in(archive: Archive, word: Str) -> List<u8> {
+  phrase: Phrase = copy word.bytes
+  plan = Plan.new(archive, phrase)
+  var out = buffer.Buffer.new()
+  Search { archive, phrase, plan, draws: true }.follow(0, plan.page_count).draw(edit out, _ => {})
+  out.into_list()
+}
+
+// The small differences, which leave most of an archive as it was, are the hardest to notice.
+type Difference = letter | border | depth | extra_message
+
+fn other_file(mail: Mail, difference: Difference, edit rng: random.Rng) -> List<u8> {
+  var text = copy mail.text, bounds = copy mail.bounds, other = Mail.new()
+  if difference is :letter { text[rng.below(text.size)] ^= 32 }
+  if difference is :border { bounds[1 + rng.below(bounds.size - 2)] -= 1 }
+  for i in 1..bounds.size { other.add_message(text[bounds[i - 1]..bounds[i]]) }
+  if difference is :extra_message { other.add_message("Ann keeps the tape") }
+  archive_file(other, if difference is :depth { 1 + u8(rng.below(3)) } else { 4 })
+}
+
+test "pages from two archives give the answers of just one of them, or none" (
+  difference: Difference,
+  seed: u16,
+) {
+  mail = club_mail(12)
+  var rng = random.new(u64(seed))
+  (first, second) = (archive_file(mail, 4), other_file(mail, difference, edit rng))
+  var mixed = copy first
+  for page in 0..min(first.size, second.size) / sealed_size {
+    at = pages.signature.size + page * sealed_size
+    if rng.below(2) == 0 {
+      mixed[at..at + sealed_size].copy_from(second[at..at + sealed_size])
+    }
+  }
+
+  answers = answers_from(mixed, 12)
+  expect agree(answers, answers_from(first, 12)) or agree(answers, answers_from(second, 12))
+}
+
+fn agree(answers: [List<u8>?], right: [List<u8>?]) -> Bool {
+  for i, answer in answers {
+    if answer is not none and answer != right[i] { return false }
+  }
+
+  true
+}
