@@ -10,10 +10,6 @@
 - **Is a quotation still one when its lines have been rewrapped, or have new `>` marks?** A search
   matches bytes exactly. So a phrase within a line is followed through any marks, and a phrase that
   a reply breaks across two lines isn't found in that reply.
-- **Is an archive "damaged" if it has been partly overwritten by another?** An interrupted
-  `rsync --inplace` can do that, or a `cp` over an archive that's being read. A checksum covers a
-  page's bytes and number but not which archive it's from, so such a mix can be misread, against
-  rule 7. A build never causes it. Refusing it would take a third format, so it's left to the owner.
 
 ## Rules that must always hold
 1. A search reports every occurrence of my phrase exactly once, including copies of copies.

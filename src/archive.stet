@@ -1,6 +1,6 @@
-// An archive is the stored text, the two indexes of seams and the table of copies, in checksummed
-// pages. It ends with a list of numbers that say where those are, and then the count of the
-// numbers.
+// An archive is a stamp, the stored text, the two indexes of seams and the table of copies, in
+// checksummed pages. It ends with a list of numbers that say where those are, and then the count of
+// the numbers.
 //
 // Each occurrence of a phrase either lies inside one reference or doesn't. If it doesn't, it's an
 // original, and the seams find it. If it does, it's a repeat of exactly one earlier occurrence, and

@@ -1,5 +1,6 @@
 // Makes an archive. While one batch of messages is parsed, the one before it is indexed and
 // written.
+import crc
 import parallel
 import ./archive { Contents, describe }
 import ./chains { Chains }
@@ -68,6 +69,7 @@ pub fn build<E>(
   }
 
   var parser = Parser.new(mail, max_depth), draft = Draft { division }
+  draft.sealer.add(stamp_for(mail, max_depth).le_bytes(), write)
   var first = 0, end = 0, references = List<Reference>()
   while end < mail.message_count() {
     invariant 0 <= first <= end < mail.bounds.size
@@ -98,6 +100,15 @@ pub fn build<E>(
 
   if first < end { draft.lay_out(mail, first, end, references) }
   finish(take draft, mail, parser.into_chains(), max_depth, write)
+}
+
+// Tells this archive's pages from another's. It's a checksum of all that decides them, so that the
+// same mail and depth still give the same file. A release that writes other pages for those has to
+// change the seed.
+fn stamp_for(mail: Mail, max_depth: Depth) -> u32 {
+  var sum = crc.crc32c(0, mail.text)
+  for bound in mail.bounds { sum = crc.crc32c(sum, u64(bound).le_bytes()) }
+  crc.crc32c(sum, [max_depth])
 }
 
 fn finish<E>(

@@ -28,7 +28,7 @@ test "the archive grows with the fresh text, and hardly at all with its repeats"
   mail.add_message(noise(10_000, 1))
   once = archive_file(mail, 4).size
   for _ in 0..20 { mail.add_message(noise(10_000, 1)) }
-  expect once < 23_000
+  expect once < 23_000 + 1028  // The stamp has a page to itself.
   expect archive_file(mail, 4).size - once < 20 * 20 + 1000
 }
 

@@ -157,7 +157,7 @@ fn is_replaceable(path: Path) -> Bool {
 fn signature_of(file: io.File) -> List<u8> { file.read_exact(0, pages.signature.size) else [] }
 
 fn is_signature(bytes: [u8]) -> Bool {
-  bytes == pages.signature.bytes or bytes == old_pages.signature.bytes
+  pages.is_signature(bytes) or bytes == old_pages.signature.bytes
 }
 
 type Opened = current(Archive) | format1(old_archive.Archive)

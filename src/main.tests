@@ -152,7 +152,7 @@ test "a file that isn't a whole archive is refused" with scenarios {
     var file = read_file_bytes("club") else panic("it was just built")
     write_file("short", file[..file.size - 1])
     expect run_command("show short") == refusal("short: the archive is damaged")
-    file[300] ^= 1
+    file[each(8, 1028 + 300)] ^= 1  // In the stamp, or in the first page of text.
     write_file("flipped", file)
     expect run_command("show flipped") == refusal("flipped: the archive is damaged")
   })

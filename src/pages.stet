@@ -3,13 +3,22 @@
 //
 // After a signature come pages of 1,024 bytes, each followed by its checksum so that one read gets
 // both. No byte is used until its page has been checked. An address counts only the pages' bytes.
+//
+// The first 4 of those bytes are the archive's stamp, which is mixed into every checksum so that a
+// page from another archive is noticed. So is damage to the stamp, since no page then matches. The
+// second format had no stamp, but it always began with 4 zeros, so it's read in just the same way.
 import crc
 import io
 import ./numbers { Width, spare_size }
 import ./page_format { number_in }
 import ./unreadable { Unreadable }
 
-pub const signature = "QUOTES\t2"  // The last byte is the format's version.
+pub const signature = "QUOTES\t3"  // The last byte is the format's version.
+const second_signature = "QUOTES\t2"
+
+pub fn is_signature(bytes: [u8]) -> Bool {
+  bytes == signature.bytes or bytes == second_signature.bytes
+}
 
 pub const page_size = 1024
 const sealed_size = page_size + 4
@@ -18,7 +27,9 @@ const sealed_size = page_size + 4
 const write_size = 1 << 19
 
 // The page's number is the seed, so that a good page in the wrong place is noticed.
-fn checksum(page: Size, bytes: [u8]) -> u32 { crc.crc32c(u32.wrap(page), bytes) }
+fn checksum(stamp: u32, page: Size, bytes: [u8]) -> u32 {
+  crc.crc32c(u32.wrap(page), bytes) ^ stamp
+}
 
 // Where in the file the byte with this address is.
 pub spec fn offset_of(address: Int) -> Int { 8 + address + 4 * (address / 1024) }
@@ -32,6 +43,7 @@ pub spec fn has_at(file: [u8], address: Int, bytes: [u8]) -> Bool {
 pub type Sealer {
   pub readonly address: Size = 0,  // Where the next byte goes.
   pending: List<u8> = copy signature.bytes,
+  stamp: u32 = 0,  // This is known once the first page is full.
   pub readonly added: ProofOnly<List<u8>> = proof_only([]),
   sent: ProofOnly<List<u8>> = proof_only([]),
 }
@@ -74,7 +86,9 @@ fn Sealer.add_to_page(edit self, contents: [u8]) -> Size {
   @address += part.size
   @added = proof_only(@added + part)
   if @address % page_size == 0 {
-    @pending.put_le32(checksum(@address / page_size - 1, @pending.last_items(page_size)))
+    page = @pending.last_items(page_size)
+    if @address == page_size { @stamp = page.load_le32(0) }
+    @pending.put_le32(checksum(@stamp, @address / page_size - 1, page))
   }
 
   part.size
@@ -107,7 +121,7 @@ pub spec fn Sealer.file(self) -> [u8] { @sent }
 
 type Medium = file(io.File) | memory(List<u8>)
 
-pub type Pages { medium: Medium, pub readonly count: Size }
+pub type Pages { medium: Medium, stamp: u32, pub readonly count: Size }
 
 // A file has exactly these contents, in whole pages.
 pub spec fn seals(file: [u8], contents: [u8]) -> Bool {
@@ -116,7 +130,7 @@ pub spec fn seals(file: [u8], contents: [u8]) -> Bool {
 
 // Whether the file has these bytes, going by every read of it so far.
 pub spec fn Pages.come_from(self, file: [u8]) -> Bool {
-  match @medium {
+  file.le32(8) == @stamp and match @medium {
     :file(handle) => io.holds(handle.name, file)
     :memory(bytes) => bytes == file
   }
@@ -128,16 +142,13 @@ pub spec fn page_of(file: [u8], page: Int) -> [u8] {
   if page >= 0 and at + 1024 <= file.size { file[at..at + 1024] } else { [] }
 }
 
-// Whether a file has this page, and a checksum that matches it.
+// Whether a file has this page, and a checksum that matches it and the file's own stamp.
 pub spec fn is_intact(file: List<u8>, page: Int) -> Bool {
   at = 8 + 1028 * page
   page >= 0
     and at + 1028 <= file.size
-    and crc.crc32c(u32.wrap(page), file[at..at + 1024]) == file.load_le32(at + 1024)
-}
-
-pub fn starts_with(file: io.File, start: Str) -> Bool {
-  file.read_exact(0, start.size) is some(bytes) and bytes[..] == start.bytes
+    and crc.crc32c(u32.wrap(page), file[at..at + 1024]) ^ file.load_le32(8)
+      == file.load_le32(at + 1024)
 }
 
 pub fn Pages.open(take file: io.File) -> Pages {
@@ -145,34 +156,35 @@ pub fn Pages.open(take file: io.File) -> Pages {
     if succeeds and result.come_from(bytes) { bytes.size == offset_of(result.count * page_size) }
   }
 
-  if not starts_with(file, signature) { fail Unreadable.not_archive }
   size = file.size()
-  Pages.on(:file(file), size)
+  start = file.read_exact(0, min(size, signature.size + 4)) else fail Unreadable.damaged
+  Pages.on(:file(file), start, size)
 }
 
 pub fn Pages.through(self, take other: io.File) -> Pages? {
   :file(file) = @medium else return none
   if file.stat().is_same_file(other.stat()) {
-    Pages { medium: :file(other), count: @count }
+    Pages { medium: :file(other), stamp: @stamp, count: @count }
   } else {
     none
   }
 }
 
 pub fn Pages.in_memory(take sealed: List<u8>) -> Pages {
-  if not sealed.starts_with(signature) { fail Unreadable.not_archive }
-  size = sealed.size
-  Pages.on(:memory(sealed), size)
+  (start, size) = (copy sealed.first_items(signature.size + 4), sealed.size)
+  Pages.on(:memory(sealed), start, size)
 }
 
-fn Pages.on(take medium: Medium, file_size: Size) -> Pages {
+// `start` is the file's signature and stamp, or as much of those as it has.
+fn Pages.on(take medium: Medium, start: [u8], file_size: Size) -> Pages {
+  if not is_signature(start.first_items(signature.size)) { fail Unreadable.not_archive }
   size = file_size - signature.size
   if size <= 0 or size % sealed_size != 0 { fail Unreadable.damaged }
-  Pages { medium, count: size / sealed_size }
+  Pages { medium, stamp: start.load_le32(signature.size), count: size / sealed_size }
 }
 
 // A run of pages as they are in the file. Its memory is used again for each run.
-pub type Run { first: Size = 0, end: Size = 0, bytes: List<u8> = [] }
+pub type Run { first: Size = 0, end: Size = 0, stamp: u32 = 0, bytes: List<u8> = [] }
 
 pub fn Run.new() -> Run { Run {} }
 
@@ -181,6 +193,7 @@ pub fn Run.has(self, page: Size) -> Bool { @first <= page < @end }
 pub spec fn Run.agrees_with(self, file: [u8]) -> Bool {
   size = (@end - @first) * sealed_size
   0 <= size <= @bytes.size
+    and file.le32(8) == @stamp
     and appears_at(file, @bytes[..size], signature.size + @first * sealed_size)
 }
 
@@ -200,7 +213,7 @@ pub fn Run.fetch(edit self, pages: Pages, first: Size, end: Size) {
     :memory(bytes) => @bytes[..size].copy_from(bytes[at..at + size])
   }
 
-  (@first, @end) = (first, end)
+  (@first, @end, @stamp) = (first, end, pages.stamp)
 }
 
 // Returns a page and some spare bytes after it, or none if it's damaged.
@@ -216,7 +229,11 @@ pub inline fn Run.checked(self, page: Size) -> [u8]? {
 
   at = (page - @first) * sealed_size
   bytes = @bytes[at..at + page_size + spare_size]
-  if checksum(page, bytes[..page_size]) == bytes.load_le32(page_size) { bytes } else { none }
+  if checksum(@stamp, page, bytes[..page_size]) == bytes.load_le32(page_size) {
+    bytes
+  } else {
+    none
+  }
 }
 
 // The most bytes that `Cache.view` returns.

@@ -1,8 +1,8 @@
 #!/usr/bin/env python3
 """Reads archives that earlier releases wrote, with enough pages and joints to use all of each index.
 
-forty.format1 and forty.format2 hold the 40 messages of `club_mail.py 40`, at a depth of 3. Never
-write them again with a later release.
+Each forty.format file holds the 40 messages of `club_mail.py 40`, at a depth of 3. Never write one
+again with a later release.
 """
 import hashlib
 import os
@@ -17,7 +17,7 @@ def run(*arguments):
                           check=True).stdout
 
 
-for name in ["forty.format1", "forty.format2"]:
+for name in ["forty.format1", "forty.format2", "forty.format3"]:
     archive = os.path.join(HERE, name)
     mail = run("show", archive)
     assert hashlib.sha1(mail).hexdigest() == "6bff954e8a4a30db34d4e683516cd17c107a0640", name

@@ -51,7 +51,7 @@ done
 
 # Archives that earlier releases wrote still read, so no format has changed by accident.
 here=$(dirname "$0")
-for archive in "$here/club.format1" "$here/club.format2"; do
+for archive in "$here/club.format1" "$here/club.format2" "$here/club.format3"; do
   expect_exit 0 "$PROGRAM" show "$archive"
   cmp "$here/../examples/club.mbox" out
   expect_exit 0 "$PROGRAM" search "$archive" 'tape drive'
@@ -60,12 +60,14 @@ for archive in "$here/club.format1" "$here/club.format2"; do
   expect_text out '2 occurrences: 1 original and 1 repeat'
 done
 
-# Either kind is replaced by a build, and refused as mail.
-cat "$here/club.format1" > old
-expect_exit 2 "$PROGRAM" build old -o other
-expect_text err 'is an archive'
-expect_exit 0 "$PROGRAM" build mbox -o old
-cmp club old
+# Each kind is replaced by a build, and refused as mail.
+for archive in "$here/club.format1" "$here/club.format2" "$here/club.format3"; do
+  cat "$archive" > old
+  expect_exit 2 "$PROGRAM" build old -o other
+  expect_text err 'is an archive'
+  expect_exit 0 "$PROGRAM" build mbox -o old
+  cmp club old
+done
 
 expect_exit 2 "$PROGRAM" show missing
 expect_text err 'no such file or folder'
