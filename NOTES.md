@@ -10,6 +10,17 @@
 - **Is a quotation still one when its lines have been rewrapped, or have new `>` marks?** A search
   matches bytes exactly. So a phrase within a line is followed through any marks, and a phrase that
   a reply breaks across two lines isn't found in that reply.
+- **Is a `Content-Length` field to be trusted?** It is, if it ends exactly at a `From ` line, since
+  mutt and Dovecot rely on that. But if the list kept senders' own fields, one who guessed the next
+  message's size could have its words shown under their name. Ignoring the field would stop that,
+  and would cut mutt's messages wherever their bodies have such a line.
+- **Should a build warn about a file that's nearly an mbox?** It doesn't. One that begins with a
+  byte-order mark, or whose separators are only `From root`, becomes a single message. An unescaped
+  line such as `From 10:00 to 12:00 in room 2001` starts a new one. No byte or occurrence is lost,
+  but numbers and authors are wrong, and only the build's count of messages shows it.
+- **Should a build refuse to replace an archive with far less mail?** It doesn't. It can't tell that
+  the writer of its pipe has failed, so `zcat missing.gz | quotes build - -o club` leaves an empty
+  archive. That loses mail if the archive was the only copy.
 
 ## Rules that must always hold
 1. A search reports every occurrence of my phrase exactly once, including copies of copies.
@@ -25,8 +36,13 @@
 
 ## Other rules
 - "Earlier" means earlier in the files as they were given. Dates aren't used for the order.
-- A message runs from its `From ` line to the next one, and keeps that line and any `>From`. A file
-  that isn't an mbox is one message, and an empty file has none.
+- A message runs from its `From ` line to the next separator that its `Content-Length` doesn't
+  cover, and keeps that line and any `>From`. A separator is a `From ` line with a time and a year,
+  just an address, a dash or nothing.
+- A file that isn't an mbox is one message, and an empty file has none.
+- Blank lines at the top of an mbox belong to its first message, and don't hide its header.
+- `show` puts nothing between messages. So if some came from files that weren't mboxes, a build
+  from its output joins them to their neighbors.
 - Headers are searched like any other text. Nothing is decoded, so base64 and quoted-printable are
   matched and shown as they were sent.
 - Overlapping occurrences each count. An empty phrase is refused.
@@ -39,7 +55,9 @@
   characters and bytes that aren't UTF-8 are replaced there, but never by `show`.
 - The same mail and depth always give the same archive, on any number of cores.
 - A build replaces only an archive or an empty file, and refuses an archive as its input. To add
-  mail, build again.
+  mail, build again. It looks before it starts and again just before its rename, so only a file
+  that's put there in that last instant can be lost.
+- If a build can't print its summary, it exits with 2, though the new archive is in place.
 - A search or a `show` that has begun keeps to its archive, even if a build replaces that.
 - Damage is only noticed in the pages that a command reads, so it may print some correct output
   before it stops with an error.
