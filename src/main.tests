@@ -78,8 +78,23 @@ test "files are numbered on in the order given, and may be empty" with scenarios
     write_file("empty", "")
     expect run_command("build note empty mbox -o club").stdout.starts_with("6 messages")
     expect run_command("show club 1 2").stdout == "Subject: hi\n\nhello{thread[0]}"
-    expect run_command("build empty -o club").stdout.starts_with("0 messages of 0 bytes")
-    expect run_command("show club") == CommandResult {}
+  })
+}
+
+const no_mail = "there's no mail to store: the input is empty"
+
+test "a pipe whose writer has failed leaves the archive as it was" with scenarios {
+  with_tool(() => {
+    expect run_command("build - -o club", input: "") == refusal(no_mail)
+    expect run_command("show club") == CommandResult { stdout: thread.join("") }
+  })
+}
+
+test "a build with no mail makes no archive" with scenarios {
+  with_tool(() => {
+    for name in ["a", "b"] { write_file(name, "") }
+    expect run_command("build a b -o new") == refusal(no_mail)
+    expect read_file_bytes("new") is none
   })
 }
 
