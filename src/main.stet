@@ -29,6 +29,13 @@ claim never uses files except [
 
 claim before file_changes.save_by_writer(path: out) { last is_replaceable(out) returned true }
 
+// A run that's given no mail doesn't even begin a save, and no archive is ever made of nothing.
+claim before file_changes.save_by_writer {
+  any read_mail returned mail { mail.text.size > 0 }
+}
+
+claim before builder.build(mail, _, _, _) { mail.text.size > 0 }
+
 const huge_page_size = 1 << 21
 const output_block_size = 1 << 16
 
