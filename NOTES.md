@@ -18,9 +18,6 @@
   byte-order mark, or whose separators are only `From root`, becomes a single message. An unescaped
   line such as `From 10:00 to 12:00 in room 2001` starts a new one. No byte or occurrence is lost,
   but numbers and authors are wrong, and only the build's count of messages shows it.
-- **Should a build refuse to replace an archive with far less mail?** It doesn't. It can't tell that
-  the writer of its pipe has failed, so `zcat missing.gz | quotes build - -o club` leaves an empty
-  archive. That loses mail if the archive was the only copy.
 
 ## Rules that must always hold
 1. A search reports every occurrence of my phrase exactly once, including copies of copies.
@@ -33,6 +30,7 @@
 7. A damaged archive is refused and never misread, and a build never harms my mail or leaves half
    an archive.
 8. An archive that an earlier release wrote still opens, and gives the same answers.
+9. A build that's given no mail never touches my archive.
 
 ## Other rules
 - "Earlier" means earlier in the files as they were given. Dates aren't used for the order.

@@ -84,6 +84,12 @@ fn build(options: Build) {
 
   check_replaceable(options.out)
   mail = read_mail(options.mailboxes)
+
+  // This is how a pipe looks if its writer has failed, and the archive may be the only copy.
+  if mail.text.is_empty() {
+    fail Refused { message: "there's no mail to store: the input is empty" }
+  }
+
   var built = Built { file_size: 0, fresh_size: 0, reference_count: 0, seam_count: 0 }
   file_changes.save_by_writer(options.out.path(), f: (edit file) => {
     built = builder.build(mail, options.depth, Division {}, block => file.add(block))

@@ -36,6 +36,16 @@ expect_exit 1 "$PROGRAM" search club absent
 cat mbox | expect_exit 0 "$PROGRAM" build - -o piped
 cmp club piped
 
+# If the pipe's writer fails, there's no mail, and no file is made or changed.
+files=$(ls -A)
+for archive in piped new; do
+  false | expect_exit 2 "$PROGRAM" build - /dev/null -o $archive
+  expect_text err 'no mail'
+  [ ! -s out ]
+  [ "$(ls -A)" = "$files" ]
+  cmp club piped
+done
+
 # Mail that gets to the archive's name during a build is kept. The pipe opens once that has begun.
 mkfifo slow
 { cat mbox > late; cat mbox; } > slow &
@@ -58,6 +68,14 @@ for archive in "$here/club.format1" "$here/club.format2" "$here/club.format3"; d
   expect_text out '5 occurrences: 2 originals and 3 repeats'
   expect_exit 0 "$PROGRAM" search "$archive" '> Bad news: the tape'
   expect_text out '2 occurrences: 1 original and 1 repeat'
+done
+
+# Those releases could make an archive of no mail.
+for archive in "$here/empty.format1" "$here/empty.format2" "$here/empty.format3"; do
+  expect_exit 0 "$PROGRAM" show "$archive"
+  [ ! -s out ]
+  expect_exit 1 "$PROGRAM" search "$archive" 'tape drive'
+  expect_text out '0 occurrences'
 done
 
 # Each kind is replaced by a build, and refused as mail.
