@@ -107,6 +107,43 @@ test "the first message keeps its label if the mbox begins with an empty line" w
   })
 }
 
+const list: List<Text> = [
+  "From ann@club.example Tue Mar  4 09:00:00 1997\nFrom: Ann <ann@club.example>\n"
+    + "Date: Tue, 4 Mar 1997 09:00:00 +0000\nSubject: Backups\n\n"
+    + "Bad news: the tape drive eats every third backup.\n\n",
+  "From ed@club.example Sat Mar  8 09:00:00 1997\nFrom: Ed <ed@club.example>\n"
+    + "Date: Sat, 8 Mar 1997 09:00:00 +0000\nSubject: For sale\n\nOne tape drive, hungry.\n\n",
+]
+
+const wanted = "From: Flo <flo@club.example>\nDate: Sun, 9 Mar 1997 10:30:00 +0000\n"
+  + "Subject: Wanted\n\nAny tape drive will do.\n"
+
+const marked_tape_drive = """
+  message 1, byte 148 · 4 Mar 1997 · Ann · Backups
+     Bad news: the [tape drive] eats every third backup.
+
+  message 2, byte 133 · 8 Mar 1997 · Ed · For sale
+     One [tape drive], hungry.
+
+  message 3, byte 90 · 9 Mar 1997 · Flo · Wanted
+     Any [tape drive] will do.
+
+  3 occurrences: 3 originals and 0 repeats
+
+  """
+
+test "a byte-order mark is kept, and hides no message or author" with scenarios {
+  with_tool(() => {
+    mark = "\u{feff}"
+    write_file("list.mbox", mark + list.join(""))
+    expect run_command("build list.mbox - -o club", input: mark + wanted).exit_code == 0
+    expect run_command("search club 'tape drive'") == CommandResult { stdout: marked_tape_drive }
+    expect run_command("show club 3 1") == CommandResult { stdout: mark + wanted + mark + list[0] }
+    expect run_command("search club '{mark}From' --count")
+      == CommandResult { stdout: "2 occurrences: 2 originals and 0 repeats\n" }
+  })
+}
+
 test "the depth is chosen, and checked" with scenarios {
   with_tool(() => {
     expect run_command("build mbox -o club --depth 0").stdout.contains(" and 0 references\n")
