@@ -10,6 +10,7 @@ table Line  | text: Str {
   empty     | "\n"
   dos_empty | "\r\n"
   blank     | " \t\n"
+  mark      | "\u{feff}"
 }
 
 fn label_of(message: [u8]) -> Text {
@@ -24,12 +25,27 @@ fn plain_label_of(message: [u8]) -> Text {
   fields.map(field => " · {field.utf8_lossy()}").join("")
 }
 
+// The label of each message that an mbox reader finds, once a mark at the very start is set aside.
+fn plain_labels_of(file: Str) -> List<Text> {
+  rest = file.trim_prefix(Line.mark.text)
+  messages = mbox.parse(rest).map(message => message.bytes) catch _ { [copy rest.bytes] }
+  messages.map(message => plain_label_of(message))
+}
+
+fn labels_of(files: [Text]) -> List<Text> {
+  ends = List.filled_by(files.size, i => Size(files[..=i].sum(file => Int(file.size))))
+  mail = Mail.of_files(files.join("").into_bytes(), ends)
+  List.filled_by(mail.message_count(), i => label_of(mail.text[mail.bounds[i]..mail.bounds[i + 1]]))
+}
+
 test "each message is labeled from the header that an mbox reader finds" (lines: List<Line>) {
-  lead = each("", "\n", "\r\n\n", " \n\n") + each("", Line.separator.text)
+  lead = Line.mark.text.repeat(each(0, 1, 2))
+    + each("", "\n", "\r\n\n", " \n\n")
+    + each("", Line.separator.text)
   file = lead + lines.first_items(12).map(line => line.text).join("")
-  messages = mbox.parse(file).map(message => message.bytes) catch _ { [copy file.bytes] }
-  mail = Mail.of_files(copy file.bytes, [file.size])
-  for i, message in messages {
-    expect label_of(mail.text[mail.bounds[i]..mail.bounds[i + 1]]) == plain_label_of(message)
-  }
+  expected = plain_labels_of(file)
+  expect labels_of([file]).first_items(expected.size) == expected
+
+  // It makes no difference that an input isn't the first.
+  expect labels_of([file, file]) == labels_of([file]).repeat(2)
 }

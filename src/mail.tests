@@ -34,6 +34,7 @@ table Line  | text: Str {
   blank     | "\n"
   old_mac   | "body\r"
   body      | "body\n"
+  mark      | "\u{feff}"
 }
 
 test "the messages always make up the file" (lines: List<Line>) {
@@ -43,19 +44,26 @@ test "the messages always make up the file" (lines: List<Line>) {
   expect not messages.has("")
 }
 
-// The plain version, which reads the file from start to end.
-fn plain_borders(file: [u8]) -> List<Size> {
-  var reader = mbox.Reader.new(), rest = some(copy file), borders = List<Size>()
+// The plain version, which reads the file from start to end, but for a mark at its very start.
+fn plain_borders(file: Str) -> List<Size> {
+  unmarked = file.trim_prefix(Line.mark.text)
+  var reader = mbox.Reader.new(), rest = some(copy unmarked.bytes), borders = List<Size>()
   loop {
     message = reader.next(() => rest.take()) catch _ { return [] }
-    if message is none or reader.offset() == file.size { return borders }
-    borders.push(reader.offset())
+    if message is none or reader.offset() == unmarked.size { return borders }
+    borders.push(file.size - unmarked.size + reader.offset())
   }
 }
 
+fn borders_of(file: Str, part_size: Size) -> List<Size> {
+  bounds = Mail.of_files(copy file.bytes, [file.size], part_size).bounds
+  bounds.filter(bound => 0 < bound < file.size)
+}
+
 test "a file is cut at the same places, in parts of any size" (lines: List<Line>, size: u8) {
-  file = each("", Line.separator.text) + lines.map(line => line.text).join("")
-  expect mbox_borders(file, 1 + size / 2) == plain_borders(file)
+  lead = Line.mark.text.repeat(each(0, 1, 2)) + each("", Line.separator.text)
+  file = lead + lines.map(line => line.text).join("")
+  expect borders_of(file, 1 + size / 2) == plain_borders(file)
 }
 
 test "a separator inside a body of a stated length doesn't start a part" {
