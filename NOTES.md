@@ -14,8 +14,8 @@
   mutt and Dovecot rely on that. But if the list kept senders' own fields, one who guessed the next
   message's size could have its words shown under their name. Ignoring the field would stop that,
   and would cut mutt's messages wherever their bodies have such a line.
-- **Should a build warn about a file that's nearly an mbox?** It doesn't. One that begins with a
-  byte-order mark, or whose separators are only `From root`, becomes a single message. An unescaped
+- **Should a build warn about a file that's nearly an mbox?** It doesn't. One whose separators are
+  only `From root` becomes a single message. An unescaped
   line such as `From 10:00 to 12:00 in room 2001` starts a new one. No byte or occurrence is lost,
   but numbers and authors are wrong, and only the build's count of messages shows it.
 
@@ -23,7 +23,7 @@
 1. A search reports every occurrence of my phrase exactly once, including copies of copies.
 2. A search never reports a place where my phrase isn't, such as across two messages.
 3. Each repeat is shown under the earlier occurrence that it's stored as a copy of.
-4. Any message reads back byte for byte.
+4. Any message reads back byte for byte, with its byte-order mark if it had one.
 5. No byte is more references away from fresh text than the depth that I chose.
 6. The archive grows with the fresh text and the number of references and messages, and not with
    the references' length.
@@ -39,6 +39,7 @@
   just an address, a dash or nothing.
 - A file that isn't an mbox is one message, and an empty file has none.
 - Blank lines at the top of an mbox belong to its first message, and don't hide its header.
+- An input that holds only a byte-order mark is one message of three bytes, so it counts as mail.
 - `show` puts nothing between messages. So if some came from files that weren't mboxes, a build
   from its output joins them to their neighbors.
 - Headers are searched like any other text. Nothing is decoded, so base64 and quoted-printable are

@@ -2,6 +2,7 @@
 import printf
 import ./buffer { Buffer }
 import ./headers
+import ./mail { mark_size }
 
 const field_size = 80  // The most bytes that are shown of a header's field.
 
@@ -19,10 +20,12 @@ pub fn write(edit out: Buffer, message: [u8]) -> Size {
   size
 }
 
-// An mbox file may have blank lines before its first "From " line. They don't end a header.
+// A file may begin with a byte-order mark, and an mbox may then have blank lines, which don't end a
+// header. Only a file's first message can begin with either, since the others begin with "From ".
 fn without_padding(message: [u8]) -> [u8] {
-  rest = message.trim_start()
-  if rest.starts_with("From ") { rest } else { message }
+  unmarked = message[mark_size(message)..]
+  rest = unmarked.trim_start()
+  if rest.starts_with("From ") { rest } else { unmarked }
 }
 
 fn add_field(edit out: Buffer, field: [u8]) {

@@ -3,6 +3,7 @@ import parallel
 import system
 import extra/mbox
 
+const byte_order_mark = "\u{feff}"
 const chunk_size = 1 << 15
 const cell_size = 2048
 const usual_part_size = 1 << 23
@@ -25,8 +26,9 @@ pub fn Mail.of_files(take text: List<u8>, ends: [Size], part_size: Size = usual_
   var mail = Mail { text }, start = 0
   for end in ends {
     if end == start { continue }
-    for border in mbox_borders(mail.text[start..end], part_size) {
-      mail.end_message(start + border)
+    after_mark = start + mark_size(mail.text[start..end])
+    for border in mbox_borders(mail.text[after_mark..end], part_size) {
+      mail.end_message(after_mark + border)
     }
 
     mail.end_message(end)
@@ -34,6 +36,12 @@ pub fn Mail.of_files(take text: List<u8>, ends: [Size], part_size: Size = usual_
   }
 
   mail
+}
+
+// Some editors begin a file with a byte-order mark. It belongs to the first message, but has no say
+// in how the file is cut or labeled. Returns 0 if there's none.
+pub fn mark_size(file: [u8]) -> Size {
+  if file.starts_with(byte_order_mark) { byte_order_mark.size } else { 0 }
 }
 
 pub fn Mail.add_message(edit self, message: [u8]) {

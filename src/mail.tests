@@ -23,6 +23,7 @@ test "any other file is one message, unless it's empty" {
   expect messages_of("Subject: a\n\n{ann}") == ["Subject: a\n\n{ann}"]
   expect messages_of("\n") == ["\n"]
   expect messages_of("") == []
+  expect messages_of("\u{feff}") == ["\u{feff}"]
 }
 
 table Line  | text: Str {

@@ -36,6 +36,13 @@ expect_exit 1 "$PROGRAM" search club absent
 cat mbox | expect_exit 0 "$PROGRAM" build - -o piped
 cmp club piped
 
+# A byte-order mark may come a byte at a time.
+{ printf '\357\273\277'; cat mbox; } > marked_mbox
+{ printf '\357'; sleep 0.1; tail -c +2 marked_mbox; } | expect_exit 0 "$PROGRAM" build - -o marked
+expect_text out '2 messages'
+expect_exit 0 "$PROGRAM" show marked
+cmp marked_mbox out
+
 # If the pipe's writer fails, there's no mail, and no file is made or changed.
 files=$(ls -A)
 for archive in piped new; do
@@ -76,6 +83,13 @@ for archive in "$here/empty.format1" "$here/empty.format2" "$here/empty.format3"
   [ ! -s out ]
   expect_exit 1 "$PROGRAM" search "$archive" 'tape drive'
   expect_text out '0 occurrences'
+done
+
+# They took an mbox with a byte-order mark for one message, and missed a field just after a mark.
+for archive in "$here/marked.format1" "$here/marked.format2" "$here/marked.format3"; do
+  expect_exit 0 "$PROGRAM" search "$archive" 'tape drive'
+  expect_text out 'message 1, byte 994 · 4 Mar 1997 · Ann · Backups'
+  grep -qx 'message 2, byte 18' out
 done
 
 # Each kind is replaced by a build, and refused as mail.
