@@ -14,6 +14,12 @@ test "an mbox file is cut at its separator lines, and nothing in it is changed" 
   expect messages_of(ann) == [ann]
 }
 
+test "a bare sender isn't a separator, and any line with a time and a year is" {
+  (bare, meeting) = ("From root\n\nbody\n\n", "From 10:00 to 12:00 in room 2001\n")
+  expect messages_of(ann + bare) == [ann + bare]
+  expect messages_of(ann + meeting) == [ann, meeting]
+}
+
 test "a message may be longer than the chunks that are read" {
   long = ann + "x".repeat(chunk_size) + "\n\n"
   expect messages_of(long + ann) == [long, ann]
