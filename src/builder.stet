@@ -5,7 +5,7 @@ import parallel
 import ./archive { Contents, describe }
 import ./chains { Chains }
 import ./copies { Batch, Copies }
-import ./fresh_seams
+import ./format3/fresh_seams
 import ./joints { JointTable }
 import ./mail { Mail }
 import ./page_format { Stored, as_stored, references_in }

@@ -7,7 +7,7 @@ import io
 import masks
 import ./archive { Archive, Phrase }
 import ./copies { CopyReader, Place }
-import ./fresh_seams { Query }
+import ./format3/fresh_seams { Query }
 import ./joints { Candidate }
 import ./pages { Cache, Run, page_size }
 import ./stored_text { TextReader }

@@ -1,5 +1,5 @@
-import ./mail { Mail }
-import ./samples { club_mail, noise, phrases_from, sealed_pages }
+import /src/mail { Mail }
+import /src/samples { club_mail, noise, phrases_from, sealed_pages }
 
 // Returns the pages that the index gives for each phrase, which have to include all that have it.
 fn candidates_in(mail: Mail, phrases: [List<u8>]) -> List<List<Size>> {

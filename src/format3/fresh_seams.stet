@@ -5,12 +5,12 @@
 // phrase can lie across the pieces in four ways, and each is looked up.
 part proofs/fresh_seams
 
-import ./numbers { bits_for }
-import ./pages { Cache, Pages, page_size }
-import ./seam_table { Pattern, Shape, Table }
-import ./stored_text { Segment }
-import ./text_page
-import ./unreadable { Unreadable }
+import /src/numbers { bits_for }
+import /src/pages { Cache, Pages, page_size }
+import /src/seam_table { Pattern, Shape, Table }
+import /src/stored_text { Segment }
+import /src/text_page
+import /src/unreadable { Unreadable }
 
 pub const piece_size = 4
 pub const max_segment_pages = 1 << 15
