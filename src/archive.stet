@@ -1,6 +1,6 @@
 // An archive is a stamp, the stored text, the two indexes of seams and the table of copies, in
-// checksummed pages. It ends with a list of numbers that say where those are, and then the count of
-// the numbers.
+// checksummed pages. It ends with a list of numbers that say where those are and which format this
+// is, and then the count of the numbers.
 //
 // Each occurrence of a phrase either lies inside one reference or doesn't. If it doesn't, it's an
 // original, and the seams find it. If it does, it's a repeat of exactly one earlier occurrence, and
@@ -17,9 +17,14 @@ import ./unreadable { Unreadable }
 
 pub type Phrase = List<u8> where it.size > 0
 
+// The file's signature has no checksum, so it's this number that says how to read the tables of
+// fresh seams. The second and third formats had none.
+const format = 4
+
 pub data Contents {
   text: StoredText,
   fresh_tables: List<Size>,  // The address of each segment's table of seams.
+  has_format3_tables: Bool = false,
   joint_tables: List<JointTable>,
   copies: Copies,
 }
@@ -56,6 +61,7 @@ pub fn Contents.encode(self, pages_before: Size) -> List<u8> {
 
   for table in @joint_tables { list.extend([table.start, table.count, table.address]) }
 
+  list.push(format)
   list.push(list.size)
   to_bytes(list)
 }
@@ -148,7 +154,9 @@ pub fn Archive.open(take pages: Pages) -> Archive {
   (list, start) = read_list(pages)
   [pages_before, size, depth, directory, message_count, records, by_message, segment_count, ..] =
     list else fail Unreadable.damaged
-  rest = list[8..]
+  has_format3_tables = list.size % 3 == 2
+  if not has_format3_tables and list.last() != format { fail Unreadable.damaged }
+  rest = if has_format3_tables { list[8..] } else { list[8..list.size - 1] }
   if not (0 <= start / page_size - pages_before <= 1)
       or records > by_message
       or message_count > pages.count * page_size
@@ -176,6 +184,7 @@ pub fn Archive.open(take pages: Pages) -> Archive {
   contents = Contents {
     text: StoredText { size, max_depth, segments, directory },
     fresh_tables,
+    has_format3_tables,
     joint_tables: rest[3 * segment_count..].chunks(3)
       .map(row => { JointTable { start: row[0], count: row[1], address: row[2] } }),
     copies: Copies { message_count, records, directory: by_message },

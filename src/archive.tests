@@ -3,7 +3,7 @@ import ./buffer
 import ./mail { Mail }
 import ./originals { Plan }
 import ./report { Search }
-import ./samples { archive_file, club_mail }
+import ./samples { archive_file, club_mail, format3_file, tiny_division }
 
 const sealed_size = page_size + 4
 
@@ -58,6 +58,14 @@ test "pages from two archives give the answers of just one of them, or none" (
 
   answers = answers_from(mixed, 12)
   expect agree(answers, answers_from(first, 12)) or agree(answers, answers_from(second, 12))
+}
+
+test "nor do pages pass between two formats' archives of the same mail" {
+  (current, earlier) = (archive_file(club_mail(24), 16, tiny_division), format3_file)
+  var mixed = copy current, cache = Cache.new(16)
+  at = pages.signature.size + sealed_size
+  mixed[at..at + sealed_size].copy_from(earlier[at..at + sealed_size])
+  expect cache.number(Pages.in_memory(mixed), page_size, 1) fails Unreadable.damaged
 }
 
 fn agree(answers: [List<u8>?], right: [List<u8>?]) -> Bool {

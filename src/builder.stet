@@ -5,7 +5,7 @@ import parallel
 import ./archive { Contents, describe }
 import ./chains { Chains }
 import ./copies { Batch, Copies }
-import ./format3/fresh_seams
+import ./fresh_seams
 import ./joints { JointTable }
 import ./mail { Mail }
 import ./page_format { Stored, as_stored, references_in }
@@ -106,7 +106,7 @@ pub fn build<E>(
 // same mail and depth still give the same file. A release that writes other pages for those has to
 // change the seed.
 fn stamp_for(mail: Mail, max_depth: Depth) -> u32 {
-  var sum = crc.crc32c(1, mail.text)
+  var sum = crc.crc32c(2, mail.text)
   for bound in mail.bounds { sum = crc.crc32c(sum, u64(bound).le_bytes()) }
   crc.crc32c(sum, [max_depth])
 }

@@ -28,7 +28,7 @@ test "the archive grows with the fresh text, and hardly at all with its repeats"
   mail.add_message(noise(10_000, 1))
   once = archive_file(mail, 4).size
   for _ in 0..20 { mail.add_message(noise(10_000, 1)) }
-  expect once < 23_000 + 1028  // The stamp has a page to itself.
+  expect once < 15_000 + 1028  // The stamp has a page to itself.
   expect archive_file(mail, 4).size - once < 20 * 20 + 1000
 }
 
@@ -50,10 +50,10 @@ fn built_from(mail: Mail) -> Built {
 }
 
 // README.md gives this figure and the next.
-test "a fresh byte takes about 2.1 bytes" {
+test "a fresh byte takes 1.3 to 1.4 bytes" {
   var mail = Mail.new()
   mail.add_message(noise(200_000, 1))
-  expect built_from(mail).file_size <= 424_000
+  expect built_from(mail).file_size <= 264_000
 }
 
 test "a line that's quoted takes one reference of about 25 bytes, however long it is" {
@@ -61,7 +61,7 @@ test "a line that's quoted takes one reference of about 25 bytes, however long i
   (written, quoted) = (built_from(quoted_mail(0, line_size)), built_from(quoted_mail(8, line_size)))
   (line_count, marks) = (8 * 8 * 25, quoted.fresh_size - written.fresh_size)
   expect quoted.reference_count <= line_count and marks <= 2 * line_count
-  expect quoted.file_size - written.file_size <= 25 * line_count + marks * 21 / 10
+  expect quoted.file_size - written.file_size <= 25 * line_count + marks * 13 / 10
 }
 
 fn open(take file: List<u8>) -> Archive { Archive.open(Pages.in_memory(file)) }

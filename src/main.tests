@@ -5,7 +5,7 @@ import server/scenarios {
   write_file,
 }
 import ./format1/writer
-import ./samples { archive_file, club_mail, thread, tiny_division }
+import ./samples { archive_file, club_mail, format3_file, thread, tiny_division }
 
 // Runs a test's commands on a machine that has the thread in `mbox`, and its archive in `club`.
 fn with_tool(scene: fn()) {
@@ -226,12 +226,7 @@ test "an archive that another has begun to overwrite is refused" with scenarios 
 test "damage to any page stops a command that reads it, and never changes an answer"
     with scenarios {
   mail = club_mail(24)
-  file = if each(true, false) {
-    archive_file(mail, 16, tiny_division)
-  } else {
-    writer.file_of(mail, 16)
-  }
-
+  file = each(archive_file(mail, 16, tiny_division), copy format3_file, writer.file_of(mail, 16))
   command = each(
     "show club",
     "show club 20",
@@ -257,6 +252,19 @@ test "damage to any page stops a command that reads it, and never changes an ans
     }
 
     expect refusals > 0
+  })
+}
+
+test "an archive isn't misread if its signature names another format" with scenarios {
+  file = each(archive_file(club_mail(24), 16, tiny_division), copy format3_file)
+  scenarios.run(main, autostart: false, () => {
+    write_file("club", file)
+    right = run_command("search club printer")
+    expect right.exit_code == 0
+    var damaged = copy file
+    damaged[pages.signature.size - 1] = each('2', '3', '4')
+    write_file("club", damaged)
+    expect run_command("search club printer") == right
   })
 }
 

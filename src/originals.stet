@@ -7,7 +7,8 @@ import io
 import masks
 import ./archive { Archive, Phrase }
 import ./copies { CopyReader, Place }
-import ./format3/fresh_seams { Query }
+import ./format3/fresh_seams as old_seams
+import ./fresh_seams { Query }
 import ./joints { Candidate }
 import ./pages { Cache, Run, page_size }
 import ./stored_text { TextReader }
@@ -29,22 +30,38 @@ pub type Plan { pages: List<Size>?, joints: List<Candidate>, pub readonly page_c
 
 pub fn Plan.new(archive: Archive, phrase: Phrase) -> Plan {
   (contents, source) = (archive.contents, archive.pages)
-  var cache = Cache.new(16), pages: List<Size>? = none
-  if Query.of(phrase) is some(first_query) {
-    var found = List<Size>(), query = first_query
-    for i, segment in contents.text.segments {
-      if i == 0 {
-        query.rank(source, edit cache, segment, contents.fresh_tables[i])
-      }
-
-      query.find(source, edit cache, segment, contents.fresh_tables[i], edit found)
-    }
-
-    pages = found
+  var cache = Cache.new(16)
+  pages = if contents.has_format3_tables {
+    format3_pages(archive, edit cache, phrase)
+  } else {
+    fresh_pages(archive, edit cache, phrase)
   }
 
   candidates = joints.find(source, edit cache, contents.joint_tables, phrase)
   Plan { pages, joints: candidates, page_count: contents.text.page_count() }
+}
+
+// Returns the pages whose fresh text may have the phrase, or none if it's too short to look up.
+fn fresh_pages(archive: Archive, edit cache: Cache, phrase: Phrase) -> List<Size>? {
+  query = try Query.of(phrase)
+  var found = List<Size>()
+  for i, segment in archive.contents.text.segments {
+    query.find(archive.pages, edit cache, segment, archive.contents.fresh_tables[i], edit found)
+  }
+
+  found
+}
+
+// The same, by the index that the second and third formats have.
+fn format3_pages(archive: Archive, edit cache: Cache, phrase: Phrase) -> List<Size>? {
+  var query = try old_seams.Query.of(phrase), found = List<Size>()
+  for i, segment in archive.contents.text.segments {
+    table = archive.contents.fresh_tables[i]
+    if i == 0 { query.rank(archive.pages, edit cache, segment, table) }
+    query.find(archive.pages, edit cache, segment, table, edit found)
+  }
+
+  found
 }
 
 // Returns how many pages and joints there are to look at.

@@ -13,11 +13,10 @@ import ./numbers { Width, spare_size }
 import ./page_format { number_in }
 import ./unreadable { Unreadable }
 
-pub const signature = "QUOTES\t3"  // The last byte is the format's version.
-const second_signature = "QUOTES\t2"
+pub const signature = "QUOTES\t4"  // The last byte is the format's version.
 
 pub fn is_signature(bytes: [u8]) -> Bool {
-  bytes == signature.bytes or bytes == second_signature.bytes
+  bytes == signature.bytes or bytes == "QUOTES\t3".bytes or bytes == "QUOTES\t2".bytes
 }
 
 pub const page_size = 1024

@@ -14,7 +14,7 @@ fn Cache.bytes_at(edit self, pages: Pages, at: Size, size: Size) -> List<u8> {
 
 test "the format, worked by hand" {
   file = sealed("abc", 1)
-  expect file.size == 8 + 1024 + 4 and file.starts_with("QUOTES\t3abc\u{0}")
+  expect file.size == 8 + 1024 + 4 and file.starts_with("QUOTES\t4abc\u{0}")
   expect file.load_le32(8 + 1024) == crc.crc32c(0, file[8..8 + 1024]) ^ 0x63_6261
 }
 

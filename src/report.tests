@@ -4,8 +4,8 @@ import ./pieces { Depth }
 import ./mail { Mail }
 import ./pages { Pages, Sealer, page_size, signature }
 import ./samples {
-  archive_file, archive_of, club_mail, mail_of, phrases_from, plain_archive_of, tangled_mail,
-  thread, tiny_division,
+  archive_file, archive_of, club_mail, format3_file, mail_of, phrases_from, plain_archive_of,
+  tangled_mail, thread, tiny_division,
 }
 
 fn output_of(archive: Archive, phrase: Phrase, draws: Bool, pages_per_part: Size) -> List<u8> {
@@ -77,8 +77,20 @@ test "an excerpt is cut at the same place, wherever a reference or a line is" {
   expect_plain_output(mail, 3, [copy "key".bytes])
 }
 
+test "an archive of the third format prints what one that's built today does" (seed: u16) {
+  mail = club_mail(24)
+  (earlier, current) = (Archive.open(Pages.in_memory(copy format3_file)), archive_of(mail, 16))
+  expect earlier.contents.text.segments.size > 1
+  for phrase in phrases_from(mail.text, seed) + [copy mail.text[seed % 999..][..4]] {
+    expect output_of(earlier, phrase, true, 1) == output_of(current, phrase, true, 1000)
+  }
+}
+
+const format3_thread: [u8] = embed "../test/club.format3"
+
 fn contents_to_forge() -> List<u8> {
-  file = archive_file(mail_of(thread.map(message => message[..]).repeat(2)), 3)
+  current = archive_file(mail_of(thread.map(message => message[..]).repeat(2)), 3)
+  file = each(current, copy format3_thread)
   file[signature.size..].chunks(page_size + 4).map(page => copy page[..page_size]).flatten()
 }
 

@@ -96,6 +96,9 @@ pub fn archive_file(mail: Mail, max_depth: u8, division: Division = Division {})
   file
 }
 
+// What the third format's release wrote for `club_mail(24)`, at a depth of 16 in `tiny_division`.
+pub const format3_file: [u8] = embed "../test/segments.format3"
+
 pub fn archive_of(mail: Mail, max_depth: u8, division: Division = Division {}) -> Archive {
   Archive.open(pages.Pages.in_memory(archive_file(mail, max_depth, division)))
 }

@@ -53,11 +53,11 @@ rng = random.Random(2)
 club = list(club_mail.messages(20_000))
 phrases = [b"zzz", b"Club", *excerpts(club, [6, 8, 9, 12, 20, 30, 40, 60, 200, 2000] * 2)]
 _, _, fresh, references, _, size = check(club, 16, phrases)
-assert size == os.path.getsize("archive") < 0.85 * os.path.getsize("mail")
+assert size == os.path.getsize("archive") < 0.8 * os.path.getsize("mail")
 
 # The costs that README.md gives. They can't be met by storing quotations afresh, or in many pieces.
 labels = sum(len(b"".join(LABEL.search(message).groups())) for message in club)
-assert size <= 2.1 * fresh + 25 * references + labels, (size, fresh, references, labels)
+assert size <= 1.4 * fresh + 25 * references + labels, (size, fresh, references, labels)
 lines = [line for message in club for line in message.splitlines(keepends=True)]
 quoted = [line for line in lines if line.startswith(b"> ")]
 written = sum(map(len, lines)) - sum(map(len, quoted))

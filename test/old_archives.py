@@ -17,7 +17,7 @@ def run(*arguments):
                           check=True).stdout
 
 
-for name in ["forty.format1", "forty.format2", "forty.format3"]:
+for name in ["forty.format1", "forty.format2", "forty.format3", "forty.format4"]:
     archive = os.path.join(HERE, name)
     mail = run("show", archive)
     assert hashlib.sha1(mail).hexdigest() == "6bff954e8a4a30db34d4e683516cd17c107a0640", name

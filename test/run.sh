@@ -68,7 +68,7 @@ done
 
 # Archives that earlier releases wrote still read, so no format has changed by accident.
 here=$(dirname "$0")
-for archive in "$here/club.format1" "$here/club.format2" "$here/club.format3"; do
+for archive in "$here"/club.format[1-4]; do
   expect_exit 0 "$PROGRAM" show "$archive"
   cmp "$here/../examples/club.mbox" out
   expect_exit 0 "$PROGRAM" search "$archive" 'tape drive'
@@ -93,7 +93,7 @@ for archive in "$here/marked.format1" "$here/marked.format2" "$here/marked.forma
 done
 
 # Each kind is replaced by a build, and refused as mail.
-for archive in "$here/club.format1" "$here/club.format2" "$here/club.format3"; do
+for archive in "$here"/club.format[1-4]; do
   cat "$archive" > old
   expect_exit 2 "$PROGRAM" build old -o other
   expect_text err 'is an archive'
