@@ -1,4 +1,4 @@
-// The index of the seams inside fresh text, which is cut into pieces of 4 bytes.
+// Reads the index of fresh seams that the second and third formats have. Its pieces are of 4 bytes.
 //
 // Each segment of the text has a table that leads from the bytes around a seam to its page. An
 // occurrence of 4 bytes or more in a run of fresh text always touches the start of a piece. A
@@ -9,11 +9,10 @@ import /src/numbers { bits_for }
 import /src/pages { Cache, Pages, page_size }
 import /src/seam_table { Pattern, Shape, Table }
 import /src/stored_text { Segment }
-import /src/text_page
 import /src/unreadable { Unreadable }
 
-pub const piece_size = 4
-pub const max_segment_pages = 1 << 15
+const piece_size = 4
+const max_segment_pages = 1 << 15
 
 const pieces_per_page = page_size / piece_size
 
@@ -42,24 +41,7 @@ inline fn nearby_bits(before: u32, after: u32) -> u32 {
 
 inline fn signature(piece: u32, nearby: u32) -> u64 { (u64(piece) <<% 45) | (u64(nearby) <<% 30) }
 
-// Works out both halves of the signature for each seam of a page but the first.
-inline fn sign(
-  page: [u8],
-  edit pieces: [u32; pieces_per_page],
-  edit nearby: [u32; pieces_per_page],
-) {
-  require page.size == page_size
-
-  claim every k in 1..pieces_per_page { signature(pieces[k], nearby[k]) == signature_in(page, k) }
-
-  for k in 0..pieces_per_page { pieces[k] = piece_bits(page.load_le32(4 * k)) }
-  for k in 1..pieces_per_page - 1 {
-    nearby[k] = nearby_bits(page.load_le32(4 * k - 4), page.load_le32(4 * k + 4))
-  }
-
-  nearby[pieces_per_page - 1] = nearby_bits(page.load_le32(page_size - 8), 0)
-}
-
+// The signature that those releases stored for a page's seam.
 spec fn signature_in(page: [u8], k: Int) -> u64 {
   require page.size == page_size, 1 <= k < pieces_per_page
 
@@ -86,22 +68,6 @@ pub proof fn no_seam_is_ruled_out(page: List<u8>, k: Size, phrase: List<u8>, sea
     known.load_le32(4),
     known.load_le32(8),
   )
-}
-
-// Replaces `out` with the table for a segment's pages, and returns the number of seams.
-pub simd fn build(edit out: List<u8>, pages: [u8]) -> Size {
-  shape = shape_for(pages.size / page_size) catch _ { panic("the segment is too long") }
-  seam_table.build(edit out, shape, add => {
-    var pieces = [u32(0); pieces_per_page], nearby = [u32(0); pieces_per_page]
-    for number in 0..pages.size / page_size {
-      page = pages.chunk(number, page_size)
-      sign(page, edit pieces, edit nearby)
-      (start, end) = text_page.fresh_bounds(page) catch _ { panic("the page was just written") }
-      for k in start.ceil_div(piece_size)..end.ceil_div(piece_size) {
-        add(signature(pieces[k], nearby[k]), number)
-      }
-    }
-  })
 }
 
 // What to look up for a phrase: for each way that it can lie, some of its seams.
