@@ -110,7 +110,6 @@ fn mark(edit words: [u64; row_count], k: Size, page: [u8]) -> Int {
   (start, end) = text_page.fresh_bounds(page) catch _ { panic("the page was just written") }
   for at in start..end - (piece_size - 1) {
     invariant every done in start..at { has_bit(words[row_of(page.load_le32(done))], k) }
-    invariant every row, word in words { word & (old words)[row] == (old words)[row] }
 
     words[row_of(page.load_le32(at))] |= u64(1) << k
   }
@@ -131,20 +130,7 @@ fn add_words(edit table: [u8], words: [u64; row_count], page_count: Size, first:
     }
   }
 
-  for row, word in words {
-    invariant table.size == old table.size
-    invariant every bit: Int {
-      if is_set(old table, bit) { is_set(table, bit) }
-    }
-
-    invariant every done in 0..row {
-      every k in 0..word_pages {
-        if has_bit(words[done], k) { is_in_row(table, page_count, done, first + k) }
-      }
-    }
-
-    add_word(edit table, row * page_count + first, word)
-  }
+  for row, word in words { add_word(edit table, row * page_count + first, word) }
 }
 
 inline fn add_word(edit bytes: [u8], start: Size, word: u64) {
@@ -183,8 +169,6 @@ pub fn Query.of(phrase: [u8]) -> Query? {
     invariant are_rows_of(rows, phrase)
 
     for at in first..=phrase.size - piece_size by piece_size {
-      invariant are_rows_of(rows, phrase)
-
       if rows.size == max_rows { break }
       rows.push_unique(row_of(phrase.load_le32(at)))
     }
@@ -215,8 +199,6 @@ pub proof fn no_page_is_ruled_out(
     at + phrase.size <= page.load_le16(22)
 
   claim query.fits(table, page_count, number)
-
-  prove every i in 0..phrase.size - 3 { phrase.load_le32(i) == page.load_le32(at + i) }
 }
 
 // Appends, in order, each page of a segment whose fresh text may have the phrase.
@@ -290,14 +272,8 @@ fn add_pages(edit found: List<Size>, words: [u64], first: Size) {
   }
 
   for i, word in words {
-    invariant (old found).is_prefix_of(found)
-    invariant every number in 0..i * word_pages {
-      if is_among(words, number) { has_page(found, first + number) }
-    }
-
     var left = word
     while left != 0 {
-      invariant (old found).is_prefix_of(found)
       invariant every number in 0..(i + 1) * word_pages {
         if is_among(words, number) {
           has_page(found, first + number)
