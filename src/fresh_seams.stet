@@ -40,7 +40,8 @@ spec fn is_in_row(table: [u8], page_count: Int, row: Int, number: Int) -> Bool {
   is_set(table, row * page_count + number)
 }
 
-// A page's fresh bytes have a window that hashes to this row.
+// A page's fresh bytes have a window that hashes to this row. Its header has their start at byte
+// 20, and their end at byte 22.
 spec fn has_window(page: [u8], row: Int) -> Bool {
   page.size == page_size
     and any at in Int(page.load_le16(20))..min(page.load_le16(22), page_size) - 3 {
