@@ -4,9 +4,12 @@
 None.
 
 ## Rules that must always hold
-1. A search reports every occurrence of my phrase exactly once, including copies of copies.
+1. A search, plain or loose, reports every occurrence of my phrase exactly once, including copies of
+   copies.
 2. A search never reports a place where my phrase isn't, such as across two messages.
-3. Each repeat is shown under the earlier occurrence that it's stored as a copy of.
+3. Each repeat is shown under the earlier occurrence that it's stored as a copy of. In a loose
+   search, that's decided by the first byte of its words that's a direct copy of the same byte of an
+   earlier occurrence.
 4. Any message reads back byte for byte, with its byte-order mark if it had one.
 5. No byte is more references away from fresh text than the depth that I chose.
 6. The archive grows with the fresh text and the number of references and messages, and not with
@@ -15,6 +18,8 @@ None.
    an archive.
 8. An archive that an earlier release wrote still opens, and gives the same answers.
 9. A build that's given no mail never touches my archive.
+10. The places that a search finds depend only on the mail, and never on the depth or on how the
+    text is stored.
 
 ## Other rules
 - "Earlier" means earlier in the files as they were given. Dates aren't used for the order.
@@ -30,10 +35,19 @@ None.
   from its output joins them to their neighbors.
 - Headers are searched like any other text. Nothing is decoded, so base64 and quoted-printable are
   matched and shown as they were sent.
-- A search matches bytes exactly, and doesn't undo rewrapping or new `>` marks.
-- Overlapping occurrences each count. An empty phrase is refused.
+- A plain search matches bytes exactly. A loose one matches A to Z in either case, and any gap for a
+  gap. A gap is a whole run of spaces, tabs, carriage returns, newlines and quotation marks, which
+  are the `>` and `|` that have only those before them on their line.
+- A loose phrase is read as if it began a line, and gaps at its ends are dropped. So it can't begin
+  with a `>` or a `|`.
+- A byte-order mark is part of a word, so a `>` just after it isn't a quotation mark.
+- Overlapping occurrences each count. An empty phrase is refused, and so is a loose one that's only
+  a gap.
+- An archive of the first format refuses a loose search, with the advice to build it again.
 - A repeat of fewer than 24 bytes is stored afresh, and the builder may miss a longer one. An
-  occurrence there, or one that spans two references, is shown as an original of its own.
+  occurrence there is shown as an original of its own. In a plain search, so is one that spans two
+  references.
+- A loose tree may be deeper than the depth that I chose, which only limits each byte's chain.
 - At the depth limit, the builder may refer to a shallower source, and stores afresh whatever it
   finds no such source for.
 - The size of a fresh piece is the program's to choose. A phrase that's shorter is found by a scan.
@@ -41,7 +55,8 @@ None.
   reply that quoted the same lines, and a signature under its first use.
 - Originals are printed in the order of the text, and so are the repeats under each occurrence.
 - A search shows up to 60 bytes on each side of an original, and 80 of a header's field. Control
-  characters and bytes that aren't UTF-8 are replaced there, but never by `show`.
+  characters and bytes that aren't UTF-8 are replaced there, but never by `show`. A loose original
+  is shown on one line, in the mail's own words with a space for each gap.
 - The same mail and depth always give the same archive, on any number of cores.
 - A build replaces only an archive or an empty file, and refuses an archive as its input. To add
   mail, build again. It looks before it starts and again just before its rename, so only a file
