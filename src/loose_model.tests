@@ -1,0 +1,59 @@
+// The rules of a loose search, as slowly and plainly as they can be put, and mail to try them on.
+import random
+import ./mail { Mail }
+
+const blanks = " \t\r\n"
+
+fn is_quotation_mark(text: [u8], at: Size) -> Bool {
+  line_so_far = text[..at].cut_last('\n').1 else text[..at]
+  ">|".has(text[at]) and line_so_far.all(byte => blanks.has(byte) or ">|".has(byte))
+}
+
+// A byte of a word, or else a whole gap.
+pub data Token { at: Size, byte: u8? }
+
+// Gaps at the start are left out.
+pub fn tokens_of(text: [u8]) -> List<Token> {
+  var tokens = List<Token>()
+  for at, byte in text {
+    if not (blanks.has(byte) or is_quotation_mark(text, at)) {
+      tokens.push(Token { at, byte: if byte is 'A'..='Z' { byte + 32 } else { byte } })
+    } else if tokens.last()?.byte is not none {
+      tokens.push(Token { at, byte: none })
+    }
+  }
+
+  tokens
+}
+
+const gaps = [" ", " ", "\n", "\n> ", "\r\n>> |", " \t ", "\n\n", "\n|\n>", "\r"]
+const vocabulary = ["a", "A", "ab", "aB", ">", "|a", "b>", "tape", "Tape", "É", "é", "@`[\{\u{c}"]
+
+// Messages of few different words, which quote earlier ones whole, line by line or with new gaps.
+pub fn rewrapped_mail(seed: u16) -> Mail {
+  var rng = random.new(u64(seed)), mail = Mail.new()
+  words = vocabulary.first_items(1 + rng.below(vocabulary.size))
+  for _ in 0..rng.below(12) {
+    var message = List<u8>()
+    for _ in 0..rng.below(5) {
+      earlier = if rng.below(5) == 0 { copy message } else { copy mail.text.last_items(400) }
+      stretch = earlier[rng.below(earlier.size + 1)..].first_items(rng.below(200))
+      match rng.below(5) {
+        0 => message.extend(stretch)
+        1 => message.extend(stretch.replace("\n", "\n> "))
+        2 => for byte in stretch {
+          is_changed = blanks.has(byte) and rng.below(9) == 0
+          if is_changed { message.extend(gaps[rng.below(gaps.size)]) } else { message.push(byte) }
+        }
+        else => for _ in 0..rng.below(30) {
+          message.extend(words[rng.below(words.size)])
+          message.extend(gaps[rng.below(gaps.size)].repeat(if rng.below(40) == 0 { 50 } else { 1 }))
+        }
+      }
+    }
+
+    mail.add_message(message)
+  }
+
+  mail
+}
