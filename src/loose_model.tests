@@ -1,6 +1,7 @@
 // The rules of a loose search, as slowly and plainly as they can be put, and mail to try them on.
 import random
 import ./mail { Mail }
+import ./samples { phrases_from }
 
 const blanks = " \t\r\n"
 
@@ -24,6 +25,33 @@ pub fn tokens_of(text: [u8]) -> List<Token> {
   }
 
   tokens
+}
+
+// An occurrence, as the position in the text of each byte of its words.
+pub data Match { message: Size, bytes: List<Size> }
+
+// Tries the phrase at each token of each message.
+pub fn matches_in(mail: Mail, phrase: [u8]) -> List<Match> {
+  var wanted = tokens_of(phrase).map(token => token.byte), found = List<Match>()
+  if wanted[wanted.size - 1] is none { wanted.pop() }
+  for message in 0..mail.message_count() {
+    start = mail.bounds[message]
+    tokens = tokens_of(mail.text[start..mail.bounds[message + 1]])
+    read = tokens.map(token => token.byte)
+    for first in 0..tokens.size - wanted.size + 1 {
+      if read[first..first + wanted.size] != wanted[..] { continue }
+      in_words = tokens[first..first + wanted.size].filter(token => token.byte is not none)
+      found.push(Match { message, bytes: in_words.map(token => Size(start + token.at)) })
+    }
+  }
+
+  found
+}
+
+// Parts of the mail that have a word, with half of them in capitals.
+pub fn loose_phrases_from(mail: Mail, seed: u16) -> List<List<u8>> {
+  phrases = phrases_from(mail.text, seed).filter(phrase => not tokens_of(phrase).is_empty())
+  phrases.map(phrase => if phrase.size % 2 == 0 { phrase.upper_ascii() } else { phrase })
 }
 
 const gaps = [" ", " ", "\n", "\n> ", "\r\n>> |", " \t ", "\n\n", "\n|\n>", "\r"]

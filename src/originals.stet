@@ -248,7 +248,7 @@ spec fn are_matches(offsets: [Size], page: [u8], phrase: [u8], start: Int, end: 
 }
 
 // A range of positions in the text.
-type Span { start: Size, end: Size }
+pub data Span { start: Size, end: Size }
 
 // Returns, in order, the originals that start on these pages and cross a joint.
 fn Plan.crossing_joints(

@@ -122,6 +122,8 @@ pub fn TextReader.new(pages: Pages, text: StoredText, max_cached: Size) -> TextR
   }
 }
 
+pub fn TextReader.size(self) -> Size { @text.size }
+
 inline fn TextReader.page(edit self, number: Size) -> edit [u8] fails Unreadable | io.Error {
   @cache.view(@pages, @text.place_of(number) * page_size, page_size)
 }

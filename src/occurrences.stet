@@ -1,0 +1,83 @@
+// Finds the loose occurrences that start in a span, by reading the text itself. So the places don't
+// depend on how it's stored.
+import ./copies { Place }
+import ./originals { Span }
+import ./stored_text { TextReader }
+import ./words { LoosePhrase, Words }
+
+const usual_read_size = 1 << 24
+const chunk_size = 1 << 14  // The words of this many bytes stay in a core's cache.
+const gap_allowance = 16    // A phrase usually takes up to this many more bytes in the mail.
+
+// Its second and further words start at the `word_starts` from `first_start` on.
+pub type Occurrence { pub readonly at: Size, pub readonly place: Place, first_start: Size }
+
+// Occurrences that overlap share the starts of their words.
+pub type Occurrences { pub readonly list: List<Occurrence> = [], word_starts: List<Size> = [] }
+
+pub fn Occurrences.new() -> Occurrences { Occurrences {} }
+
+// Returns where in the text an occurrence has one of the phrase's words.
+pub fn Occurrences.word_start(self, occurrence: Occurrence, word: Size) -> Size {
+  if word == 0 { occurrence.at } else { @word_starts[occurrence.first_start + word - 1] }
+}
+
+// Adds occurrences that all start after these.
+pub fn Occurrences.append(edit self, later: Occurrences) {
+  for occurrence in later.list {
+    @list.push(Occurrence { ..occurrence, first_start: @word_starts.size + occurrence.first_start })
+  }
+
+  @word_starts.extend(later.word_starts)
+}
+
+// Adds, in order, those that start in a span which comes after any others.
+pub fn Occurrences.search(
+  edit self,
+  edit text: TextReader,
+  phrase: LoosePhrase,
+  span: Span,
+  max_read_size: Size = usual_read_size,
+) {
+  var words = Words.new(), at = span.start
+  while at < text.size() and (words.positions.first() else at) < span.end {
+    // Past the span, each read is as long as those before it, since a gap may be of any length.
+    size = min((span.end - at).abs() + phrase.text.size + gap_allowance, max_read_size)
+    for chunk in text.bytes(at, min(at + size, text.size())).chunks(chunk_size) {
+      words.add(chunk, at)
+      at += chunk.size
+      for start in matches_in(words.text, phrase.text) {
+        if words.positions[start] >= span.end { return }
+        @add(edit text, phrase, words.positions[start..start + phrase.text.size])
+      }
+
+      words.keep_last(phrase.text.size - 1)
+    }
+  }
+}
+
+// Returns each place where a text has the phrase, in order.
+fn matches_in(text: [u8], phrase: [u8]) -> List<Size> {
+  require not phrase.is_empty()
+
+  var found = List<Size>(), searched = 0
+  while text[searched..].find_bytes(phrase) is some(distance) {
+    found.push(searched + distance)
+    searched += distance + 1
+  }
+
+  found
+}
+
+// Adds a match whose bytes are at these positions, unless it runs from one message into another.
+fn Occurrences.add(edit self, edit text: TextReader, phrase: LoosePhrase, positions: [Size]) {
+  (at, last) = (positions[0], positions[positions.size - 1])
+  step = text.step_at(at)
+  if last >= step.end() and text.step_at(last).message != step.message { return }
+  previous = @word_starts.last_items(phrase.words.size - 1)
+  shared = previous.size - previous.partition_point(start => start <= at)
+  first_start = @word_starts.size - shared
+  for word in phrase.words[1 + shared..] { @word_starts.push(positions[word.start]) }
+  place = Place { message: step.message, offset: at - step.message_start }
+  @list.push(Occurrence { at, place, first_start })
+}
