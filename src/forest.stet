@@ -7,6 +7,7 @@ import io
 import ./buffer { Buffer }
 import ./copies { CopyReader, Place, Record }
 import ./pieces { Depth }
+import ./trees { Trees }
 import ./unreadable { Unreadable }
 
 // The records of this many messages stay in a cache, so they can be visited in any order.
@@ -17,10 +18,6 @@ const min_dense_visits = 40
 
 // A repeat that's still to be visited.
 type Repeat { place: Place, node: Size, depth: Depth }
-
-// An occurrence, with its text among the lines. The repeats of one are side by side, from `first`
-// on to the one that `is_last`. No repeat is the very first node, so a `first` of 0 means none.
-type Node { first: Size = 0, line: Size = 0, line_size: u32 = 0, is_last: Bool }
 
 pub type Forest {
   phrase_size: Size,
@@ -34,10 +31,7 @@ pub type Forest {
   swept: Size = 0,
   visits: Size = 0,  // Since the sweep came to its block.
   found: List<Place> = [],
-  // These stay empty if the trees are only counted.
-  nodes: List<Node> = [],
-  roots: List<Size> = [],
-  lines: Buffer = Buffer.new(),
+  trees: Trees = Trees.new(),  // These stay empty if they're only counted.
   // For proofs: the repeats that the table of copies has given, and those that were followed.
   given: ProofOnly<List<Place>> = proof_only([]),
   followed: ProofOnly<List<Place>> = proof_only([]),
@@ -81,18 +75,12 @@ pub inline fn Forest.add_original<E>(
   record = copies.record(place.message)
   if @original_count == 0 { @first_block = place.message / block_size }
   @original_count += 1
-  (node, line) = (@nodes.size, @lines.size)
-  if @draws {
-    @roots.push(node)
-    @nodes.push(Node { is_last: true })
-    add_place(edit @lines, place)
-    copies.add_label(record, with_subject: true, edit @lines)
-  }
-
+  node = if @draws { @trees.add_root() } else { 0 }
   first = @add_repeats(edit copies, record, place.offset, 0)
   if @draws {
-    describe(edit @lines, record, not @found.is_empty())
-    @nodes[node] = Node { first, line, line_size: u32(@lines.size - line), is_last: true }
+    @trees.set_original(edit copies, node, first, record, place, (edit out) => {
+      describe(edit out, record, first != 0)
+    })
   }
 
   if place.message / block_size > @first_block + @swept {
@@ -144,13 +132,9 @@ inline fn Forest.visit(edit self, edit copies: CopyReader, repeat: Repeat) {
 
   record = copies.record(repeat.place.message)
   first = @add_repeats(edit copies, record, repeat.place.offset, repeat.depth)
-  if not @draws { return }
-  line = @lines.size
-  add_place(edit @lines, repeat.place)
-  copies.add_label(record, with_subject: false, edit @lines)
-  @lines.add("\n")
-  edit node = @nodes[repeat.node]
-  (node.first, node.line, node.line_size) = (first, line, u32(@lines.size - line))
+  if @draws {
+    @trees.set_repeat(edit copies, repeat.node, first, record, repeat.place)
+  }
 }
 
 // Returns the first of the repeats' nodes, or 0 if there are none.
@@ -169,7 +153,7 @@ inline fn Forest.add_repeats(
   copies.find(record, offset, offset + @phrase_size, edit @found)
   if @found.is_empty() { return 0 }
   if depth >= @max_depth { fail Unreadable.damaged }
-  first = @nodes.size
+  first = if @draws { @trees.add_repeats(@found.size) } else { 0 }
   @repeat_count += @found.size
   @given = proof_only(@given + @found)
   for i, place in @found {
@@ -184,49 +168,11 @@ inline fn Forest.add_repeats(
     if block < @swept { fail Unreadable.damaged }
     if block >= @waiting.size { @waiting.grow_to(block + 1, []) }
     @waiting[block].push(Repeat { place, node: first + i, depth: depth + 1 })
-    if @draws { @nodes.push(Node { is_last: i == @found.size - 1 }) }
   }
 
   first
 }
 
-inline fn add_place(edit out: Buffer, place: Place) {
-  out.add("message ")
-  out.add_number(place.message + 1)
-  out.add(", byte ")
-  out.add_number(place.offset)
-}
-
-// Appends each tree, and an empty line after it. `drain` is given the output now and then, and may
-// empty it.
 pub inline fn Forest.draw<E>(self, edit out: Buffer, drain: fn(edit Buffer) fails E) {
-  // The margin has the lines that go on down to later siblings. The path has the next sibling at
-  // each level that has one, and how much of the margin is before it.
-  var margin = Buffer.new(), path = List<(Size, Size)>()
-  for root in @roots {
-    out.add_part(@lines, @nodes[root].line, @nodes[root].line_size)
-    if @nodes[root].first != 0 { path.push((@nodes[root].first, 0)) }
-    while path.pop() is some((index, margin_size)) {
-      if @nodes.get(index + 4) is some(soon) {
-        @lines.prefetch(soon.line)
-        @nodes.prefetch(soon.first)
-      }
-
-      node = @nodes[index]
-      margin.truncate(margin_size)
-      out.add_part(margin, 0, margin.size)
-      if node.is_last { out.add("└─ ") } else { out.add("├─ ") }
-      out.add_part(@lines, node.line, node.line_size)
-      if not node.is_last { path.push((index + 1, margin_size)) }
-      if node.first != 0 {
-        if node.is_last { margin.add("   ") } else { margin.add("│  ") }
-        path.push((node.first, margin.size))
-      }
-
-      drain(edit out)
-    }
-
-    out.add("\n")
-    drain(edit out)
-  }
+  @trees.draw(edit out, drain)
 }
