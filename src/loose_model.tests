@@ -1,6 +1,7 @@
 // The rules of a loose search, as slowly and plainly as they can be put, and mail to try them on.
 import random
 import ./mail { Mail }
+import ./plain_parser
 import ./samples { phrases_from }
 
 const blanks = " \t\r\n"
@@ -46,6 +47,25 @@ pub fn matches_in(mail: Mail, phrase: [u8]) -> List<Match> {
   }
 
   found
+}
+
+// Returns the index of each match's parent, in an archive of this depth.
+pub fn parents_of(matches: [Match], mail: Mail, max_depth: u8) -> List<Size?> {
+  var sources = Map<Size, Size>(), owners = Map<(Size, Size), Size>(), parents = List<Size?>()
+  for reference in plain_parser.find_references(mail, max_depth) {
+    for k in 0..reference.size { sources[reference.start + k] = reference.source + k }
+  }
+
+  for index, found in matches {
+    leads = List.filled_by(found.bytes.size, k => k).filter_map(k => {
+      some(Size(try owners.get((k, try sources.get(found.bytes[k])))))
+    })
+
+    parents.push(if leads.is_empty() { none } else { leads[0] })
+    for k, at in found.bytes { owners[(k, at)] = index }
+  }
+
+  parents
 }
 
 // Parts of the mail that have a word, with half of them in capitals.

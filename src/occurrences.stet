@@ -1,8 +1,9 @@
-// Finds the loose occurrences that start in a span, by reading the text itself. So the places don't
-// depend on how it's stored.
+// The occurrences of a loose phrase. They're found by reading the text itself, so their places
+// don't depend on how it's stored. Only then are the references asked which one copies which.
 import ./copies { Place }
 import ./originals { Span }
 import ./stored_text { TextReader }
+import ./unreadable { Unreadable }
 import ./words { LoosePhrase, Words }
 
 const usual_read_size = 1 << 24
@@ -80,4 +81,38 @@ fn Occurrences.add(edit self, edit text: TextReader, phrase: LoosePhrase, positi
   for word in phrase.words[1 + shared..] { @word_starts.push(positions[word.start]) }
   place = Place { message: step.message, offset: at - step.message_start }
   @list.push(Occurrence { at, place, first_start })
+}
+
+// Returns the earlier occurrence that one is a repeat of, going by the first byte of its words
+// that's a direct copy of the same byte of another.
+pub fn Occurrences.parent_of(
+  self,
+  edit text: TextReader,
+  phrase: LoosePhrase,
+  index: Size,
+) -> Size? {
+  var step = text.step_at(@list[index].at)
+  for i, word in phrase.words {
+    // A word has no gaps, so all its bytes that are in one reference lead to the same place.
+    start = @word_start(@list[index], i)
+    var at = start
+    while at < start + word.size {
+      if at >= step.end() { step = text.step_at(at) }
+      if step.size > 0
+          and step.middle() < start + word.size
+          and @find_earlier(index, i, start - step.distance) is some(parent) {
+        return parent
+      }
+
+      at = Size.of(step.end()) else fail Unreadable.damaged
+    }
+  }
+
+  none
+}
+
+// Returns the occurrence before the one at `index` that has this word of the phrase at `start`.
+fn Occurrences.find_earlier(self, index: Size, word: Size, start: Int) -> Size? {
+  found = @list[..index].partition_point(other => @word_start(other, word) < start)
+  if found < index and @word_start(@list[found], word) == start { found } else { none }
 }

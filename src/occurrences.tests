@@ -4,7 +4,7 @@ import ./mail { Mail }
 import ./samples { archive_of, mail_of, tiny_division }
 
 // Searches the text in spans of one size, which are put together in threes.
-fn expect_model_places(mail: Mail, max_depth: u8, phrases: [List<u8>], span_size: Size) {
+fn expect_model_answers(mail: Mail, max_depth: u8, phrases: [List<u8>], span_size: Size) {
   (division, max_read_size) = each((Division {}, usual_read_size), (tiny_division, 7))
   archive = archive_of(mail, max_depth, division)
   var text = archive.text_reader(16)
@@ -20,8 +20,10 @@ fn expect_model_places(mail: Mail, max_depth: u8, phrases: [List<u8>], span_size
       found.append(part)
     }
 
-    expect found.list.map(occurrence => as_match(found, phrase, occurrence))
-      == loose_model.matches_in(mail, bytes)
+    matches = loose_model.matches_in(mail, bytes)
+    expect found.list.map(occurrence => as_match(found, phrase, occurrence)) == matches
+    expect List.filled_by(matches.size, index => found.parent_of(edit text, phrase, index))
+      == loose_model.parents_of(matches, mail, max_depth)
     expect found.list.all(one => mail.bounds[one.place.message] + one.place.offset == one.at)
   }
 }
@@ -35,22 +37,53 @@ fn as_match(found: Occurrences, phrase: LoosePhrase, occurrence: Occurrence) -> 
   Match { message: occurrence.place.message, bytes }
 }
 
-test "each occurrence is found once, at any depth and wherever a span ends" (
+test "each occurrence is found once with its parent, at any depth and wherever a span ends" (
   seed: u16,
   depth: u8,
   span_size: u8,
 ) {
   mail = rewrapped_mail(seed)
-  expect_model_places(mail, depth % 5, loose_phrases_from(mail, seed), 5 + Int(span_size))
+  expect_model_answers(mail, depth % 5, loose_phrases_from(mail, seed), 5 + Int(span_size))
 }
 
 test "a gap may be longer than a chunk, and a word may cross the edge of one" {
   gap = "\n> |\r".repeat(chunk_size / 2)
   mail = mail_of(["{"-".repeat(chunk_size - each(1, 4, 5))}Tape{gap}drive"])
-  expect_model_places(mail, 2, [copy "tape drive".bytes], each(chunk_size, 1 << 20))
+  expect_model_answers(mail, 2, [copy "tape drive".bytes], each(chunk_size, 1 << 20))
 }
 
 test "none runs from one message into another, and a message begins a line" {
   mail = mail_of(["a tape\n", "drive, a ta", "", "pe drive", "> tape\n> drive"])
-  expect_model_places(mail, 2, ["tape drive", "drive> tape"].map(text => copy text.bytes), 9)
+  expect_model_answers(mail, 2, ["tape drive", "drive> tape"].map(text => copy text.bytes), 9)
+}
+
+fn parents_in(messages: [Str], words: Str) -> List<Size?> {
+  (archive, phrase) = (archive_of(mail_of(messages), 1), LoosePhrase.of(words) else panic("a word"))
+  var text = archive.text_reader(16), found = Occurrences.new()
+  found.search(edit text, phrase, Span { start: 0, end: text.size() })
+  List.filled_by(found.list.size, index => found.parent_of(edit text, phrase, index))
+}
+
+const opening = "Bad news from the machine room: "
+const ending = " eats every third backup that we give it."
+
+test "the first byte that leads to an occurrence decides" {
+  (first, second) = ("{opening}tape\ndrive", "TAPE\tDRIVE{ending}")
+  expect parents_in([second, first, "{opening}tape DRIVE{ending}"], "tape drive") == [none, none, 1]
+
+  // This "tape" is a copy too, but of one that isn't an occurrence.
+  expect parents_in([second, "{opening}tape.", "{opening}tape DRIVE{ending}"], "tape drive")
+    == [none, 0]
+}
+
+test "a copied gap, or a copy of another of the phrase's bytes, doesn't make a repeat" {
+  gap = "\n> | > |> >> | || > > >>> | >\t> | > |"
+  expect parents_in(["tape{gap}drive", "TAPE{gap}DRIVE"], "tape drive") == [none, none]
+
+  // Each word of the second is a copy of the other word of the first.
+  word = "the-old-tape-drive-in-the-machine-room"
+  expect parents_in(
+    ["{word.upper_ascii()}\t{word}", "{word}\n{word.upper_ascii()}"],
+    "{word} {word}",
+  ) == [none, none]
 }
