@@ -25,7 +25,8 @@ fn trees_in(archive: Archive, word: Str) -> List<u8> {
   phrase: Phrase = copy word.bytes
   plan = Plan.new(archive, phrase)
   var out = buffer.Buffer.new()
-  Search { archive, phrase, plan, draws: true }.follow(0, plan.page_count).draw(edit out, _ => {})
+  Search { archive, phrase, plan, draws: true }.follow(0, plan.page_count).trees
+    .draw(edit out, _ => {})
   out.into_list()
 }
 

@@ -31,7 +31,7 @@ pub type Forest {
   swept: Size = 0,
   visits: Size = 0,  // Since the sweep came to its block.
   found: List<Place> = [],
-  trees: Trees = Trees.new(),  // These stay empty if they're only counted.
+  pub readonly trees: Trees = Trees.new(),  // These stay empty if they're only counted.
   // For proofs: the repeats that the table of copies has given, and those that were followed.
   given: ProofOnly<List<Place>> = proof_only([]),
   followed: ProofOnly<List<Place>> = proof_only([]),
@@ -171,8 +171,4 @@ inline fn Forest.add_repeats(
   }
 
   first
-}
-
-pub inline fn Forest.draw<E>(self, edit out: Buffer, drain: fn(edit Buffer) fails E) {
-  @trees.draw(edit out, drain)
 }

@@ -10,7 +10,7 @@ import ./samples {
 }
 
 // An occurrence, and the position of the one that it's stored as a copy of.
-type Occurrence { at: Size, name: Text, source: Size? }
+pub data Occurrence { at: Size, name: Text, source: Size? }
 
 // Looks at every position of every message, and asks the stored text how that place is kept.
 fn occurrences_in(mail: Mail, archive: Archive, phrase: Phrase) -> List<Occurrence> {
@@ -46,7 +46,7 @@ fn add_branches(
   }
 }
 
-fn expected_lines(occurrences: [Occurrence]) -> List<Text> {
+pub fn expected_lines(occurrences: [Occurrence]) -> List<Text> {
   var lines = List<Text>(), repeats = Map<Size, List<Occurrence>>()
   for occurrence in occurrences {
     if occurrence.source is some(source) { repeats.get_or_insert(source, []).push(occurrence) }
@@ -72,7 +72,7 @@ fn search_in_parts(
   for (first, end) in if is_divided { plan.parts() } else { [(0, plan.page_count)] } {
     forest = Search { archive, phrase, plan, draws }.follow(first, end)
     totals.add(Totals.of(forest))
-    forest.draw(edit out, _ => {})
+    forest.trees.draw(edit out, _ => {})
   }
 
   lines = out.contents()

@@ -10,13 +10,17 @@ import ./builder { Built, Division }
 import ./format1/archive as old_archive
 import ./format1/pages as old_pages
 import ./format1/report as old_report
+import ./loose_report
 import ./mail { Mail }
-import ./originals { Plan }
+import ./occurrences { Occurrences }
+import ./originals { Plan, Span }
 import ./pages { Pages }
 import ./pieces { Depth }
 import ./report { Totals, count }
 import ./stored_text { TextReader }
+import ./trees { Trees }
 import ./unreadable { Unreadable }
+import ./words { LoosePhrase }
 
 // The only file that's ever written is the archive. It's replaced whole, and only after a look has
 // shown that nothing else is there.
@@ -46,6 +50,8 @@ const min_shared_work = 500
 const show_part_size = 1 << 24
 const show_cached_pages = 4096
 
+const parents_per_part = 1 << 12
+
 // Stores a mailing list so that a phrase can be followed from where it was first written to every
 // later quotation.
 type Command =
@@ -61,6 +67,7 @@ data Build {
 
 data Search {
   count: Bool,  // print only the totals
+  loose: Bool,  // ignore capitals, spacing, line breaks and quotation marks
 }
 
 type Mailboxes = List<cli.FileOrDash> where it.size > 0
@@ -193,7 +200,7 @@ fn with_archive<T: Owned>(
   }
 }
 
-// Returns the exit code, which is 1 if there's no occurrence.
+// Returns the exit code.
 fn search(edit opened: Opened, path: Path, phrase: Phrase, options: Search) -> u8 {
   var totals = Totals {}
   io.with_stdout(print => {
@@ -205,7 +212,7 @@ fn search(edit opened: Opened, path: Path, phrase: Phrase, options: Search) -> u
     print(totals.line())
   })
 
-  if totals.originals == 0 { 1 } else { 0 }
+  totals.exit_code()
 }
 
 fn print_trees(
@@ -218,15 +225,7 @@ fn print_trees(
   plan = Plan.new(archive, phrase)
   if plan.work() < min_shared_work {
     forest = report.Search { archive, phrase, plan, draws }.follow(0, plan.page_count)
-    var out = Buffer.new()
-    forest.draw(edit out, (edit lines) => {
-      if lines.size >= output_block_size {
-        print(lines.contents())
-        lines.truncate(0)
-      }
-    })
-
-    print(out.contents())
+    print_in_blocks(forest.trees, print)
     return Totals.of(forest)
   }
 
@@ -237,7 +236,7 @@ fn print_trees(
     ((first, end)) => with_own_handle(archive, path, own => {
       forest = report.Search { archive: own, phrase, plan, draws }.follow(first, end)
       var out = Buffer.new()
-      forest.draw(edit out, _ => {})
+      forest.trees.draw(edit out, _ => {})
       (Totals.of(forest), out.into_list())
     }),
     (edit totals, take part) => {
@@ -245,6 +244,84 @@ fn print_trees(
       print_part(part.1)
     },
   )
+}
+
+fn print_in_blocks(trees: Trees, print: fn([u8]) fails io.Error) {
+  var out = Buffer.new()
+  trees.draw(edit out, (edit lines) => {
+    if lines.size >= output_block_size {
+      print(lines.contents())
+      lines.truncate(0)
+    }
+  })
+
+  print(out.contents())
+}
+
+// Returns the exit code.
+fn search_loosely(opened: Opened, file: cli.File, phrase: LoosePhrase, options: Search) -> u8 {
+  :current(archive) = opened
+    else fail Refused { message: "{file.text()} is too old for a loose search: build it again" }
+
+  found = find_loosely(archive, file.path(), phrase)
+  parents = parents_of(archive, file.path(), phrase, found)
+  totals = Totals { originals: parents.count(parent => parent is none), occurrences: parents.size }
+  io.with_stdout(print => {
+    if not options.count {
+      print_in_blocks(loose_report.trees_of(archive, phrase, found, parents), print)
+    }
+
+    print(totals.line())
+  })
+
+  totals.exit_code()
+}
+
+fn find_loosely(archive: Archive, path: Path, phrase: LoosePhrase) -> Occurrences {
+  end = archive.contents.text.size
+  (found, _) = cores.fold_stream(
+    Size(0),
+    (edit at) => next_part(edit at, end, show_part_size),
+    :in_order,
+    Occurrences.new(),
+    part => with_own_handle(archive, path, own => {
+      var text = own.text_reader(show_cached_pages), more = Occurrences.new()
+      more.search(edit text, phrase, part)
+      more
+    }),
+    (edit earlier, take more) => earlier.append(more),
+  )
+
+  found
+}
+
+fn parents_of(
+  archive: Archive,
+  path: Path,
+  phrase: LoosePhrase,
+  found: Occurrences,
+) -> List<Size?> {
+  (parents, _) = cores.fold_stream(
+    Size(0),
+    (edit index) => next_part(edit index, found.list.size, parents_per_part),
+    :in_order,
+    List<Size?>(),
+    part => with_own_handle(archive, path, own => {
+      var text = own.text_reader(16)
+      List.filled_by(part.end - part.start, i => found.parent_of(edit text, phrase, part.start + i))
+    }),
+    (edit earlier, take more) => earlier.append(more),
+  )
+
+  parents
+}
+
+// Returns the next part of what's before `end`, and moves `at` past it.
+fn next_part(edit at: Size, end: Size, size: Size) -> Span? {
+  if at >= end { return none }
+  part = Span { start: at, end: min(at + size, end) }
+  at = part.end
+  part
 }
 
 // Prints for whichever core's turn it is. It fails as soon as any output has been lost.
@@ -304,12 +381,12 @@ fn print_text(
   if size <= show_part_size { return print(text.bytes(start, end)) }
   (_, _) = cores.fold_stream(
     start,
-    (edit at) => if at < end { replace(edit at, min(at + show_part_size, end)) } else { none },
+    (edit at) => next_part(edit at, end, show_part_size),
     :in_order,
     0,
-    at => with_own_handle(archive, path, own => {
+    part => with_own_handle(archive, path, own => {
       var reader = own.text_reader(show_cached_pages)
-      reader.bytes(at, min(at + show_part_size, end))
+      reader.bytes(part.start, part.end)
     }),
     (_, take bytes) => print_part(bytes),
   )
@@ -318,6 +395,11 @@ fn print_text(
 fn run(command: Command) -> u8 {
   match command {
     :build(options) => build(options)
+    :search(file, words, options) if options.loose => {
+      phrase = LoosePhrase.of(system.raw_name_bytes(words.text()))
+        else fail Refused { message: "the phrase is empty" }
+      return with_archive(file, (edit opened) => search_loosely(opened, file, phrase, options))
+    }
     :search(file, words, options) => {
       phrase = Phrase.of(system.raw_name_bytes(words.text()))
         else fail Refused { message: "the phrase is empty" }

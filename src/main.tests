@@ -234,6 +234,15 @@ test "damage to any page stops a command that reads it, and never changes an ans
     "search club 'keeps the'",
     "search club '> > ' -c",
   )
+  expect_damage_is_noticed(file, command)
+}
+
+test "so it is for a loose search" with scenarios {
+  file = each(archive_file(club_mail(24), 16, tiny_division), copy format3_file)
+  expect_damage_is_noticed(file, "search club 'who KEEPS' --loose")
+}
+
+fn expect_damage_is_noticed(file: List<u8>, command: Str) {
   scenarios.run(main, autostart: false, () => {
     write_file("club", file)
     right = run_command(command)
@@ -303,5 +312,149 @@ test "a search on all cores keeps to the archive that it opened, if a build repl
     archive = Archive.open(Pages.in_memory(read_file_bytes("club") else panic("it was just built")))
     expect Plan.new(archive, copy "drive:".bytes).work() >= min_shared_work
     check_concurrent("search club drive:", "build first Bob -o club --depth 1")
+  })
+}
+
+const rewrapped_list = """
+  From ann@club.example Tue Mar  4 09:00:00 1997
+  From: Ann <ann@club.example>
+  Date: Tue, 4 Mar 1997 09:00:00 +0000
+  Subject: Backups
+
+  Bad news from the machine room: the old Tape
+  Drive eats every third backup that we give it.
+
+  From bob@club.example Wed Mar  5 09:00:00 1997
+  From: Bob <bob@club.example>
+  Date: Wed, 5 Mar 1997 09:00:00 +0000
+  Subject: Re: Backups
+
+  > Bad news from the machine room: the old Tape
+  > Drive eats every third backup that we give it.
+
+  Then we make two and skip one.
+
+  From cy@club.example Thu Mar  6 09:00:00 1997
+  From: Cy <cy@club.example>
+  Date: Thu, 6 Mar 1997 09:00:00 +0000
+  Subject: Re: Backups
+
+  > > Bad news from the machine room: the old
+  > > Tape Drive eats every third backup that we
+  > > give it.
+
+  It can count, Bob.
+
+  From di@club.example Fri Mar  7 09:00:00 1997
+  From: Di <di@club.example>
+  Date: Fri, 7 Mar 1997 09:00:00 +0000
+  Subject: Minutes
+
+  Noted, about our tape
+  |
+  | Drive eats every third backup that we give it.
+
+  From ed@club.example Sat Mar  8 09:00:00 1997
+  From: Ed <ed@club.example>
+  Date: Sat, 8 Mar 1997 09:00:00 +0000
+  Subject: For sale
+
+  One TAPE \t DRIVE, hungry. Not a tapedrive.
+  To test it: cat tape > drive
+
+
+  """
+
+const sold = "From: Flo <flo@club.example>\r\nDate: Sun, 9 Mar 1997 10:30:00 +0000\r\n"
+  + "Subject: Sold\r\n\r\nHa ha\r\n>\tHA! Mine.\r\n"
+  + "> > > Tape Drive eats every third backup that we\r\n"
+
+fn with_rewrapped_list(scene: fn()) {
+  scenarios.run(main, autostart: false, () => {
+    write_file("list.mbox", rewrapped_list)
+    write_file("note", sold)
+    expect run_command("build list.mbox note -o club").exit_code == 0
+    scene()
+  })
+}
+
+const loose_tape_drive = """
+  message 1, byte 171 · 4 Mar 1997 · Ann · Backups
+  │  Bad news from the machine room: the old [Tape Drive] eats every third backup that we give it.
+  ├─ message 2, byte 177 · 5 Mar 1997 · Bob
+  ├─ message 3, byte 180 · 6 Mar 1997 · Cy
+  │  └─ message 6, byte 111 · 9 Mar 1997 · Flo
+  └─ message 4, byte 145 · 7 Mar 1997 · Di
+
+  message 5, byte 133 · 8 Mar 1997 · Ed · For sale
+     One [TAPE DRIVE], hungry. Not a tapedrive.
+
+  6 occurrences: 2 originals and 4 repeats
+
+  """
+
+test "a loose search follows a quotation across line breaks and marks" with scenarios {
+  with_rewrapped_list(() => {
+    expect run_command("search club 'tape drive' --loose")
+      == CommandResult { stdout: loose_tape_drive }
+    pasted = "> > the old\n> > Tape Drive eats every third backup that we\n> > give it.\n"
+    expect run_command("search club '{pasted}' --loose --count")
+      == CommandResult { stdout: "3 occurrences: 1 original and 2 repeats\n" }
+  })
+}
+
+fn only_original(heading: Str, excerpt: Str) -> CommandResult {
+  CommandResult { stdout: "{heading}\n   {excerpt}\n\n1 occurrence: 1 original and 0 repeats\n" }
+}
+
+test "a mark after a word is text, and a gap may run out of a header" with scenarios {
+  with_rewrapped_list(() => {
+    expect run_command("search club 'TAPE > drive' --loose") == only_original(
+      "message 5, byte 188 · 8 Mar 1997 · Ed · For sale",
+      "To test it: cat [tape > drive]",
+    )
+    expect run_command("search club 'sold ha ha' --loose")
+      == only_original("message 6, byte 77 · 9 Mar 1997 · Flo · Sold", "Subject: [Sold Ha ha]")
+  })
+}
+
+test "loose matches may overlap, but not span messages or be empty" with scenarios {
+  with_rewrapped_list(() => {
+    expect run_command("search club 'ha ha' --loose --count")
+      == CommandResult { stdout: "2 occurrences: 2 originals and 0 repeats\n" }
+    expect run_command("search club 'count, bob. from di' --loose")
+      == CommandResult { exit_code: 1, stdout: "0 occurrences: 0 originals and 0 repeats\n" }
+    for gap in [" > |\n>\t", ""] {
+      expect run_command("search club '{gap}' --loose") == refusal("the phrase is empty")
+    }
+  })
+}
+
+test "a loose excerpt is cut and cleaned around its first and last lines" with scenarios {
+  with_tool(() => {
+    long = "é".repeat(50)
+    write_file("odd", "{long} Key\u{1b}\r\n> \r\n> Ring {long}\n> a\tkey\u{1b}\n|rings \r\nmore")
+    expect run_command("build odd -o club --depth 0").exit_code == 0
+    expect run_command("search club 'key\u{1b} ring' --loose").stdout.lines() == [
+      "message 1, byte 101",
+      "   …{"é".repeat(29)} [Key\u{fffd} Ring] {"é".repeat(29)}…",
+      "",
+      "message 1, byte 223",
+      "   > a [key\u{fffd} ring]s",
+      "",
+      "2 occurrences: 2 originals and 0 repeats",
+    ]
+  })
+}
+
+test "only an archive of the first format refuses a loose search" with scenarios {
+  with_tool(() => {
+    write_file("first", writer.file_of(club_mail(24), 16))
+    write_file("third", format3_file)
+    write_file("current", archive_file(club_mail(24), 16))
+    expect run_command("search first 'who KEEPS' --loose")
+      == refusal("first is too old for a loose search: build it again")
+    right = run_command("search current 'who KEEPS' --loose")
+    expect right.exit_code == 0 and run_command("search third 'who KEEPS' --loose") == right
   })
 }

@@ -35,6 +35,10 @@ pub fn Totals.line(self) -> Text {
     + "{count(@occurrences - @originals, "repeat")}\n"
 }
 
+pub fn Totals.exit_code(self) -> u8 {
+  if @originals == 0 { 1 } else { 0 }
+}
+
 pub fn count(n: Int, noun: Str) -> Text {
   "{n.with_commas()} {noun}{if n == 1 { "" } else { "s" }}"
 }
@@ -69,7 +73,7 @@ pub fn Search.follow(self, first: Size, end: Size) -> Forest {
 }
 
 // Appends what's just before an original on its line.
-inline fn add_before(edit out: Buffer, edit text: TextReader, original: Original) {
+pub inline fn add_before(edit out: Buffer, edit text: TextReader, original: Original) {
   size = min(context_size, original.place.offset)
   known = original.before.last_items(size)
   if known.find_last('\n') is some(newline) { return add_printable(edit out, known[newline + 1..]) }
@@ -90,7 +94,7 @@ inline fn add_before(edit out: Buffer, edit text: TextReader, original: Original
 }
 
 // Appends what's just after it. Its message has `room` more bytes.
-inline fn add_after(
+pub inline fn add_after(
   edit out: Buffer,
   edit text: TextReader,
   original: Original,

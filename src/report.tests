@@ -1,5 +1,6 @@
 import ./builder { Division }
 import ./format1/report as plain_report
+import ./loose_report { loose_output_of }
 import ./pieces { Depth }
 import ./mail { Mail }
 import ./pages { Pages, Sealer, page_size, signature }
@@ -15,7 +16,7 @@ fn output_of(archive: Archive, phrase: Phrase, draws: Bool, pages_per_part: Size
     end = min(first + pages_per_part, plan.page_count)
     forest = Search { archive, phrase, plan, draws }.follow(first, end)
     totals.add(Totals.of(forest))
-    forest.draw(edit out, _ => {})
+    forest.trees.draw(edit out, _ => {})
   }
 
   concat([out.contents(), totals.line()])
@@ -130,6 +131,10 @@ fn use_all_of(take pages: Pages) {
     for draws in [true, false] {
       _ = output_of(archive, copy phrase.bytes, draws, 1) catch Unreadable(_) {}
     }
+  }
+
+  for phrase in ["E", "backups bad news"] {
+    _ = loose_output_of(archive, phrase) catch Unreadable(_) {}
   }
 
   var text = archive.text_reader(16), records = archive.copy_reader()
