@@ -164,12 +164,18 @@ pub fn find(
   edit cache: Cache,
   tables: [JointTable],
   phrase: [u8],
+  ignores_case: Bool = false,
 ) -> List<Candidate> {
   // In a phrase such as "=====…", many splits look the same. They're looked up together.
   var splits = Map<(u64, u64), (Size, Size)>()
   for split in 1..phrase.size {
-    pattern = pattern_at(phrase, split)
-    splits.get_or_insert((pattern.known, pattern.bits), (split, split)).1 = split
+    for pattern in if ignores_case {
+      patterns_in_any_case(phrase, split)
+    } else {
+      [pattern_at(phrase, split)]
+    } {
+      splits.get_or_insert((pattern.known, pattern.bits), (split, split)).1 = split
+    }
   }
 
   var found = List<Candidate>(), places = List<Size>()
@@ -193,6 +199,16 @@ fn pattern_at(phrase: [u8], split: Size) -> Pattern {
   around = padded_around(phrase, split)
   known = known_bits(around, split, phrase.size - split)
   Pattern { known, bits: signature(around) & known }
+}
+
+// A capital differs from its small letter in one bit. A signature only has that bit of the two
+// bytes next to its joint, and in its hashes. So each case of those two is tried, without the
+// hashes.
+fn patterns_in_any_case(phrase: [u8], split: Size) -> List<Pattern> {
+  near = padded_around(phrase, split).load_le64(head_size - 4)
+  known = near_bits(near_mask(split, phrase.size - split))
+  [u64(0), 32 << 24, 32 << 32, (32 << 24) | (32 << 32)].list()
+    .map(flipped => { Pattern { known, bits: near_bits(near ^ flipped) & known } })
 }
 
 // Returns the bits of a signature that depend only on this many bytes on each side of its joint.

@@ -26,7 +26,12 @@ const scan_size = 1 << 17
 const many_joints = 2000
 
 // Where to look. `pages` is none if it's all of them.
-pub type Plan { pages: List<Size>?, joints: List<Candidate>, pub readonly page_count: Size }
+pub type Plan {
+  pages: List<Size>?,
+  joints: List<Candidate>,
+  pub readonly page_count: Size,
+  ignores_case: Bool = false,
+}
 
 pub fn Plan.new(archive: Archive, phrase: Phrase) -> Plan {
   (contents, source) = (archive.contents, archive.pages)
@@ -39,6 +44,24 @@ pub fn Plan.new(archive: Archive, phrase: Phrase) -> Plan {
 
   candidates = joints.find(source, edit cache, contents.joint_tables, phrase)
   Plan { pages, joints: candidates, page_count: contents.text.page_count() }
+}
+
+// The same for a phrase in lower case, whose letters may be capitals in the mail. The index of
+// fresh seams tells those apart, so every page is searched.
+pub fn Plan.in_any_case(archive: Archive, phrase: Phrase) -> Plan {
+  var cache = Cache.new(16)
+  Plan {
+    pages: none,
+    joints: joints.find(
+      archive.pages,
+      edit cache,
+      archive.contents.joint_tables,
+      phrase,
+      ignores_case: true,
+    ),
+    page_count: archive.contents.text.page_count(),
+    ignores_case: true,
+  }
 }
 
 // Returns the pages whose fresh text may have the phrase, or none if it's too short to look up.
@@ -129,7 +152,7 @@ pub inline fn Plan.each_original<E>(
 ) {
   crossing = @crossing_joints(archive, edit readers, phrase, first, end)
   wanted = @pages_between(first, end)
-  var run = Run.new(), offsets = List<Size>(), next = 0
+  var run = Run.new(), offsets = List<Size>(), next = 0, lowered = [u8(0); page_size]
   for i, number in wanted {
     place = archive.contents.text.place_of(number)
     if not run.has(place) {
@@ -139,7 +162,18 @@ pub inline fn Plan.each_original<E>(
     page = run.checked(place) else fail Unreadable.damaged
     (fresh_start, fresh_end) = text_page.fresh_bounds(page)
     offsets.clear()
-    find_all(page, fresh_start, fresh_end, phrase, edit offsets)
+    if @ignores_case {
+      lowered.copy_from(page[..page_size])
+      make_lower_case(edit lowered)
+    }
+
+    find_all(
+      if @ignores_case { lowered } else { page },
+      fresh_start,
+      fresh_end,
+      phrase,
+      edit offsets,
+    )
     if offsets.is_empty() { continue }
     var step = Step.first(page)
     for offset in offsets {
@@ -194,6 +228,10 @@ fn run_size(archive: Archive, wanted: [Size]) -> Size {
   }
 
   min(last + 1, archive.contents.text.segment_end(wanted[0])) - wanted[0]
+}
+
+simd fn make_lower_case(edit bytes: [u8]) {
+  for edit byte in bytes { byte = byte.lower_ascii() }
 }
 
 // Makes `offsets` each one from `start` on where a page has the phrase, without passing `end`.
@@ -270,6 +308,7 @@ fn Plan.crossing_joints(
       chunk.clear()
       chunk.grow_to(min(scan_size + phrase.size - 1, span.end - from), 0)
       readers.text.read(from, edit chunk)
+      if @ignores_case { make_lower_case(edit chunk) }
       var searched = 0
       while chunk[searched..].find_bytes(phrase) is some(distance) {
         at = from + searched + distance

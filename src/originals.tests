@@ -1,16 +1,23 @@
 import ./builder { Division }
+import ./loose_model { rewrapped_mail }
 import ./mail { Mail }
 import ./plain_parser
 import ./samples {
   archive_of, club_mail, mail_of, noise, phrases_from, positions_of, tangled_mail, tiny_division,
 }
 
-fn expect_plain_answers(mail: Mail, max_depth: u8, phrases: [List<u8>]) {
+fn expect_plain_answers(
+  mail: Mail,
+  max_depth: u8,
+  phrases: [List<u8>],
+  ignores_case: Bool = false,
+) {
   (division, pages_per_part) = each((Division {}, 1000), (tiny_division, 1))
   archive = archive_of(mail, max_depth, division)
   references = plain_parser.find_references(mail, max_depth)
+  text = if ignores_case { mail.text.lower_ascii() } else { mail.text }
   for phrase in phrases {
-    plan = Plan.new(archive, phrase)
+    plan = if ignores_case { Plan.in_any_case(archive, phrase) } else { Plan.new(archive, phrase) }
     var found = List<Size>(), readers = Readers.new(archive, plan)
     for first in 0..plan.page_count by pages_per_part {
       end = min(first + pages_per_part, plan.page_count)
@@ -21,7 +28,7 @@ fn expect_plain_answers(mail: Mail, max_depth: u8, phrases: [List<u8>]) {
       })
     }
 
-    expect found == positions_of(mail.text, phrase).filter(start => {
+    expect found == positions_of(text, phrase).filter(start => {
       start + phrase.size <= mail.message_around(start).1
         and not references.any(r => r.start <= start and start + phrase.size <= r.start + r.size)
     })
@@ -31,6 +38,24 @@ fn expect_plain_answers(mail: Mail, max_depth: u8, phrases: [List<u8>]) {
 test "each occurrence that's not inside a reference is found once" (seed: u16, depth: u8) {
   mail = tangled_mail(seed)
   expect_plain_answers(mail, depth % 5, phrases_from(mail.text, seed))
+}
+
+test "so it is if capitals are ignored" (seed: u16, depth: u8) {
+  mail = rewrapped_mail(seed)
+  phrases = phrases_from(mail.text.lower_ascii(), seed)
+  expect_plain_answers(mail, depth % 5, phrases, ignores_case: true)
+}
+
+test "so it is for each way to write a word in capitals, wherever a joint splits it" {
+  (opening, split) = ("Bad news from the machine room: ", each(1..10))
+  var mail = Mail.new()
+  for capitals in 0..1024 by 7 {
+    word = List.filled_by(10, k => "tapedrives"[k] - 32 * u8((capitals >> k) & 1))
+    mail.add_message(concat([noise(24, u64(capitals)), opening, word[..split]]))
+    mail.add_message(concat([noise(24, u64(capitals)), opening, word]))
+  }
+
+  expect_plain_answers(mail, 1, [copy "tapedrives".bytes], ignores_case: true)
 }
 
 test "so it is in a club's mail, on many pages" {
