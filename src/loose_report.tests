@@ -1,13 +1,13 @@
 import ./forest { expected_lines }
+import ./keyword { found_by_keyword }
 import ./loose_model { loose_phrases_from, rewrapped_mail }
 import ./mail { Mail }
-import ./originals { Span }
 import ./samples { archive_of, noise }
 
 pub fn loose_output_of(archive: Archive, words: [u8]) -> Text {
   phrase = LoosePhrase.of(words) else panic("it has a word")
-  var text = archive.text_reader(16), found = Occurrences.new(), out = Buffer.new()
-  found.search(edit text, phrase, Span { start: 0, end: text.size() })
+  found = found_by_keyword(archive, phrase, 1000, archive.contents.text.size + 1)
+  var text = archive.text_reader(16), out = Buffer.new()
   parents = List.filled_by(found.list.size, index => found.parent_of(edit text, phrase, index))
   trees_of(archive, phrase, found, parents).draw(edit out, _ => {})
   out.contents().utf8_lossy()

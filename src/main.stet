@@ -10,6 +10,7 @@ import ./builder { Built, Division }
 import ./format1/archive as old_archive
 import ./format1/pages as old_pages
 import ./format1/report as old_report
+import ./keyword { Keyword, TooCommon }
 import ./loose_report
 import ./mail { Mail }
 import ./occurrences { Occurrences }
@@ -278,7 +279,8 @@ fn search_loosely(opened: Opened, file: cli.File, phrase: LoosePhrase, options: 
 }
 
 fn find_loosely(archive: Archive, path: Path, phrase: LoosePhrase) -> Occurrences {
-  end = archive.contents.text.size
+  (key, end) = (Keyword.of(phrase), archive.contents.text.size)
+  places = some(places_of(archive, path, key)) catch TooCommon(_) { none }
   (found, _) = cores.fold_stream(
     Size(0),
     (edit at) => next_part(edit at, end, show_part_size),
@@ -286,13 +288,36 @@ fn find_loosely(archive: Archive, path: Path, phrase: LoosePhrase) -> Occurrence
     Occurrences.new(),
     part => with_own_handle(archive, path, own => {
       var text = own.text_reader(show_cached_pages), more = Occurrences.new()
-      more.search(edit text, phrase, part)
+      spans = if places is some(all) { key.spans(edit text, all, part) } else { [part] }
+      for span in spans { more.search(edit text, phrase, span) }
       more
     }),
     (edit earlier, take more) => earlier.append(more),
   )
 
   found
+}
+
+// Returns them in order.
+fn places_of(archive: Archive, path: Path, key: Keyword) -> List<Size> {
+  (plan, limit) = (Plan.in_any_case(archive, key.word), keyword.max_places(archive))
+  var places = cores.fold(
+    plan.parts(),
+    :any_order,
+    List<Size>(),
+    ((first, end)) => with_own_handle(
+      archive,
+      path,
+      own => key.places(own, plan, first, end, limit),
+    ),
+    (edit all, take more) => {
+      all.append(more)
+      if all.size > limit { fail TooCommon {} }
+    },
+  )
+
+  places.sort_by_int(at => at)
+  places
 }
 
 fn parents_of(

@@ -458,3 +458,20 @@ test "only an archive of the first format refuses a loose search" with scenarios
     expect right.exit_code == 0 and run_command("search third 'who KEEPS' --loose") == right
   })
 }
+
+test "a loose search gives the same answer whether its longest word is rare or common"
+    with scenarios {
+  depth = each(0, 1, 16)
+  with_tool(() => {
+    write_file("list", rewrapped_list)
+
+    // Only the padding makes its places few enough to be looked at one by one.
+    write_file("padding", "-".repeat(20_000))
+    answers = ["list", "list padding"].list().map(files => {
+      expect run_command("build {files} -o club --depth {depth}").exit_code == 0
+      run_command("search club 'OLD tape drive' --loose")
+    })
+
+    expect answers[0] == answers[1] and answers[0].stdout.contains("\n3 occurrences")
+  })
+}
