@@ -9,6 +9,7 @@ import hashlib
 import json
 import os
 import random
+import statistics
 import sys
 import time
 
@@ -68,6 +69,7 @@ if not os.path.exists("commands.json"):
     sys.exit("The mail is ready. Run this again to time it.")
 with open("commands.json") as file:
     parts = {"build": [["build", "club.mbox", "-o", "archive"]], **json.load(file)}
+parts["loose"] = [[*command, "--loose"] for command in parts["phrases"]]
 total = 0
 for part, commands in parts.items():
     if wanted - {"digest"} and part not in wanted:
@@ -75,9 +77,12 @@ for part, commands in parts.items():
     if part == "build" and os.path.exists("archive"):
         os.remove("archive")
     digest = hashlib.sha1() if "digest" in wanted else None
-    start = time.monotonic()
-    memory = max(run(command, digest) for command in commands)
-    seconds = time.monotonic() - start
-    total += seconds
-    print(f"{part:8} {seconds:8.3f} s {memory:6} MB", digest.hexdigest() if digest else "")
+    memory, times = 0, []
+    for command in commands:
+        start = time.monotonic()
+        memory = max(memory, run(command, digest))
+        times.append(time.monotonic() - start)
+    total += sum(times)
+    print(f"{part:8} {sum(times):8.3f} s {memory:6} MB, median {statistics.median(times):.4f} s",
+          digest.hexdigest() if digest else "")
 print(f"{'total':8} {total:8.3f} s")

@@ -15,6 +15,8 @@ READS = [
     ["search", "archive", "wrote:"],
     ["search", "archive", "wrote:", "--count"],
     ["search", "archive", "a@"],
+    ["search", "archive", "WROTE: s", "--loose"],
+    ["search", "archive", "hitnk dlawtin", "--loose"],
 ]
 
 

@@ -22,8 +22,8 @@ def run(*arguments):
     return subprocess.run([PROGRAM, *arguments], stdout=subprocess.PIPE, check=True).stdout
 
 
-def search(phrase):
-    lines = PLACE.findall(run("search", "archive", "--", phrase).decode())
+def search(phrase, *options):
+    lines = PLACE.findall(run("search", "archive", *options, "--", phrase).decode())
     return [(len(indent) // 3, int(number), int(at)) for indent, number, at in lines]
 
 
@@ -82,4 +82,6 @@ run("build", "long", "reply", "-o", "archive", "--depth", "255")
 assert search(b"tape drive") == [(0, 1, 4), (1, 1, LIMIT + 10 + len(far) + 6)]
 assert search(b"printer") == [(0, 1, LIMIT + 14), (1, 2, 6), (1, 2, len(far) + 8)]
 assert search(b"help\n> the tape") == [(0, 1, LIMIT + 10 + far.index(b"help"))]
+assert search(b"Help the tape", "--loose") == [(0, 1, LIMIT + 10 + far.index(b"help"))]
+assert search(b"THE printer", "--loose") == [(0, 1, LIMIT + 10), (1, 2, 2), (1, 2, len(far) + 4)]
 assert run("show", "archive", "2") == b"> " + far + b"| " + far

@@ -35,3 +35,13 @@ for name in ["forty.format1", "forty.format2", "forty.format3", "forty.format4"]
 
     # This is what each of those releases printed.
     assert answers.hexdigest() == "301b175ca53d2fa373cb8e70fa0d51a74f413f45", name
+
+# All but the first answer a loose search as an archive that's built today does.
+with open("mail", "wb") as file:
+    file.write(mail)
+run("build", "mail", "-o", "archive", "--depth", "3")
+for phrase in [mail[at:at + 40].upper() for at in range(0, len(mail) - 40, 1999)]:
+    if any(phrase in message.upper() for message in messages):
+        right = run("search", "archive", "--loose", "--", phrase)
+        for name in ["forty.format2", "forty.format3", "forty.format4"]:
+            assert run("search", os.path.join(HERE, name), "--loose", "--", phrase) == right, name

@@ -61,7 +61,8 @@ expect_text err "late isn't an archive"
 cmp mbox late
 
 # Output that can't be written is an error like any other, for each command.
-for command in 'build mbox -o club' 'search club bytes' 'search club bytes -c' 'show club'; do
+for command in 'build mbox -o club' 'search club bytes' 'search club bytes -c' \
+  'search club bytes --loose' 'show club'; do
   expect_exit 2 sh -c "exec \"\$PROGRAM\" $command > /dev/full"
   expect_text err 'quotes: standard output: the disk is full'
 done
@@ -77,11 +78,25 @@ for archive in "$here"/club.format[1-4]; do
   expect_text out '2 occurrences: 1 original and 1 repeat'
 done
 
-# Those releases could make an archive of no mail.
+# All but the first format answer a loose search.
+for archive in "$here"/club.format[2-4]; do
+  expect_exit 0 "$PROGRAM" search "$archive" 'backups bad NEWS' --loose
+  expect_text out '[Backups Bad news]'
+done
+
+expect_exit 2 "$PROGRAM" search "$here/club.format1" 'tape drive' --loose
+expect_text err 'build it again'
+
+# Earlier releases could make an archive of no mail.
 for archive in "$here/empty.format1" "$here/empty.format2" "$here/empty.format3"; do
   expect_exit 0 "$PROGRAM" show "$archive"
   [ ! -s out ]
   expect_exit 1 "$PROGRAM" search "$archive" 'tape drive'
+  expect_text out '0 occurrences'
+done
+
+for archive in "$here/empty.format2" "$here/empty.format3"; do
+  expect_exit 1 "$PROGRAM" search "$archive" 'tape drive' --loose
   expect_text out '0 occurrences'
 done
 
