@@ -105,6 +105,30 @@ pub proof fn no_crossing_is_ruled_out(text: List<u8>, at: Size, phrase: List<u8>
   prove pattern_at(phrase, split) == Pattern { known, bits: signature(wanted) & known }
 }
 
+// The same if the text has some of the phrase's letters as capitals.
+pub proof fn no_case_is_ruled_out(text: List<u8>, at: Size, phrase: List<u8>, split: Size) {
+  require 0 < split < phrase.size, split <= at <= text.size - phrase.size + split
+  require every k, byte in phrase { text[at - split + k].lower_ascii() == byte }
+  claim patterns_in_any_case(phrase, split).any(pattern => pattern.fits(signature_at(text, at)))
+
+  spec (stored, wanted) = (padded_around(text, at), padded_around(phrase, split))
+  spec (x, y) = (stored.load_le64(head_size - 4), wanted.load_le64(head_size - 4))
+  spec mask = near_mask(split, phrase.size - split)
+  agreeing_but_for_case(stored, wanted, split, phrase.size - split)
+  prove signature_at(text, at) == joined(x, hashes_of(stored))
+  flipping(x, y, mask, hashes_of(stored))
+  spec flipped = (x ^ y) & (case_before | case_after)
+  spec known = near_bits(mask)
+  prove signature_at(text, at) & known == near_bits(y ^ flipped) & known
+  prove pattern_with(phrase, split, flipped)
+    == Pattern { known, bits: near_bits(y ^ flipped) & known }
+  prove pattern_with(phrase, split, flipped).fits(signature_at(text, at))
+  prove flipped == 0
+    or flipped == case_before
+    or flipped == case_after
+    or flipped == case_before | case_after
+}
+
 inline fn signature_at(text: [u8], at: Size) -> u64 {
   claim result == signature(padded_around(text, at))
 
@@ -169,11 +193,13 @@ pub fn find(
   // In a phrase such as "=====…", many splits look the same. They're looked up together.
   var splits = Map<(u64, u64), (Size, Size)>()
   for split in 1..phrase.size {
-    for pattern in if ignores_case {
+    patterns = if ignores_case {
       patterns_in_any_case(phrase, split)
     } else {
       [pattern_at(phrase, split)]
-    } {
+    }
+
+    for pattern in patterns {
       splits.get_or_insert((pattern.known, pattern.bits), (split, split)).1 = split
     }
   }
@@ -205,10 +231,22 @@ fn pattern_at(phrase: [u8], split: Size) -> Pattern {
 // bytes next to its joint, and in its hashes. So each case of those two is tried, without the
 // hashes.
 fn patterns_in_any_case(phrase: [u8], split: Size) -> List<Pattern> {
-  near = padded_around(phrase, split).load_le64(head_size - 4)
+  [
+    pattern_with(phrase, split, 0),
+    pattern_with(phrase, split, case_before),
+    pattern_with(phrase, split, case_after),
+    pattern_with(phrase, split, case_before | case_after),
+  ]
+}
+
+const case_before = u64(32) << 24
+const case_after = u64(32) << 32
+
+// `flipped` is the bits to change in the 4 bytes on each side of the joint.
+fn pattern_with(phrase: [u8], split: Size, flipped: u64) -> Pattern {
+  near = padded_around(phrase, split).load_le64(head_size - 4) ^ flipped
   known = near_bits(near_mask(split, phrase.size - split))
-  [u64(0), 32 << 24, 32 << 32, (32 << 24) | (32 << 32)].list()
-    .map(flipped => { Pattern { known, bits: near_bits(near ^ flipped) & known } })
+  Pattern { known, bits: near_bits(near) & known }
 }
 
 // Returns the bits of a signature that depend only on this many bytes on each side of its joint.

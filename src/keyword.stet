@@ -4,7 +4,7 @@
 // some case. That's found as a plain phrase is, and only the text around it needs to be read.
 import ./archive { Archive, Phrase }
 import ./copies { Place }
-import ./originals { Plan, Readers, Span }
+import ./originals { Plan, Readers, Span, are_apart, is_rising }
 import ./stored_text { TextReader }
 import ./unreadable { Unreadable }
 import ./words { LoosePhrase, is_solid }
@@ -64,10 +64,25 @@ pub fn Keyword.places(
 // Given all the word's places in order, returns the spans to search for those in one part of the
 // text. The spans of all the parts are in order and apart, and each occurrence starts in one.
 pub fn Keyword.spans(self, edit text: TextReader, places: [Size], part: Span) -> List<Span> {
+  // No text is in two spans, even of different parts, so no occurrence is found twice.
+  claim if succeeds and is_rising(places) {
+    are_apart(result) and every span in result {
+      lies_between(
+        span,
+        places,
+        places.partition_point(at => at < part.start),
+        places.partition_point(at => at < part.end),
+      )
+    }
+  }
+
+  first = places.partition_point(at => at < part.start)
   var spans = List<Span>()
-  for i in places.partition_point(at => at < part.start)..places.partition_point(
-    at => at < part.end
-  ) {
+  for i in first..places.partition_point(at => at < part.end) {
+    invariant if is_rising(places) {
+      are_apart(spans) and every span in spans { lies_between(span, places, first, i) }
+    }
+
     // An occurrence that starts by the place before this one is in an earlier span.
     start = @earliest_start(edit text, if i == 0 { 0 } else { places[i - 1] + 1 }, places[i])
     if edit spans.last() is some(last) and last.end == start {
@@ -80,9 +95,18 @@ pub fn Keyword.spans(self, edit text: TextReader, places: [Size], part: Span) ->
   spans
 }
 
+// A span is after the places before `first`, and doesn't go past the last one before `end`.
+spec fn lies_between(span: Span, places: [Size], first: Int, end: Int) -> Bool {
+  0 <= first < end <= places.size
+    and (first == 0 or places[first - 1] < span.start)
+    and span.start < span.end <= places[end - 1] + 1
+}
+
 // Goes back from `at`, but not past `floor`, over as many solid bytes as the phrase has before the
 // word. An occurrence has no others, and starts with one, so it can't start further back.
 fn Keyword.earliest_start(self, edit text: TextReader, floor: Size, at: Size) -> Size {
+  claim if succeeds { min(floor, at) <= result <= at }
+
   var start = at, missing = @before.count(byte => is_solid(byte))
   while missing > 0 and start > floor {
     size = min(at - start + @before.size + gap_allowance, max_read_size)

@@ -1,7 +1,7 @@
 // The occurrences of a loose phrase. They're found by reading the text itself, so their places
 // don't depend on how it's stored. Only then are the references asked which one copies which.
 import ./copies { Place }
-import ./originals { Span }
+import ./originals { Span, are_matches }
 import ./stored_text { TextReader }
 import ./unreadable { Unreadable }
 import ./words { LoosePhrase, Words }
@@ -60,9 +60,12 @@ pub fn Occurrences.search(
 // Returns each place where a text has the phrase, in order.
 fn matches_in(text: [u8], phrase: [u8]) -> List<Size> {
   require not phrase.is_empty()
+  claim are_matches(result, text, phrase, 0, text.size)
 
   var found = List<Size>(), searched = 0
   while text[searched..].find_bytes(phrase) is some(distance) {
+    invariant 0 <= searched <= text.size and are_matches(found, text, phrase, 0, searched)
+
     found.push(searched + distance)
     searched += distance + 1
   }
@@ -91,6 +94,9 @@ pub fn Occurrences.parent_of(
   phrase: LoosePhrase,
   index: Size,
 ) -> Size? {
+  // Parents lead back to an original, so no occurrence is left out of the trees.
+  claim if succeeds and result is some(parent) { parent < index }
+
   var step = text.step_at(@list[index].at)
   for i, word in phrase.words {
     // A word has no gaps, so all its bytes that are in one reference lead to the same place.

@@ -213,7 +213,7 @@ fn Plan.pages_between(self, first: Size, end: Size) -> List<Size> {
   copy pages[pages.partition_point(page => page < first)..pages.partition_point(page => page < end)]
 }
 
-spec fn is_rising(numbers: [Size]) -> Bool {
+pub spec fn is_rising(numbers: [Size]) -> Bool {
   every i in 0..numbers.size {
     every k in 0..i { numbers[k] < numbers[i] }
   }
@@ -279,7 +279,7 @@ simd fn find_all(page: [u8], start: Size, end: Size, phrase: [u8], edit offsets:
 
 // These are all the places from `start` up to `end` where the phrase starts, once each and in
 // order.
-spec fn are_matches(offsets: [Size], page: [u8], phrase: [u8], start: Int, end: Int) -> Bool {
+pub spec fn are_matches(offsets: [Size], page: [u8], phrase: [u8], start: Int, end: Int) -> Bool {
   is_rising(offsets)
     and (every at in offsets { start <= at < end and appears_at(page, phrase, at) })
     and every at in start..end { not appears_at(page, phrase, at) or offsets.has(at) }
@@ -380,7 +380,7 @@ fn merged(take spans: List<Span>) -> List<Span> {
   joined
 }
 
-spec fn are_apart(spans: [Span]) -> Bool {
+pub spec fn are_apart(spans: [Span]) -> Bool {
   every i in 0..spans.size {
     every k in 0..i { spans[k].end <= spans[i].start }
   }

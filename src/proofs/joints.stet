@@ -67,3 +67,26 @@ proof fn joining(x: u64, y: u64, mask: u64, a: Hashes, b: Hashes, has_head: Bool
   claim joined(x, a) & known_of(mask, has_head, far_size)
     == joined(y, b) & known_of(mask, has_head, far_size)
 }
+
+const case_bits = u64(0x2020_2020_2020_2020)
+
+proof fn agreeing_but_for_case(
+  stored: [u8; head_size + tail_size],
+  wanted: [u8; head_size + tail_size],
+  head: Size,
+  tail: Size,
+) {
+  require head > 0, tail > 0
+  require every k in 0..head_size + tail_size {
+    if -head <= k - head_size < tail { stored[k].lower_ascii() == wanted[k] }
+  }
+
+  claim (stored.load_le64(head_size - 4) | case_bits) & near_mask(head, tail)
+    == (wanted.load_le64(head_size - 4) | case_bits) & near_mask(head, tail)
+}
+
+proof fn flipping(x: u64, y: u64, mask: u64, far: Hashes) {
+  require (x | case_bits) & mask == (y | case_bits) & mask
+  claim joined(x, far) & near_bits(mask)
+    == near_bits(y ^ ((x ^ y) & (case_before | case_after))) & near_bits(mask)
+}
