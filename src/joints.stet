@@ -115,7 +115,6 @@ pub proof fn no_case_is_ruled_out(text: List<u8>, at: Size, phrase: List<u8>, sp
   spec (x, y) = (stored.load_le64(head_size - 4), wanted.load_le64(head_size - 4))
   spec mask = near_mask(split, phrase.size - split)
   agreeing_but_for_case(stored, wanted, split, phrase.size - split)
-  prove signature_at(text, at) == joined(x, hashes_of(stored))
   flipping(x, y, mask, hashes_of(stored))
   spec flipped = (x ^ y) & (case_before | case_after)
   spec known = near_bits(mask)

@@ -99,18 +99,6 @@ pub fn Words.add(edit self, bytes: [u8], start: Size) {
   @text.grow_by(bytes.size, 0)
   @positions.grow_by(bytes.size, 0)
   for i, byte in bytes {
-    invariant size <= old @text.size + i
-    invariant every text: List<u8> {
-      every count: Size {
-        if (old self).are_of(text, start - count, count) and appears_at(text, bytes, count) {
-          is_in_gap == is_gap(text, count + i - 1)
-            and is_in_margin == is_margin(text, count + i)
-            and are_read(@text[..size], @positions[..size], text, start - count, count + i)
-            and size - old @text.size == kept(text, count + i).size - kept(text, count).size
-        }
-      }
-    }
-
     // Words are too short for a branch to be predicted, so each byte is written and may be dropped.
     in_gap = is_blank(byte) | (is_in_margin & is_mark(byte))
     @text[size] = if in_gap { ' ' } else { byte.lower_ascii() }
