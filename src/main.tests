@@ -305,13 +305,14 @@ fn mail_with_many_joints(name: Str) -> Text {
 
 test "a search on all cores keeps to the archive that it opened, if a build replaces it"
     with scenarios {
+  options = each("", " --loose")
   scenarios.run(main, autostart: false, () => {
     write_file("first", "{quoted}.")
     for name in ["Ann", "Bob"] { write_file(name, mail_with_many_joints(name)) }
     expect run_command("build first Ann -o club --depth 1").exit_code == 0
     archive = Archive.open(Pages.in_memory(read_file_bytes("club") else panic("it was just built")))
     expect Plan.new(archive, copy "drive:".bytes).work() >= min_shared_work
-    check_concurrent("search club drive:", "build first Bob -o club --depth 1")
+    check_concurrent("search club drive:{options}", "build first Bob -o club --depth 1")
   })
 }
 
