@@ -14,12 +14,14 @@ None.
 5. No byte is more references away from fresh text than the depth that I chose.
 6. The archive grows with the fresh text and the number of references and messages, and not with
    the references' length.
-7. A damaged archive is refused and never misread, and a build never harms my mail or leaves half
-   an archive.
+7. A damaged archive is refused and never misread, and a build or an add never harms my mail or
+   leaves half an archive.
 8. An archive that an earlier release wrote still opens, and gives the same answers.
-9. A build that's given no mail never touches my archive.
+9. A build or an add that's given no mail never touches my archive.
 10. The places that a search finds depend only on the mail, and never on the depth or on how the
     text is stored.
+11. After an add, searches and `show` cover the old mail and the new alike, and a new reply's
+    quotation of old mail hangs under what it quotes, as it would after a build.
 
 ## Other rules
 - "Earlier" means earlier in the files as they were given. Dates aren't used for the order.
@@ -58,11 +60,19 @@ None.
   characters and bytes that aren't UTF-8 are replaced there, but never by `show`. A loose original
   is shown on one line, in the mail's own words with a space for each gap.
 - The same mail and depth always give the same archive, on any number of cores.
-- A build replaces only an archive or an empty file, and refuses an archive as its input. To add
-  mail, build again. It looks before it starts and again just before its rename, so only a file
-  that's put there in that last instant can be lost.
+- A build replaces only an archive or an empty file, and refuses an archive as its input. It looks
+  before it starts and again just before its rename, so only a file that's put there in that last
+  instant can be lost.
 - A build may replace an archive with less mail, so long as it has some.
-- If a build can't print its summary, it exits with 2, though the new archive is in place.
-- A search or a `show` that has begun keeps to its archive, even if a build replaces that.
+- An add keeps the archive's depth, and its messages' borders and numbers, even where an earlier
+  release cut a file differently. Their labels are read afresh, as a build would read them today.
+- An add refuses an archive of the first format, with the advice to build it again. It refuses an
+  empty file too, since that isn't an archive.
+- Adds to one archive take turns, once each has read its mailboxes. If anything else replaces or
+  changes the archive during its turn, an add is refused, unless that's in the last instant before
+  its rename.
+- If a build or an add can't print its summary, it exits with 2, though the new archive is in place.
+- A search or a `show` that has begun keeps to its archive, even if a build or an add replaces that.
 - Damage is only noticed in the pages that a command reads, so it may print some correct output
-  before it stops with an error.
+  before it stops with an error. An add reads the text and the messages' borders, and makes the
+  indexes again.
