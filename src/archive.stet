@@ -8,6 +8,7 @@
 import io
 import ./copies { Copies, CopyReader }
 import ./joints { JointTable }
+import ./mail { Mail }
 import ./numbers { position_limit, position_width }
 import ./page_format { number_in }
 import ./pages { Cache, Pages, offset_of, page_size, seals }
@@ -20,6 +21,8 @@ pub type Phrase = List<u8> where it.size > 0
 // The file's signature has no checksum, so it's this number that says how to read the tables of
 // fresh seams. The second and third formats had none.
 const format = 4
+
+const whole_text_cached_pages = 16  // A read from the start wants each page just once.
 
 pub data Contents {
   text: StoredText,
@@ -206,3 +209,24 @@ pub fn Archive.text_reader(self, max_cached: Size) -> TextReader {
 }
 
 pub fn Archive.copy_reader(self) -> CopyReader { CopyReader.new(@pages, @contents.copies) }
+
+// Returns all the archive's messages, and then these.
+pub fn Archive.mail_with(self, take more: Mail) -> Mail {
+  var text = @text_reader(whole_text_cached_pages)
+  more.after(@message_ends(), (edit earlier) => text.read(0, edit earlier))
+}
+
+// The text can't be cut again to find these, since it doesn't show where each file ended.
+fn Archive.message_ends(self) -> List<Size> {
+  var records = @copy_reader(), ends = List<Size>(), end = 0
+  records.read_ahead(true)
+  for message in 0..@message_count() {
+    record = records.record(message)
+    if record.start != end { fail Unreadable.damaged }
+    end = Size.of(end + record.size) else fail Unreadable.damaged
+    ends.push(end)
+  }
+
+  if end != @contents.text.size { fail Unreadable.damaged }
+  ends
+}

@@ -3,7 +3,8 @@ import ./buffer
 import ./mail { Mail }
 import ./originals { Plan }
 import ./report { Search }
-import ./samples { archive_file, club_mail, format3_file, tiny_division }
+import ./samples { archive_file, archive_of, club_mail, format3_file, tangled_mail, tiny_division }
+import ./builder { Division }
 
 const sealed_size = page_size + 4
 
@@ -75,4 +76,29 @@ fn agree(answers: [List<u8>?], right: [List<u8>?]) -> Bool {
   }
 
   true
+}
+
+fn joined(first: Mail, second: Mail) -> Mail {
+  var mail = copy first
+  for i in 1..second.bounds.size {
+    mail.add_message(second.text[second.bounds[i - 1]..second.bounds[i]])
+  }
+
+  mail
+}
+
+test "an archive gives back its messages, ahead of any others" (
+  first: u16,
+  second: u16,
+  depth: u8,
+) {
+  (stored, more) = (tangled_mail(first), tangled_mail(second))
+  archive = archive_of(stored, depth % 5, each(Division {}, tiny_division))
+  expect archive.mail_with(more) == joined(stored, more)
+}
+
+test "so does one of many segments, in an earlier format, whether the others are few or many" {
+  more = club_mail(each(0, 1, 60))
+  archive = Archive.open(Pages.in_memory(copy format3_file))
+  expect archive.mail_with(more) == joined(club_mail(24), more)
 }

@@ -49,6 +49,19 @@ pub fn Mail.add_message(edit self, message: [u8]) {
   @end_message(@text.size)
 }
 
+// Returns this mail after some earlier messages. `ends` says where each of those ends, and `read`
+// fills in their text. The text is moved along in its own list, so it's never in memory twice.
+pub inline fn Mail.after<E>(take self, ends: [Size], read: fn(edit [u8]) fails E) -> Mail {
+  (start, size) = (ends.last() else 0, @text.size)
+  var mail = Mail { text: take @text }
+  mail.text.grow_by(start, 0)
+  mail.text.copy_items(0, start, size)
+  read(edit mail.text[..start])
+  for end in ends { mail.end_message(end) }
+  for end in @bounds[1..] { mail.end_message(start + end) }
+  mail
+}
+
 fn Mail.end_message(edit self, end: Size) {
   @cells.grow_to(end.ceil_div(cell_size), @message_count())
   @bounds.push(end)

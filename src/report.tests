@@ -137,6 +137,7 @@ fn use_all_of(take pages: Pages) {
     _ = loose_output_of(archive, phrase) catch Unreadable(_) {}
   }
 
+  _ = archive.mail_with(samples.mail_of(["more"])) catch Unreadable(_) {}
   var text = archive.text_reader(16), records = archive.copy_reader()
   _ = text.bytes(0, min(archive.contents.text.size, 1 << 16)) catch Unreadable(_) {}
   for index in 0..archive.message_count() {
