@@ -57,6 +57,7 @@ const parents_per_part = 1 << 12
 // later quotation.
 type Command =
   | build(Build)  // make an archive from mbox files or single messages, oldest first
+  | add(archive: cli.File, mailbox: Mailboxes)  // put more mail after what an archive has
   | search(archive: cli.File, phrase: cli.AnyText, Search)  // print each original with its repeats
   | show(archive: cli.File, messages: List<Int>)  // print these messages, counting from 1, or all
 
@@ -91,20 +92,32 @@ fn build(options: Build) {
   }
 
   check_replaceable(options.out)
-  mail = read_mail(options.mailboxes)
+  store(read_mail(options.mailboxes), options.depth, options.out)
+}
 
-  // This is how a pipe looks if its writer has failed, and the archive may be the only copy.
-  if mail.text.is_empty() {
-    fail Refused { message: "there's no mail to store: the input is empty" }
-  }
+// Builds the archive again, from its own messages and then the new ones.
+fn add(name: cli.File, mailboxes: [cli.FileOrDash]) {
+  // A pipe can only be read once, so a wrong name is refused first.
+  with_archive(name, (edit opened) => { _ = current(opened, name, "an add") })
+  var more = read_mail(mailboxes)
+  (mail, depth) = with_archive(name, (edit opened) => {
+    archive = current(opened, name, "an add")
+    (archive.mail_with(replace(edit more, Mail.new())), archive.contents.text.max_depth)
+  })
 
+  check_replaceable(name)
+  store(mail, depth, name)
+}
+
+// Saves the archive, and prints what's in it.
+fn store(mail: Mail, depth: Depth, out: cli.File) {
   var built = Built { file_size: 0, fresh_size: 0, reference_count: 0, seam_count: 0 }
-  file_changes.save_by_writer(options.out.path(), f: (edit file) => {
-    built = builder.build(mail, options.depth, Division {}, block => file.add(block))
+  file_changes.save_by_writer(out.path(), f: (edit file) => {
+    built = builder.build(mail, depth, Division {}, block => file.add(block))
 
     // Mail may have been put there meanwhile. The slow sync comes first, so this look is fresh.
     file.sync()
-    check_replaceable(options.out)
+    check_replaceable(out)
   })
 
   io.with_stdout(print => {
@@ -153,6 +166,11 @@ fn read_mail(mailboxes: [cli.FileOrDash]) -> Mail {
     ends.push(used)
   }
 
+  // This is how a pipe looks if its writer has failed, and the archive may be the only copy.
+  if used == 0 {
+    fail Refused { message: "there's no mail to store: the input is empty" }
+  }
+
   text.truncate(used)
   Mail.of_files(text, ends)
 }
@@ -199,6 +217,15 @@ fn with_archive<T: Owned>(
   } catch Unreadable(problem) {
     fail Refused { message: "{name.text()}: {problem.message}" }
   }
+}
+
+// Refuses an archive of the first format.
+fn current(opened: Opened, name: cli.File, job: Str) -> read Archive {
+  from opened
+
+  :current(archive) = opened
+    else fail Refused { message: "{name.text()} is too old for {job}: build it again" }
+  archive
 }
 
 // Returns the exit code.
@@ -261,9 +288,7 @@ fn print_in_blocks(trees: Trees, print: fn([u8]) fails io.Error) {
 
 // Returns the exit code.
 fn search_loosely(opened: Opened, file: cli.File, phrase: LoosePhrase, options: Search) -> u8 {
-  :current(archive) = opened
-    else fail Refused { message: "{file.text()} is too old for a loose search: build it again" }
-
+  archive = current(opened, file, "a loose search")
   found = find_loosely(archive, file.path(), phrase)
   parents = parents_of(archive, file.path(), phrase, found)
   totals = Totals { originals: parents.count(parent => parent is none), occurrences: parents.size }
@@ -420,6 +445,7 @@ fn print_text(
 fn run(command: Command) -> u8 {
   match command {
     :build(options) => build(options)
+    :add(file, mailboxes) => add(file, mailboxes)
     :search(file, words, options) if options.loose => {
       phrase = LoosePhrase.of(system.raw_name_bytes(words.text()))
         else fail Refused { message: "the phrase is empty" }

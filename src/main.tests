@@ -278,7 +278,8 @@ test "an archive isn't misread if its signature names another format" with scena
 }
 
 test "whatever fails, the archive is the old one or the new one" with scenarios {
-  with_tool(() => check_all_or_nothing("build note -o club", reads: ["show club"]))
+  command = each("build note -o club", "add club note")
+  with_tool(() => check_all_or_nothing(command, reads: ["show club"]))
 }
 
 table Concurrent | arguments: Str {
@@ -474,5 +475,147 @@ test "a loose search gives the same answer whether its longest word is rare or c
     })
 
     expect answers[0] == answers[1] and answers[0].stdout.contains("\n3 occurrences")
+  })
+}
+
+fn posted(name: Str, weekday: Str, day: Int, month: Str, subject: Str, body: Str) -> Text {
+  address = "{name.lower_ascii()}@club.example"
+  "From {address} {weekday} {month}  {day} 09:00:00 1997\nFrom: {name} <{address}>\n"
+    + "Date: {weekday}, {day} {month} 1997 09:00:00 +0000\nSubject: {subject}\n\n{body}\n\n"
+}
+
+const jams = "The line printer in the basement jams on every second page."
+const odd_ones = "Then we print only the odd ones."
+
+const march = posted("Ann", "Tue", 4, "Mar", "Printing", jams)
+  + posted("Bob", "Wed", 5, "Mar", "Re: Printing", "> {jams}\n\n{odd_ones}")
+
+const thesis = "> > {jams}\n>\n> {odd_ones}\n\nMy thesis has even ones too."
+
+const april = posted("Cy", "Tue", 1, "Apr", "Re: Printing", thesis)
+  + posted("Di", "Wed", 2, "Apr", "Wanted", "One line printer, any age.")
+
+const may = posted("Ed", "Thu", 1, "May", "Free", "Take our Line\nPrinter away, please.")
+const late = posted("Flo", "Fri", 2, "May", "Thanks", "We collected it today.")
+
+const line_printer = """
+  message 1, byte 136 · 4 Mar 1997 · Ann · Printing
+  │  The [line printer] in the basement jams on every second page.
+  └─ message 2, byte 142 · 5 Mar 1997 · Bob
+     └─ message 3, byte 141 · 1 Apr 1997 · Cy
+
+  message 4, byte 131 · 2 Apr 1997 · Di · Wanted
+     One [line printer], any age.
+
+
+  """
+
+test "each month's mail is added, and its quotations hang under the old mail" with scenarios {
+  scenarios.run(main, autostart: false, () => {
+    expect run_command("build - -o club", input: march).exit_code == 0
+    write_file("april.mbox", april)
+    expect run_command("add club april.mbox").exit_code == 0
+    expect run_command("search club 'line printer'")
+      == CommandResult { stdout: "{line_printer}4 occurrences: 2 originals and 2 repeats\n" }
+
+    write_file("late.mbox", late)
+    expect run_command("add club - late.mbox", input: may).exit_code == 0
+    expect run_command("search club 'line printer' --loose") == CommandResult {
+      stdout: "{line_printer}message 5, byte 134 · 1 May 1997 · Ed · Free\n"
+        + "   Take our [Line Printer] away, please.\n\n5 occurrences: 3 originals and 2 repeats\n",
+    }
+
+    expect run_command("show club") == CommandResult { stdout: march + april + may + late }
+  })
+}
+
+// Several of these would be cut differently if they were joined to their neighbors.
+table Input  | text: Str {
+  thread     | thread.join("")
+  march      | march
+  april      | april
+  note       | "Subject: hi\n\nhello"
+  unfinished | "{may}no last newline"
+  overrun    | "From a@club Tue Mar  4 09:00:00 1997\nContent-Length: {late.size}\n\n"
+  late       | late
+  marked     | "\u{feff}{april}"
+  only_mark  | "\u{feff}"
+  padded     | "\n{march}"
+  empty      | ""
+}
+
+test "adds give the very archive and summary that one build would" (
+  first: Input,
+  adds: List<(Input, Input)>,
+  depth: u8,
+) with scenarios {
+  scenarios.run(main, autostart: false, () => {
+    for input in Input.all { write_file(input.name, input.text) }
+    var names = "{first.name} march"
+    options = "--depth {[0, 1, 2, 16, 255][depth % 5]}"
+    expect run_command("build {names} -o club {options}").exit_code == 0
+    for (a, b) in adds.first_items(4) {
+      added = run_command("add club {a.name} {b.name}")
+      names.add(" {a.name} {b.name}")
+      built = run_command("build {names} -o whole {options}")
+      expect built.exit_code == 0
+      expect added == if a is :empty and b is :empty { refusal(no_mail) } else { built }
+      expect read_file_bytes("club") == read_file_bytes("whole")
+    }
+  })
+}
+
+test "a mailbox that's added twice is there twice" with scenarios {
+  with_tool(() => {
+    expect run_command("add club mbox mbox").stdout.starts_with("15 messages")
+    expect run_command("show club 6 15").stdout == thread[0] + thread[4]
+  })
+}
+
+test "an add that's refused changes no file" with scenarios {
+  with_tool(() => {
+    write_file("empty", "")
+    write_file("first", writer.file_of(club_mail(24), 16))
+    names = ["club", "mbox", "note", "empty", "first", "lost"]
+    files = names.map(name => read_file_bytes(name))
+    not_archive = "this isn't an archive made by this version of quotes"
+    expect run_command("add lost note") == refusal("lost: no such file or folder")
+    expect run_command("add mbox note") == refusal("mbox: {not_archive}")
+    expect run_command("add empty note") == refusal("empty: {not_archive}")
+    expect run_command("add first note") == refusal("first is too old for an add: build it again")
+    expect run_command("add club note lost") == refusal("lost: no such file or folder")
+    expect run_command("add club note club") == refusal("club is an archive, and not mail")
+    expect run_command("add club first") == refusal("first is an archive, and not mail")
+    expect run_command("add club empty") == refusal(no_mail)
+    expect run_command("add club - empty", input: "") == refusal(no_mail)
+    for command in ["add club", "add club note --depth 1", "add club note -o lost"] {
+      expect run_command(command).exit_code == 2
+    }
+
+    expect names.map(name => read_file_bytes(name)) == files
+  })
+}
+
+test "damage to any page stops an add, or leaves no trace in what it saves" with scenarios {
+  file = each(archive_file(club_mail(24), 16, tiny_division), copy format3_file)
+  var mail = club_mail(24), refusals = 0
+  mail.add_message(late)
+  right = archive_file(mail, 16)
+  scenarios.run(main, autostart: false, () => {
+    for at in pages.signature.size..file.size by 509 {
+      var damaged = copy file
+      damaged[at] ^= u8(1) << (at % 8)
+      write_file("club", damaged)
+      answer = run_command("add club -", input: late)
+      if answer.exit_code == 0 {
+        expect read_file_bytes("club") == right
+      } else {
+        expect answer == refusal("club: the archive is damaged")
+        expect read_file_bytes("club") == damaged
+        refusals += 1
+      }
+    }
+
+    expect 0 < refusals < file.size / 509
   })
 }
