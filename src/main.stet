@@ -30,7 +30,12 @@ claim never uses files except [
   file_changes.save_by_writer,
   file_changes.Writer.add,
   file_changes.Writer.sync,
+  io.open_to_write,
+  io.File.lock,
 ]
+
+// An add opens its archive like that only to lock it, and never makes a file by doing so.
+claim before io.open_to_write(_, creates, _) { not creates }
 
 claim before file_changes.save_by_writer(path: out) { last is_replaceable(out) returned true }
 
@@ -100,17 +105,30 @@ fn add(name: cli.File, mailboxes: [cli.FileOrDash]) {
   // A pipe can only be read once, so a wrong name is refused first.
   with_archive(name, (edit opened) => { _ = current(opened, name, "an add") })
   var more = read_mail(mailboxes)
+  locked = take_turn(name.path())
+  stat = locked.stat()
   (mail, depth) = with_archive(name, (edit opened) => {
     archive = current(opened, name, "an add")
     (archive.mail_with(replace(edit more, Mail.new())), archive.contents.text.max_depth)
   })
 
   check_replaceable(name)
-  store(mail, depth, name)
+  store(mail, depth, name, replaces: stat)
 }
 
-// Saves the archive, and prints what's in it.
-fn store(mail: Mail, depth: Depth, out: cli.File) {
+// Waits for any other add to this archive, and keeps the rest out until the result is dropped.
+fn take_turn(path: Path) -> io.File {
+  loop {
+    file = io.open_to_write(path, create: false)  // A lock needs this, though nothing is written.
+    file.lock()
+
+    // The add that had the lock may have put a new file at this name, which has a lock of its own.
+    if io.stat(path) is some(stat) and stat.is_same_file(file.stat()) { return file }
+  }
+}
+
+// Saves the archive, and prints what's in it. An add only `replaces` the very file that it read.
+fn store(mail: Mail, depth: Depth, out: cli.File, replaces: io.Stat? = none) {
   var built = Built { file_size: 0, fresh_size: 0, reference_count: 0, seam_count: 0 }
   file_changes.save_by_writer(out.path(), f: (edit file) => {
     built = builder.build(mail, depth, Division {}, block => file.add(block))
@@ -118,6 +136,9 @@ fn store(mail: Mail, depth: Depth, out: cli.File) {
     // Mail may have been put there meanwhile. The slow sync comes first, so this look is fresh.
     file.sync()
     check_replaceable(out)
+    if replaces is not none and io.stat(out.path()) != replaces {
+      fail Refused { message: "{out.text()} has changed meanwhile, so no mail was added" }
+    }
   })
 
   io.with_stdout(print => {

@@ -1,5 +1,6 @@
 // These tests run the real main on a simulated machine.
 import sim
+import tasks
 import server/scenarios {
   CommandResult, check_all_or_nothing, check_concurrent, read_file, read_file_bytes, run_command,
   write_file,
@@ -617,5 +618,72 @@ test "damage to any page stops an add, or leaves no trace in what it saves" with
     }
 
     expect 0 < refusals < file.size / 509
+  })
+}
+
+test "adds take turns, and a reader gets the old archive or the new one" with scenarios {
+  other = each("add club mbox", "show club", "search club hello")
+  with_tool(() => check_concurrent("add club note", other))
+  with_tool(() => check_concurrent(other, "add club note"))
+}
+
+const notes: List<Text> = ["Subject: a\n", "Subject: b\n", "Subject: c\n"]
+
+fn add_notes_at_once() -> List<CommandResult> {
+  tasks.map(notes, note => run_command("add club -", input: note))
+}
+
+// An add that fails may still have saved its note, if the disk failed after the rename.
+fn expect_notes_are_kept(answers: [CommandResult]) {
+  shown = run_command("show club").stdout
+  expect shown.starts_with(thread.join(""))
+  for i, answer in answers {
+    expect Int(answer.exit_code == 0) <= shown.count(notes[i]) <= 1
+    expect not answer.stderr.contains("changed meanwhile")
+  }
+}
+
+test "several adds at once all succeed" with scenarios {
+  with_tool(() => {
+    answers = add_notes_at_once()
+    expect answers.all(answer => answer.exit_code == 0)
+    expect_notes_are_kept(answers)
+  })
+}
+
+test "in any order and whatever fails, none loses another's mail" with scenarios {
+  with_tool(() => expect_notes_are_kept(simulate(() => add_notes_at_once())))
+}
+
+test "an add keeps what takes its archive's place, until just before the rename" with scenarios {
+  by_build = each(true, false)
+  with_tool(() => {
+    var losses = 0, refusals = 0
+    for operation in 1..=80 {
+      name = "club{operation}"
+      expect run_command("build mbox -o {name}").exit_code == 0
+      (answer, arrival) = sim.pause_at_file_operation(
+        operation,
+        1m,
+        () => run_command("add {name} -", input: late),
+        _ => if by_build {
+          expect run_command("build note -o {name}").exit_code == 0
+        } else {
+          write_file(name, "Subject: hi\n\nhello")
+        },
+      )
+
+      if operation == 80 { expect arrival is none }  // So no operation was left out.
+      if arrival is none { continue }
+      kept = if by_build { run_command("show {name}").stdout } else { read_file(name) else "" }
+      if answer.exit_code != 0 {
+        expect answer.exit_code == 2 and kept == "Subject: hi\n\nhello"
+      }
+
+      if answer == refusal("{name} has changed meanwhile, so no mail was added") { refusals += 1 }
+      if not kept.starts_with("Subject: hi") { losses += 1 }
+    }
+
+    expect losses <= 2 and refusals > 0
   })
 }
