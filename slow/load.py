@@ -9,6 +9,7 @@ import hashlib
 import json
 import os
 import random
+import shutil
 import statistics
 import sys
 import time
@@ -18,10 +19,13 @@ sys.path.insert(0, os.path.join(os.path.dirname(__file__), "..", "test"))
 import club_mail
 
 MESSAGES = 300_000
+ADDED = 1000
 
 
 def prepare():
     messages = list(club_mail.messages(MESSAGES))
+    with open("month.mbox", "wb") as file:
+        file.writelines(collections.deque(club_mail.messages(MESSAGES + ADDED), ADDED))
     with open("club.mbox", "wb") as file:
         file.writelines(messages)
     rng = random.Random(3)
@@ -70,12 +74,16 @@ if not os.path.exists("commands.json"):
 with open("commands.json") as file:
     parts = {"build": [["build", "club.mbox", "-o", "archive"]], **json.load(file)}
 parts["loose"] = [[*command, "--loose"] for command in parts["phrases"]]
+parts["add"] = [["add", "larger", "month.mbox"]]
 total = 0
 for part, commands in parts.items():
     if wanted - {"digest"} and part not in wanted:
         continue
     if part == "build" and os.path.exists("archive"):
         os.remove("archive")
+    if part == "add":
+        shutil.copyfile("archive", "larger")
+        os.sync()
     digest = hashlib.sha1() if "digest" in wanted else None
     memory, times = 0, []
     for command in commands:

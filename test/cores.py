@@ -35,10 +35,14 @@ def finish(child, printed=b""):
     return digest(printed)
 
 
-def build(files, cores):
-    summary = finish(start(["build", *files, "-o", "archive"], cores))
+def save(arguments, cores):
+    summary = finish(start(arguments, cores))
     with open("archive", "rb") as file:
         return summary, digest(file.read())
+
+
+def build(files, cores):
+    return save(["build", *files, "-o", "archive"], cores)
 
 
 # The second and third files have the first one's lines with small changes, so that each batch has
@@ -57,6 +61,11 @@ assert answers[0] == digest(mail)
 for cores in [2, 3, 8]:
     assert build(texts, cores) == built, cores
     assert [finish(start(arguments, cores)) for arguments in READS] == answers, cores
+
+# Adds give that archive too.
+build(["1"], 4)
+save(["add", "archive", "2"], 1)
+assert save(["add", "archive", "3"], 8) == built
 
 # A command that has begun to print waits for its reader. Meanwhile its archive goes away, so the
 # parts that it hasn't begun find another file under that name, or none.

@@ -85,3 +85,12 @@ assert search(b"help\n> the tape") == [(0, 1, LIMIT + 10 + far.index(b"help"))]
 assert search(b"Help the tape", "--loose") == [(0, 1, LIMIT + 10 + far.index(b"help"))]
 assert search(b"THE printer", "--loose") == [(0, 1, LIMIT + 10), (1, 2, 2), (1, 2, len(far) + 4)]
 assert run("show", "archive", "2") == b"> " + far + b"| " + far
+
+# An add reads all that back, and its mail quotes both ends.
+write("added", b"# " + near + b"# " + far)
+run("add", "archive", "added")
+assert run("show", "archive", "2", "3") == b"> " + far + b"| " + far + b"# " + near + b"# " + far
+for phrase, places_added in [(b"tape drive", [(3, 6)]), (b"printer", [(3, len(near) + 8)])]:
+    lines = search(phrase)
+    assert [line[1:] for line in lines if line[0] > 0 and line[1] == 3] == places_added, lines
+assert search(b"help\n> the tape") == [(0, 1, LIMIT + 10 + far.index(b"help"))]

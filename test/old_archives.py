@@ -4,9 +4,11 @@
 Each forty.format file holds the 40 messages of `club_mail.py 40`, at a depth of 3. Never write one
 again with a later release.
 """
+import filecmp
 import hashlib
 import os
 import re
+import shutil
 import subprocess
 
 HERE = os.path.dirname(os.path.abspath(__file__))
@@ -45,3 +47,12 @@ for phrase in [mail[at:at + 40].upper() for at in range(0, len(mail) - 40, 1999)
         right = run("search", "archive", "--loose", "--", phrase)
         for name in ["forty.format2", "forty.format3", "forty.format4"]:
             assert run("search", os.path.join(HERE, name), "--loose", "--", phrase) == right, name
+
+# An add brings them to the current format, at their own depth.
+with open("more", "wb") as file:
+    file.writelines(messages[-5:])
+summary = run("build", "mail", "more", "-o", "archive", "--depth", "3")
+for name in ["forty.format2", "forty.format3", "forty.format4"]:
+    shutil.copyfile(os.path.join(HERE, name), "added")
+    assert run("add", "added", "more") == summary, name
+    assert filecmp.cmp("added", "archive", shallow=False), name

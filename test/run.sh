@@ -53,6 +53,37 @@ for archive in piped new; do
   cmp club piped
 done
 
+false | expect_exit 2 "$PROGRAM" add piped - /dev/null
+expect_text err 'no mail'
+expect_exit 2 "$PROGRAM" add new mbox
+[ "$(ls -A)" = "$files" ]
+cmp club piped
+
+# An add goes through a link, and a private archive stays private.
+expect_exit 0 "$PROGRAM" build first -o private
+chmod 600 private
+ln -s private link
+cat second | expect_exit 0 "$PROGRAM" add link -
+cmp club private
+[ -L link ]
+ls -l private | grep -q '^-rw-------'
+
+# Adds take turns, and one that's still waiting for its mail holds up no other.
+mkfifo waiting
+"$PROGRAM" add piped waiting > /dev/null &
+{
+  for i in 1 2 3 4 5 6 7 8; do
+    echo "note $i" | "$PROGRAM" add piped - &
+  done | cat > summaries
+  echo 'the last note'
+} > waiting
+wait
+[ "$(grep -c messages summaries)" = 8 ]
+expect_exit 0 "$PROGRAM" search piped note --count
+expect_text out '9 occurrences'
+expect_exit 0 "$PROGRAM" show piped 11
+expect_text out 'the last note'
+
 # Mail that gets to the archive's name during a build is kept. The pipe opens once that has begun.
 mkfifo slow
 { cat mbox > late; cat mbox; } > slow &
@@ -61,7 +92,7 @@ expect_text err "late isn't an archive"
 cmp mbox late
 
 # Output that can't be written is an error like any other, for each command.
-for command in 'build mbox -o club' 'search club bytes' 'search club bytes -c' \
+for command in 'add club mbox' 'build mbox -o club' 'search club bytes' 'search club bytes -c' \
   'search club bytes --loose' 'show club'; do
   expect_exit 2 sh -c "exec \"\$PROGRAM\" $command > /dev/full"
   expect_text err 'quotes: standard output: the disk is full'
@@ -105,6 +136,25 @@ for archive in "$here/marked.format1" "$here/marked.format2" "$here/marked.forma
   expect_exit 0 "$PROGRAM" search "$archive" 'tape drive'
   expect_text out 'message 1, byte 994 · 4 Mar 1997 · Ann · Backups'
   grep -qx 'message 2, byte 18' out
+done
+
+# An add keeps their numbers, and reads their labels afresh.
+for archive in "$here/marked.format2" "$here/marked.format3"; do
+  cat "$archive" > old
+  expect_exit 0 "$PROGRAM" add old mbox
+  expect_text out '4 messages'
+  expect_exit 0 "$PROGRAM" search old 'tape drive'
+  expect_text out 'message 1, byte 994 · 4 Mar 1997 · Ann · Backups'
+  expect_text out 'message 2, byte 18 · '
+done
+
+# An archive of no mail can be added to, but not by no mail.
+for archive in "$here/empty.format2" "$here/empty.format3"; do
+  cat "$archive" > old
+  expect_exit 2 "$PROGRAM" add old /dev/null
+  cmp "$archive" old
+  expect_exit 0 "$PROGRAM" add old mbox
+  cmp club old
 done
 
 # Each kind is replaced by a build, and refused as mail.
