@@ -212,12 +212,27 @@ pub fn Archive.copy_reader(self) -> CopyReader { CopyReader.new(@pages, @content
 
 // Returns all the archive's messages, and then these.
 pub fn Archive.mail_with(self, take more: Mail) -> Mail {
+  claim never uses files except [files.read]
+  claim if succeeds {
+    result.ends_with(old more) and result.text.size == @contents.text.size + (old more).text.size
+  }
+
+  claim every file: List<u8> {
+    every stored: Mail {
+      if succeeds and @pages.come_from(file) and @contents.text.is_of(file, stored) {
+        stored_text.has_text(result.text, 0, stored, 0, @contents.text.size)
+      }
+    }
+  }
+
   var text = @text_reader(whole_text_cached_pages)
   more.after(@message_ends(), (edit earlier) => text.read(0, edit earlier))
 }
 
 // The text can't be cut again to find these, since it doesn't show where each file ended.
 fn Archive.message_ends(self) -> List<Size> {
+  claim if succeeds { (result.last() else 0) == @contents.text.size }
+
   var records = @copy_reader(), ends = List<Size>(), end = 0
   records.read_ahead(true)
   for message in 0..@message_count() {

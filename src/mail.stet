@@ -49,9 +49,22 @@ pub fn Mail.add_message(edit self, message: [u8]) {
   @end_message(@text.size)
 }
 
+// This mail's last messages are exactly the other's.
+pub spec fn Mail.ends_with(self, other: Mail) -> Bool {
+  (start, skipped) = (@text.size - other.text.size, @bounds.size - other.bounds.size)
+  start >= 0
+    and skipped >= 0
+    and @text[start..] == other.text
+    and @bounds[skipped] == start
+    and every i in 1..other.bounds.size { @bounds[skipped + i] == start + other.bounds[i] }
+}
+
 // Returns this mail after some earlier messages. `ends` says where each of those ends, and `read`
 // fills in their text. The text is moved along in its own list, so it's never in memory twice.
 pub inline fn Mail.after<E>(take self, ends: [Size], read: fn(edit [u8]) fails E) -> Mail {
+  require not @bounds.is_empty()
+  claim if succeeds { result.ends_with(old self) }
+
   (start, size) = (ends.last() else 0, @text.size)
   var mail = Mail { text: take @text }
   mail.text.grow_by(start, 0)

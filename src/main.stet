@@ -102,6 +102,12 @@ fn build(options: Build) {
 
 // Builds the archive again, from its own messages and then the new ones.
 fn add(name: cli.File, mailboxes: [cli.FileOrDash]) {
+  // The old mail isn't read until the lock has been taken, and what's read is what's stored.
+  claim before Archive.mail_with { io.File.lock returned _ }
+  claim before builder.build(mail, _, _, _) {
+    any Archive.mail_with returned all { all.text == mail.text and all.bounds == mail.bounds }
+  }
+
   // A pipe can only be read once, so a wrong name is refused first.
   with_archive(name, (edit opened) => { _ = current(opened, name, "an add") })
   var more = read_mail(mailboxes)
@@ -158,6 +164,8 @@ fn check_replaceable(out: cli.File) {
 
 // Reads the files straight into one list, which is made as large as they seem to be.
 fn read_mail(mailboxes: [cli.FileOrDash]) -> Mail {
+  claim if succeeds { result.text.size > 0 }
+
   sizes = mailboxes.map(mailbox => size_if_plain_file(mailbox))
   var text = List.filled(sizes.sum(size => size else 0), u8(0)), ends = List<Size>(), used = 0
 

@@ -56,6 +56,37 @@ pub fn read_back(take handle: io.File, start: Size, end: Size, max_cached: Size)
   bytes
 }
 
+// Opens an archive and puts more mail after its own, as `add` does.
+pub fn read_to_add(take handle: io.File, take more: Mail) -> Mail {
+  // If the file is one that a build or an add wrote, then no byte is lost, changed or moved.
+  claim never uses files except [files.read]
+  claim every file: List<u8> {
+    every mail: Mail {
+      if succeeds and io.holds(old handle.name, file) and is_built_from(file, mail) {
+        result.text == mail.text + (old more).text
+      }
+    }
+  }
+
+  archive = Archive.open(Pages.open(handle))
+  prove every file: List<u8> {
+    every mail: Mail {
+      every parts: Parts {
+        if archive.pages.come_from(file)
+            and parts.file == file
+            and parts.store(mail)
+            and parts.are_sound(mail, 255) {
+          archive.contents.text.is_of(file, mail) and archive.contents.text.size == mail.text.size
+        }
+      }
+    }
+  } by {
+    can_be_read(parts, mail, archive.contents.text)
+  }
+
+  archive.mail_with(more)
+}
+
 // This is what `builder.build` claims of its file, at any depth.
 spec fn is_built_from(file: [u8], mail: Mail) -> Bool {
   any parts: Parts {
