@@ -109,6 +109,7 @@ fn add(name: cli.File, mailboxes: [cli.FileOrDash]) {
   }
 
   // A pipe can only be read once, so a wrong name is refused first.
+  check_replaceable(name)
   with_archive(name, (edit opened) => { _ = current(opened, name, "an add") })
   var more = read_mail(mailboxes)
   locked = take_turn(name.path())
@@ -118,7 +119,6 @@ fn add(name: cli.File, mailboxes: [cli.FileOrDash]) {
     (archive.mail_with(replace(edit more, Mail.new())), archive.contents.text.max_depth)
   })
 
-  check_replaceable(name)
   store(mail, depth, name, replaces: stat)
 }
 

@@ -581,7 +581,7 @@ test "an add that's refused changes no file" with scenarios {
     files = names.map(name => read_file_bytes(name))
     not_archive = "this isn't an archive made by this version of quotes"
     expect run_command("add lost note") == refusal("lost: no such file or folder")
-    expect run_command("add mbox note") == refusal("mbox: {not_archive}")
+    expect run_command("add mbox note") == refusal("mbox isn't an archive, so it won't be replaced")
     expect run_command("add empty note") == refusal("empty: {not_archive}")
     expect run_command("add first note") == refusal("first is too old for an add: build it again")
     expect run_command("add club note lost") == refusal("lost: no such file or folder")

@@ -70,6 +70,7 @@ ls -l private | grep -q '^-rw-------'
 
 # Adds take turns, and one that's still waiting for its mail holds up no other.
 mkfifo waiting
+expect_exit 2 "$PROGRAM" add waiting mbox  # Nor does it wait for a pipe that's named as the archive.
 "$PROGRAM" add piped waiting > /dev/null &
 {
   for i in 1 2 3 4 5 6 7 8; do
