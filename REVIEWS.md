@@ -47,3 +47,64 @@ more now that the archive may be the only copy of the mail.
 7. **Should an interrupted add clean up?** Ctrl-C left the archive as it was, with a hidden
    `.NAME.….saving~` of 84 MB beside it. That's refused as an archive, and the next add removed it.
    Neither README.md nor NOTES.md mentions it.
+
+## 2027-01-09, at a2a4477
+**One bug found.** It's about time, and takes mail that was written to cause it. I saw no wrong
+place, count or byte.
+
+### Bug: one sender can make every later add take minutes
+**Input.** 128 messages of 40 KB, which anyone who can post to the list could send as 8-bit mail:
+
+    python3 - > eve.mbox <<'END'
+    import sys
+    for m in range(128):
+        sys.stdout.buffer.write(b"From eve@club.example Tue Mar  4 09:00:00 1997\nFrom: Eve\n\n")
+        for i in range(2500):
+            sys.stdout.buffer.write(bytes.fromhex("157c4a7fb979379e") + b"%07d\n" % (2500 * m + i))
+    END
+    quotes build examples/club.mbox -o club
+    quotes add club eve.mbox
+    quotes add club examples/club.mbox
+
+**The right answer.** Each add takes well under a second, since the archive has only 5 MB of mail.
+With the word `ordinary` in place of those eight bytes, they take 0.13 s and 0.08 s. README.md gives
+4.7 s for an add to 783 MB, and names no mail that's slower.
+
+**What it did.** The first add took 118 s. The second, of five harmless messages, took 150 s. An add
+can't be undone, so the cost comes back every month. A build is as slow, and twice the lines take
+three to four times as long: 11 s for 1.3 MB, 33 s for 2.6 MB and 131 s for 5.1 MB. With `16` in
+place of the first `15`, each add still took 17 s. The mail read back rightly.
+
+### What else I tried
+- 458 generated threads of real prose and code, in UTF-8, Latin-1 and CR LF, with six styles of
+  quoting. In about 22,000 searches of both kinds, I compared each place, label, excerpt and total
+  with a separate model, and checked the order and depth of the trees.
+- The releases that wrote the first three formats, built from this history. Their archives of those
+  threads, and of 261 MB, give the answers that they gave. Adding to the large ones of the second
+  and third formats gives the same file as one build.
+- Twelve shapes of mail of 48 to 170 MB, at depths 1, 16 and 255, such as logs, repeated
+  attachments, digests, top-posted threads, one long line and 5 million tiny messages. No command
+  took over about 3 s.
+- An add that takes an archive past 4 GiB, and 25 mailboxes of 30 MB with whole mboxes inside their
+  messages.
+- `show` of small and very large messages together, phrases that look like options or aren't UTF-8,
+  odd dates and names, and an archive's mode and owner after an add.
+
+### For the owner to decide
+README.md or NOTES.md allows the first three, and I saw each happen. The numbers go on from above.
+
+8. **Should there be a way to save the mail from a damaged archive?** I flipped one bit in an
+   archive of 100,000 messages. With it in the first page of text or in the last page, none of 200
+   messages that I picked could be shown, `show` of them all printed nothing, and an add was
+   refused. A bit further into the text spared those 200, but still stopped the add, and stopped
+   `show` after 50 MB of 261. So one bit can cost all the mail, if you keep only the archive.
+9. **Should a search say that it can't see into encoded mail, or past other quotation marks?** I put
+   one sentence in five messages, and `search --loose 'tape drive'` found only the first. It missed
+   the copy in base64, the one that quoted-printable had split, and the two whose lines broke
+   between the words and began with `Ann> ` or `: `.
+10. **Should a tree follow a long thread more closely?** In a thread of 14, each quoted all of the
+    one before, at `--depth 255`. Messages 11 to 14 hung under 9, and not under what they quoted,
+    though that's far from the depth limit. And the short line `I vote no.` had five originals, four
+    of them quotations, each under the name of whoever quoted it.
+11. **Should an author's name keep its punctuation?** `"Doc" Brown <d@x>` is shown as `Doc" Brown`,
+    `Ann "Tape" <a@x>` as `Ann "Tape`, and `"Ann <3" <a@x>` as `Ann`.
