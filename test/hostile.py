@@ -1,0 +1,49 @@
+#!/usr/bin/env python3
+"""Times builds and adds of mail that was written to stall them, against harmless mail of its size."""
+import os
+import resource
+import subprocess
+
+SAMPLE = os.path.join(os.path.dirname(os.path.abspath(__file__)), "..", "examples", "club.mbox")
+SEPARATOR = b"From eve@club.example Tue Mar  4 09:00:00 1997\n"
+
+
+def run(*arguments):
+    return subprocess.run([os.environ["PROGRAM"], *arguments], stdout=subprocess.PIPE, check=True,
+                          timeout=60).stdout
+
+
+def work_of(*arguments):
+    """Returns the processor's seconds, since other scripts run beside this one."""
+    before = resource.getrusage(resource.RUSAGE_CHILDREN).ru_utime
+    run(*arguments)
+    return resource.getrusage(resource.RUSAGE_CHILDREN).ru_utime - before
+
+
+def work_on(mail, depth):
+    """Times a build of the mail, an add of it, and the next add."""
+    with open("mail", "wb") as file:
+        file.write(mail)
+    run("build", SAMPLE, "-o", "club", "--depth", str(depth))
+    seconds = [work_of("build", "mail", "-o", "alone", "--depth", str(depth)),
+               work_of("add", "club", "mail"), work_of("add", "club", SAMPLE)]
+    with open(SAMPLE, "rb") as file:
+        sample = file.read()
+    assert run("show", "club") == sample + mail + sample
+    return seconds
+
+
+def check(name, hostile, harmless, depth=16):
+    assert len(hostile) == len(harmless), name
+    for usual, taken in zip(work_on(harmless, depth), work_on(hostile, depth)):
+        assert taken < 5 * usual + 1, f"{name}: {taken:.2f} s, against {usual:.2f} s"
+
+
+def counted_lines(word):
+    return b"".join(
+        SEPARATOR + b"From: Eve\n\n" + b"".join(b"%s%07d\n" % (word, i) for i in range(first, first + 2500))
+        for first in range(0, 128 * 2500, 2500))
+
+
+for word in ["157c4a7fb979379e", "167c4a7fb979379e"]:
+    check(word, counted_lines(bytes.fromhex(word)), counted_lines(b"ordinary"))
