@@ -22,6 +22,7 @@ None.
     text is stored.
 11. After an add, searches and `show` cover the old mail and the new alike, and a new reply's
     quotation of old mail hangs under what it quotes, as it would after a build.
+12. A build's or an add's time grows in step with the mail, whoever wrote it.
 
 ## Other rules
 - "Earlier" means earlier in the files as they were given. Dates aren't used for the order.

@@ -19,7 +19,7 @@ import ./pieces { Depth, Reference }
 import ./recent { Recent }
 import ./repeats { Hit, same_after }
 import ./scout { Findings }
-import ./windows { NewSamples, Sample, Windows, hash, window_size }
+import ./windows { NewSamples, Sample, Windows, window_size }
 
 // Shorter repeats are mostly chance, and would clutter the trees of real quotations.
 pub const min_reference_size = 24
@@ -44,7 +44,7 @@ pub type Parser {
 // The part of the parser that changes while the scouts are out.
 type Cursor {
   chains: Chains,
-  recent: Recent = Recent.new(),
+  recent: Recent,
   new_samples: NewSamples = NewSamples.new(),
   messages_begun: Size = 0,
   start: Size = 0,  // These two are the bounds of the message that's being parsed.
@@ -59,10 +59,14 @@ type Cursor {
 pub fn Parser.new(mail: Mail, max_depth: Depth, part_size: Size = usual_part_size) -> Parser {
   claim result.settled() == []
 
+  windows = Windows.new(mail.text.size)
   var parser = Parser {
     part_size,
-    windows: Windows.new(mail.text.size),
-    cursor: Cursor { chains: Chains.new(mail.text.size, max_depth) },
+    cursor: Cursor {
+      chains: Chains.new(mail.text.size, max_depth),
+      recent: Recent.new(windows.key),
+    },
+    windows,
     round: List.filled_by(parts_per_round, k => part_at(mail, k * part_size, part_size)),
   }
 
@@ -190,12 +194,15 @@ inline fn Cursor.worth_a_look(self, text: [u8], part: Findings, first: Size, cou
   var positions = part.open_from(first)
   if count == sample_step {
     ahead = text[first..first + sample_step + window_size - 1]
-    for k in 0..sample_step { positions |= u64(Int(@recent.may_have(hash(ahead, k)))) << k }
+    for k in 0..sample_step {
+      positions |= u64(Int(@recent.may_have(@recent.key.hash(ahead, k)))) << k
+    }
+
     return positions
   }
 
   for k in 0..count {
-    positions |= u64(Int(@recent.may_have(hash(text, first + k)))) << k
+    positions |= u64(Int(@recent.may_have(@recent.key.hash(text, first + k)))) << k
   }
 
   positions & ((u64(1) << count) - 1)
@@ -236,7 +243,7 @@ inline fn Cursor.find(edit self, mail: Mail, windows: Windows, part: Findings, a
   }
 
   text = mail.text[..]
-  code = hash(text, at)
+  code = @recent.key.hash(text, at)
   old_source = if is_open { find_unscouted(text, windows, code, at) } else { none }
   source = try (old_source else @recent.find(text, code, at))
   if not (@source_message.0 <= source < @source_message.1) {
@@ -248,7 +255,7 @@ inline fn Cursor.find(edit self, mail: Mail, windows: Windows, part: Findings, a
 
 simd fn find_unscouted(text: [u8], windows: Windows, code: u64, at: Size) -> Size? {
   ahead = at + scout.look_ahead
-  if ahead + window_size <= text.size { windows.prefetch(hash(text, ahead)) }
+  if ahead + window_size <= text.size { windows.prefetch(windows.key.hash(text, ahead)) }
   windows.find(text, code, at)
 }
 
@@ -324,7 +331,7 @@ inline fn Cursor.sample_before(edit self, text: [u8], part: Findings, end: Size)
     at = @next_sample
     window = text[at..at + window_size]
     if not part.is_in_table(at) and @chains.shallow_after(at, window_size) == window_size {
-      code = hash(window, 0)
+      code = @recent.key.hash(window, 0)
       if @recent.add(text, code, at) { @new_samples.push(Sample { code, at }) }
     }
 

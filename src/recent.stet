@@ -1,5 +1,5 @@
 // The windows that were sampled in the last two rounds of the parse, in a table that fits a cache.
-import ./windows { are_same, hash }
+import ./windows { HashKey, are_same }
 
 // A slot is 0 if it's empty. Otherwise it has an offset from `base` in its low bits, and some of
 // the hash above.
@@ -12,6 +12,7 @@ const first_slot_bits = 4
 const filter_bits = 13
 
 pub type Recent {
+  pub readonly key: HashKey,
   // Three bits of one word are set for each window, which rules out nearly all others at once.
   filter: List<u64> = List.filled(1 << filter_bits, 0),
   slots: List<u32> = List.filled(1 << first_slot_bits, 0),
@@ -21,7 +22,7 @@ pub type Recent {
   carried: Size = 0,  // How many of the samples are from the round before.
 }
 
-pub fn Recent.new() -> Recent { Recent {} }
+pub fn Recent.new(key: HashKey) -> Recent { Recent { key } }
 
 // Forgets all but the last round's samples. Those that follow will be at `next_sample` or later.
 pub fn Recent.start_round(edit self, text: [u8], next_sample: Size) {
@@ -42,7 +43,7 @@ simd fn Recent.refill(edit self, text: [u8]) {
   @slots.grow_by(1 << @slot_bits, 0)
   for i in 0..@samples.size {
     at = @samples[i]
-    @put(hash(text, at), at)
+    @put(@key.hash(text, at), at)
   }
 }
 

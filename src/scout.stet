@@ -4,7 +4,7 @@
 // It has to guess which positions the parser will ask about. A wrong guess only costs time.
 import ./mail { Mail }
 import ./repeats { Hit }
-import ./windows { Sample, Windows, hash, window_size }
+import ./windows { Sample, Windows, window_size }
 
 // The parser looks this far past the position that it has reached.
 pub const look_ahead = 16
@@ -124,7 +124,7 @@ inline fn likely_probes(text: [u8], start: Size, offsets: [u16], windows: Window
     }
 
     if i < offsets.size {
-      code = hash(text, start + offsets[i])
+      code = windows.key.hash(text, start + offsets[i])
       windows.prefetch(code)
     }
   }

@@ -23,20 +23,31 @@ type Bucket { tags: [u16; slot_count], overflow: u32, positions: [u32; slot_coun
 
 const empty_bucket = Bucket { tags: [0; slot_count], overflow: 0, positions: [0; slot_count] }
 
-pub type Windows { buckets: List<Bucket>, counts: [Size; shard_count] }
+pub type Windows { pub readonly key: HashKey, buckets: List<Bucket>, counts: [Size; shard_count] }
 
 pub fn Windows.new(text_size: Size) -> Windows {
-  Windows.empty(min(text_size / (8 * shard_count * usual_load) + 1, first_shard_buckets))
+  shard_size = min(text_size / (8 * shard_count * usual_load) + 1, first_shard_buckets)
+  Windows.empty(HashKey.random(), shard_size)
 }
 
-fn Windows.empty(shard_size: Size) -> Windows {
-  Windows { buckets: List.filled(shard_count * shard_size, empty_bucket), counts: [0; shard_count] }
+fn Windows.empty(key: HashKey, shard_size: Size) -> Windows {
+  buckets = List.filled(shard_count * shard_size, empty_bucket)
+  Windows { key, buckets, counts: [0; shard_count] }
 }
 
-pub inline fn hash(text: [u8], at: Size) -> u64 {
-  first = text.load_le64(at) ^ 0x9e37_79b9_7f4a_7c15
-  second = text.load_le64(at + 8) ^ 0xd6e8_feb8_6659_fd93
-  first.mul_high(second) ^ (first *% second)
+// Each build draws its own, so that no sender can choose windows that crowd a table. It only
+// decides where they're kept, and never which one is found, so it leaves no trace in the archive.
+pub type HashKey { first: u64, second: u64 }
+
+fn HashKey.random() -> HashKey {
+  bytes = Random.bytes(16)
+  HashKey { first: bytes.load_le64(0), second: bytes.load_le64(8) }
+}
+
+// Under some keys, windows that differ only in a counter would cluster but for the last product.
+pub inline fn HashKey.hash(self, text: [u8], at: Size) -> u64 {
+  (first, second) = (text.load_le64(at) ^ @first, text.load_le64(at + 8) ^ @second)
+  (first.mul_high(second) ^ (first *% second)) *% 0x9e37_79b9_7f4a_7c15
 }
 
 pub inline fn are_same(text: [u8], a: Size, b: Size) -> Bool {
@@ -108,7 +119,7 @@ inline fn range_max(f: fn(Int) -> Int) -> Int {
 fn Windows.shard_size(self) -> Int { @buckets.size / shard_count }
 
 fn Windows.grow(edit self, text: [u8], shard_size: Size) {
-  smaller = replace(edit self, Windows.empty(shard_size))
+  smaller = replace(edit self, Windows.empty(@key, shard_size))
   edit buckets = @buckets[..]
   edit counts = @counts[..]
   parallel.each_index(shard_count, k => {
@@ -117,14 +128,14 @@ fn Windows.grow(edit self, text: [u8], shard_size: Size) {
         edit buckets.chunk(k, shard_size),
         k,
         text,
-        samples_in(part, k, text),
+        samples_in(part, k, text, smaller.key),
       )
     }
   })
 }
 
 // In a text of over 4 GB, an entry stands for each position with its low bits whose hash fits.
-fn samples_in(buckets: [Bucket], shard: Int, text: [u8]) -> List<Sample> {
+fn samples_in(buckets: [Bucket], shard: Int, text: [u8], key: HashKey) -> List<Sample> {
   var samples = List<Sample>()
   for i, bucket in buckets {
     if buckets.get(i + 2) is some(ahead) {
@@ -134,7 +145,7 @@ fn samples_in(buckets: [Bucket], shard: Int, text: [u8]) -> List<Sample> {
     for slot, tag in bucket.tags {
       if tag == 0 { break }
       for at in Int(bucket.positions[slot])..=text.size - window_size by position_period {
-        code = hash(text, at)
+        code = key.hash(text, at)
         if tag_of(code) == tag and shard_of(code) == shard { samples.push(Sample { code, at }) }
       }
     }
