@@ -1,6 +1,7 @@
 #!/usr/bin/env python3
 """Times builds and adds of mail that was written to stall them, against harmless mail of its size."""
 import os
+import random
 import resource
 import subprocess
 
@@ -47,3 +48,25 @@ def counted_lines(word):
 
 for word in ["157c4a7fb979379e", "167c4a7fb979379e"]:
     check(word, counted_lines(bytes.fromhex(word)), counted_lines(b"ordinary"))
+
+
+def near_misses(is_armed):
+    """Each of many places in a line has one source, which is too deep but matches far back."""
+    rng = random.Random(1)
+
+    def noise(size):
+        return bytes(rng.choices(range(128, 256), k=size))
+
+    def decoys(text, starts):
+        return b"".join(text[at:at + 16] + b"\n" for at in starts)
+
+    line, places = noise(9600), range(64, 9600 - 16, 16)
+    bodies = [decoys(line, (at for at in range(len(line) - 15) if at not in places))]
+    for at in places:
+        quoted = line[at:at + 16] + noise(64)
+        first_written = b"---" + (quoted if is_armed else noise(80))
+        bodies += [decoys(quoted, range(1, 17)), first_written, line[:at] + quoted]
+    return b"".join(SEPARATOR + b"\n" + body + b"\n" for body in bodies + [line] * 700)
+
+
+check("near misses", near_misses(True), near_misses(False), depth=1)
