@@ -284,6 +284,9 @@ inline fn Cursor.extend(self, mail: Mail, hit: Hit) -> Reference? {
 // The same for a hit of any length. It stops at any byte of the source that's already as deep as a
 // chain may go.
 simd fn Cursor.extend_slowly(self, mail: Mail, at: Size, source: Size) -> Reference? {
+  // After this, a long match always gives a reference, which pays for measuring it.
+  if @chains.is_at_limit(source) { return none }
+
   (text, distance, covered) = (mail.text[..], at - source, @chains.covered())
   (source_start, source_end) = mail.message_around(source)
   max_back =
@@ -305,7 +308,7 @@ simd fn Cursor.extend_slowly(self, mail: Mail, at: Size, source: Size) -> Refere
     if usable < max_look { break }
   }
 
-  if back + forward < min_reference_size or forward == 0 { return none }
+  if back + forward < min_reference_size { return none }
   Reference { start: at - back, source: source - back, size: back + forward }
 }
 
