@@ -70,3 +70,19 @@ def near_misses(is_armed):
 
 
 check("near misses", near_misses(True), near_misses(False), depth=1)
+
+
+def overruns(field, places, last_line):
+    """Each message's length reaches to one of these places in the last message's line."""
+    head = SEPARATOR + field + b": %010d\n\n"
+    last, size = SEPARATOR + b"\n", len(head % 0)
+    heads = [head % ((len(places) - 1 - i) * size + len(last) + at) for i, at in enumerate(places)]
+    return b"".join(heads) + last + last_line + b"\n"
+
+
+def check_overruns(name, places, last_line):
+    check(name, overruns(b"Content-Length", places, last_line),
+          overruns(b"Content-Weight", places, last_line))
+
+
+check_overruns("one long line", [0] * 4000, b"From " + b"x " * 200_000)
