@@ -86,3 +86,19 @@ def check_overruns(name, places, last_line):
 
 
 check_overruns("one long line", [0] * 4000, b"From " + b"x " * 200_000)
+
+# A length may end in the middle of a line too, and each may end somewhere else.
+for words in [b"From ", b"From 9:00 ", b"From 1997 ", b"From a@b\r", b"From" + b" " * 96, b"From \n"]:
+    line = words * (400_000 // len(words)) + b"x y"
+    places = range(0, 4000 * len(words), len(words))
+    for order in [places, places[::-1], [places[1]] * 4000]:
+        check_overruns(words, order, line)
+
+
+def far_lengths(field):
+    message = SEPARATOR + field + b": 100000001\n\n" + b"hello there\n" * 3000
+    return message * (200_000_000 // len(message))
+
+
+# Lengths that end far ahead, at nothing, mustn't have the text between read again and again.
+check("far lengths", far_lengths(b"Content-Length"), far_lengths(b"Content-Weight"))
