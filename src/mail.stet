@@ -1,12 +1,9 @@
 // The mail that an archive is built from.
-import parallel
-import system
-import extra/mbox
+import ./borders { borders_in }
 
 const byte_order_mark = "\u{feff}"
-const chunk_size = 1 << 15
 const cell_size = 2048
-const usual_part_size = 1 << 23
+const usual_part_size = 1 << 18
 
 // The messages, joined end to end. Message i lies between `bounds[i]` and `bounds[i + 1]`.
 pub type Mail {
@@ -27,7 +24,7 @@ pub fn Mail.of_files(take text: List<u8>, ends: [Size], part_size: Size = usual_
   for end in ends {
     if end == start { continue }
     after_mark = start + mark_size(mail.text[start..end])
-    for border in mbox_borders(mail.text[after_mark..end], part_size) {
+    for border in borders_in(mail.text[after_mark..end], part_size) {
       mail.end_message(after_mark + border)
     }
 
@@ -78,61 +75,6 @@ pub inline fn Mail.after<E>(take self, ends: [Size], read: fn(edit [u8]) fails E
 fn Mail.end_message(edit self, end: Size) {
   @cells.grow_to(end.ceil_div(cell_size), @message_count())
   @bounds.push(end)
-}
-
-// Returns each place where one message ends and another starts.
-//
-// The parts of a long file are read side by side, each from a line that looks like a border. What's
-// found there only counts if the part before it stopped at that very line.
-fn mbox_borders(file: [u8], part_size: Size) -> List<Size> {
-  if file.size > part_size and file.starts_with("From ") {
-    guesses = parallel.filled_by(file.size.ceil_div(part_size), k => {
-      (from, to) = (k * part_size, min((k + 1) * part_size, file.size))
-      start = if k == 0 { 0 } else { from + (try file[from - 1..to].find_bytes("\nFrom ")) }
-      some((Size(start), try borders_after(file, start, to)))
-    })
-
-    if joined_borders(file, guesses, part_size) is some(borders) { return borders }
-  }
-
-  (borders_after(file, 0, file.size) else []).filter(border => border < file.size)
-}
-
-fn joined_borders(file: [u8], guesses: [(Size, List<Size>)?], part_size: Size) -> List<Size>? {
-  var borders = List<Size>(), start = 0
-  while start < file.size {
-    part = start / part_size
-    if guesses[part] is some((guessed, found)) and guessed == start {
-      borders.extend(found)
-    } else {
-      borders.append(try borders_after(file, start, (part + 1) * part_size))
-    }
-
-    start = borders.last() else panic("each part ends a message")
-  }
-
-  borders.pop()
-  borders
-}
-
-// Returns where each message from `start` on ends, up to the first that reaches `until`, or none if
-// they aren't in an mbox's format.
-fn borders_after(file: [u8], start: Size, until: Size) -> List<Size>? {
-  var reader = mbox.Reader.new(), chunks = file[start..].chunks(chunk_size), ends = List<Size>()
-  reader.max_message_bytes = system.no_limit
-  reader.keeps_quoting = true
-  loop {
-    message = reader.next(() => chunks.next()?.list()) catch e {
-      match e {
-        mbox.FormatError(_) => return none
-        mbox.TooLargeError(_) => panic("the limit on a message's size was turned off")
-      }
-    }
-
-    end = if message is none { file.size } else { start + reader.offset() }
-    ends.push(end)
-    if end >= min(until, file.size) { return ends }
-  }
 }
 
 pub fn Mail.message_count(self) -> Size { @bounds.size - 1 }

@@ -1,3 +1,6 @@
+import random
+import extra/mbox
+
 fn messages_of(file: [u8]) -> List<Text> {
   mail = Mail.of_files(copy file, [file.size])
   List.filled_by(
@@ -20,8 +23,8 @@ test "a bare sender isn't a separator, and any line with a time and a year is" {
   expect messages_of(ann + meeting) == [ann, meeting]
 }
 
-test "a message may be longer than the chunks that are read" {
-  long = ann + "x".repeat(chunk_size) + "\n\n"
+test "a message may be longer than the parts that are read" {
+  long = ann + "x".repeat(usual_part_size) + "\n\n"
   expect messages_of(long + ann) == [long, ann]
 }
 
@@ -76,5 +79,44 @@ test "a file is cut at the same places, in parts of any size" (lines: List<Line>
 test "a separator inside a body of a stated length doesn't start a part" {
   file = "{Line.separator.text}{Line.skip_next.text}{Line.separator.text}\n".repeat(4)
   expect plain_borders(file).size == 3
-  expect mbox_borders(file, each(1..100)) == plain_borders(file)
+  expect borders_in(file, each(1..100)) == plain_borders(file)
+}
+
+fn scraps_of(edit rng: random.Rng, scraps: [Str], most: Int) -> Text {
+  List.filled_by(rng.below(most + 1), _ => scraps[rng.below(scraps.size)]).join("")
+}
+
+fn from_line(edit rng: random.Rng) -> Text {
+  words = " | | 1997| 9:0|From |-|@|:|9|x|\t|\r|\u{b}|\u{c}".split('|').list()
+  "From {scraps_of(edit rng, words, 6)}"
+}
+
+// Its lengths end at or near each "From ", whether or not that starts a line or is a separator.
+fn odd_mbox(edit rng: random.Rng) -> Text {
+  ends = ["\n", "\n", "\r\n", "\r", " ", "x"]
+  var file = ""
+  for _ in 0..rng.below(8) {
+    file = scraps_of(edit rng, ends, 3) + file
+    var header = ""
+    for _ in 0..rng.below(3) {
+      at = rng.below(file.size + 1)
+      length = max(at + (file[at..].find_bytes("From ") else file.size - at) + 1 - rng.below(4), 0)
+      name = ["Content-Length: ", "content-length:", " Content-Length: "][rng.below(3)]
+      header.add("{name}{scraps_of(edit rng, ["0", "\t", "+"], 1)}{length}")
+      header.add("{scraps_of(edit rng, ["\r", " ", "\r", "x"], 1)}\n")
+    }
+
+    blank = ["\n", "\n", "\r\n", ""][rng.below(4)]
+    file = "{from_line(edit rng)}\n{header}{blank}{file}"
+  }
+
+  scraps_of(edit rng, ends, 1) + file + if rng.below(4) == 0 { from_line(edit rng) } else { "" }
+}
+
+test "odd separators and lengths that nearly fit are judged as an mbox reader does" (seed: u16) {
+  var rng = random.new(u64(seed))
+  for _ in 0..100 {
+    file = odd_mbox(edit rng)
+    expect borders_of(file, 1 + rng.below(200)) == plain_borders(file)
+  }
 }
