@@ -687,3 +687,22 @@ test "an add keeps what takes its archive's place, until just before the rename"
     expect losses <= 2 and refusals > 0
   })
 }
+
+// This is "hello" and a newline, gzipped.
+const gzipped: [u8; 26] = [
+  0x1f, 0x8b, 8, 0, 0, 0, 0, 0, 0, 3, 0xcb, 0x48, 0xcd, 0xc9, 0xc9, 0xe7, 2, 0, 0x20, 0x30, 0x3a,
+  0x36, 6, 0, 0, 0,
+]
+
+const is_gzipped = "is compressed with gzip: unpack it first"
+const is_utf16 = "is in UTF-16: convert it to UTF-8 first"
+
+test "a mailbox that's gzipped or in UTF-16 isn't added" with scenarios {
+  with_tool(() => {
+    write_file("mbox.gz", gzipped)
+    write_file("wide", [0xff, 0xfe, 'h', 0, 'i', 0])
+    expect run_command("add club mbox.gz") == refusal("mbox.gz {is_gzipped}")
+    expect run_command("add club wide") == refusal("wide {is_utf16}")
+    expect run_command("show club") == CommandResult { stdout: thread.join("") }
+  })
+}
