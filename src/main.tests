@@ -706,3 +706,49 @@ test "a mailbox that's gzipped or in UTF-16 isn't added" with scenarios {
     expect run_command("show club") == CommandResult { stdout: thread.join("") }
   })
 }
+
+test "an input is refused or stored by its own first two bytes, wherever it's given" (
+  rest: List<u8>,
+) with scenarios {
+  bytes: [u8; 5] = [0x1f, 0x8b, 0xff, 0xfe, 'F']
+  (name, others) = (each("odd", "-"), each(("", ""), ("note", ""), ("", "note")))
+  command = each("build -o club", "build -o new", "add club")
+  with_tool(
+    () => for first in bytes {
+      for second in bytes {
+        input = concat([[first, second], rest])
+        write_file("odd", input)
+        files = [read_file_bytes("club"), read_file_bytes("new")]
+        answer = run_command("{command} {others.0} {name} {others.1}", input: input)
+        problem = match (first, second) {
+          (0x1f, 0x8b) => is_gzipped
+          (0xff, 0xfe) | (0xfe, 0xff) => is_utf16
+          else => {
+            expect answer.exit_code == 0
+            continue
+          }
+        }
+
+        expect answer == refusal("{name} {problem}")
+        expect [read_file_bytes("club"), read_file_bytes("new")] == files
+      }
+    }
+  )
+}
+
+test "those bytes are ordinary anywhere else, even in an archive that's added to" with scenarios {
+  start = each([u8(0x1f), 0x8b], [u8(0xff), 0xfe], [u8(0xfe), 0xff])
+  var mail = Mail.new()
+  mail.add_message(start)
+  with_tool(() => {
+    write_file("club", archive_file(mail, 16))
+    inputs = [copy start[..1], copy start[1..], concat(["\n", start])]
+    for i, input in inputs {
+      write_file("part{i}", input)
+      mail.add_message(input)
+    }
+
+    expect run_command("add club part0 part1 part2").exit_code == 0
+    expect read_file_bytes("club") == archive_file(mail, 16)
+  })
+}
