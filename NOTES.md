@@ -10,7 +10,7 @@ None.
 3. Each repeat is shown under the earlier occurrence that it's stored as a copy of. In a loose
    search, that's decided by the first byte of its words that's a direct copy of the same byte of an
    earlier occurrence.
-4. Any message reads back byte for byte, with its byte-order mark if it had one.
+4. Any message reads back byte for byte, with its UTF-8 byte-order mark if it had one.
 5. No byte is more references away from fresh text than the depth that I chose.
 6. The archive grows with the fresh text and the number of references and messages, and not with
    the references' length.
@@ -31,9 +31,10 @@ None.
   just an address, a dash or nothing.
 - A `Content-Length` is trusted if it ends exactly at a separator, or at the end of its file.
 - A build gives no warning about a file that's nearly an mbox.
-- A file that isn't an mbox is one message, and an empty file has none.
+- A file that isn't an mbox is one message, unless it's refused as gzip, UTF-16 or an archive. An
+  empty file has none.
 - Blank lines at the top of an mbox belong to its first message, and don't hide its header.
-- An input that holds only a byte-order mark is one message of three bytes, so it counts as mail.
+- An input that holds only UTF-8's byte-order mark is one message, so it counts as mail.
 - `show` puts nothing between messages. So if some came from files that weren't mboxes, a build
   from its output joins them to their neighbors.
 - Headers are searched like any other text. Nothing is decoded, so base64 and quoted-printable are

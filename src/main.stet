@@ -188,8 +188,8 @@ fn read_mail(mailboxes: [cli.FileOrDash]) -> Mail {
       used += chunk.size
     }
 
-    if is_signature(text[start..used].first_items(pages.signature.size)) {
-      fail Refused { message: "{mailbox.text()} is an archive, and not mail" }
+    if why_not_mail(text[start..used]) is some(reason) {
+      fail Refused { message: "{mailbox.text()} {reason}" }
     }
 
     ends.push(used)
@@ -202,6 +202,16 @@ fn read_mail(mailboxes: [cli.FileOrDash]) -> Mail {
 
   text.truncate(used)
   Mail.of_files(text, ends)
+}
+
+// No search would find the mail in these, and an add can't be undone.
+fn why_not_mail(input: [u8]) -> Text? {
+  if is_signature(input.first_items(pages.signature.size)) { return "is an archive, and not mail" }
+  match input {
+    [0x1f, 0x8b, ..] => "is compressed with gzip: unpack it first"
+    [0xff, 0xfe, ..] | [0xfe, 0xff, ..] => "is in UTF-16: convert it to UTF-8 first"
+    else => none
+  }
 }
 
 // Any problem with the file is reported when it's opened.
