@@ -752,3 +752,12 @@ test "those bytes are ordinary anywhere else, even in an archive that's added to
     expect read_file_bytes("club") == archive_file(mail, 16)
   })
 }
+
+test "an add doesn't undo a build that has succeeded" with scenarios {
+  with_tool(() => {
+    write_file("other", late)
+    check_concurrent("add club note", "build other -o club", reads: ["show club"], busy: [
+      "changed",
+    ])
+  })
+}
