@@ -286,13 +286,13 @@ test "whatever fails, the archive is the old one or the new one" with scenarios 
 table Concurrent | arguments: Str {
   build_one      | "build note -o club"
   build_both     | "build mbox note -o club"
+  add_one        | "add club note"
+  add_both       | "add club mbox note"
   show           | "show club"
 }
 
-test "two commands at once act as if one ran after the other" (
-  first: Concurrent,
-  second: Concurrent,
-) with scenarios {
+test "two commands at once act as if one ran after the other" with scenarios {
+  (first, second) = (each(Concurrent.all), each(Concurrent.all))
   with_tool(() => check_concurrent(first.arguments, second.arguments))
 }
 
@@ -684,7 +684,8 @@ test "an add keeps what takes its archive's place, until just before the rename"
       if not kept.starts_with("Subject: hi") { losses += 1 }
     }
 
-    expect losses <= 2 and refusals > 0
+    // Only a program that takes no turn can get in between an add's last look and its rename.
+    expect if by_build { losses == 0 and refusals == 0 } else { losses <= 2 and refusals > 0 }
   })
 }
 
@@ -759,5 +760,34 @@ test "an add doesn't undo a build that has succeeded" with scenarios {
     check_concurrent("add club note", "build other -o club", reads: ["show club"], busy: [
       "changed",
     ])
+  })
+}
+
+// What `show` would print after these commands, each of which builds from its note or adds it.
+fn mail_after(take mail: Text?, order: [Int], builds: [Bool]) -> Text? {
+  for i in order {
+    mail = if builds[i] { copy notes[i] } else { (try mail) + notes[i] }
+  }
+
+  mail
+}
+
+test "builds and adds at once leave what some order of the successful ones would" with scenarios {
+  (builds, is_new) = ([true, each(true, false), false], each(true, false))
+  with_tool(() => {
+    (name, before) = if is_new { ("new", none) } else { ("club", some(thread.join(""))) }
+    sim.set_max_delay(4s)
+    answers = simulate(only: [], () => tasks.map([0, 1, 2], i => {
+      run_command(if builds[i] { "build - -o {name}" } else { "add {name} -" }, input: notes[i])
+    }))
+
+    shown = run_command("show {name}").stdout
+    orders = [[0, 1, 2], [0, 2, 1], [1, 0, 2], [1, 2, 0], [2, 0, 1], [2, 1, 0]]
+    expect orders.any(order => {
+      mail_after(before, order.filter(i => answers[i].exit_code == 0), builds) == shown
+    })
+
+    // Only an add to an archive that wasn't there at first may be refused.
+    for i, answer in answers { expect answer.exit_code == 0 or (is_new and not builds[i]) }
   })
 }
