@@ -23,6 +23,8 @@ None.
 11. After an add, searches and `show` cover the old mail and the new alike, and a new reply's
     quotation of old mail hangs under what it quotes, as it would after a build.
 12. A build's or an add's time grows in step with the mail, whoever wrote it.
+13. Builds and adds that succeed on one archive leave what they would have left if run one after
+    another.
 
 ## Other rules
 - "Earlier" means earlier in the files as they were given. Dates aren't used for the order.
@@ -70,9 +72,11 @@ None.
   release cut a file differently. Their labels are read afresh, as a build would read them today.
 - An add refuses an archive of the first format, with the advice to build it again. It refuses an
   empty file too, since that isn't an archive.
-- Adds to one archive take turns, once each has read its mailboxes. If anything else replaces or
-  changes the archive during its turn, an add is refused, unless that's in the last instant before
-  its rename.
+- Builds and adds to one archive take turns. An add's begins once it has read its mailboxes, and a
+  build's once its new archive is written. If another program replaces or changes the archive during
+  its turn, an add is refused, unless that's in the last instant before its rename.
+- A build that finds no file at its archive's name by then has no turn to wait for. If another build
+  makes one in that last instant, either may count as the first, and an add may be refused.
 - If a build or an add can't print its summary, it exits with 2, though the new archive is in place.
 - A search or a `show` that has begun keeps to its archive, even if a build or an add replaces that.
 - Damage is only noticed in the pages that a command reads, so it may print some correct output

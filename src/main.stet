@@ -34,7 +34,7 @@ claim never uses files except [
   io.File.lock,
 ]
 
-// An add opens its archive like that only to lock it, and never makes a file by doing so.
+// An archive is opened like that only to lock it, and no file is ever made by doing so.
 claim before io.open_to_write(_, creates, _) { not creates }
 
 claim before file_changes.save_by_writer(path: out) { last is_replaceable(out) returned true }
@@ -122,31 +122,39 @@ fn add(name: cli.File, mailboxes: [cli.FileOrDash]) {
   store(mail, depth, name, replaces: stat)
 }
 
-// Waits for any other add to this archive, and keeps the rest out until the result is dropped.
+// Waits for any other turn at this archive, and keeps the rest out until the result is dropped.
 fn take_turn(path: Path) -> io.File {
   loop {
     file = io.open_to_write(path, create: false)  // A lock needs this, though nothing is written.
     file.lock()
 
-    // The add that had the lock may have put a new file at this name, which has a lock of its own.
+    // Whoever had the lock may have put a new file at this name, which has a lock of its own.
     if io.stat(path) is some(stat) and stat.is_same_file(file.stat()) { return file }
   }
 }
 
-// Saves the archive, and prints what's in it. An add only `replaces` the very file that it read.
+// Saves the archive, and prints what's in it. An add has its turn already, and only `replaces` the
+// very file that it read.
 fn store(mail: Mail, depth: Depth, out: cli.File, replaces: io.Stat? = none) {
   var built = Built { file_size: 0, fresh_size: 0, reference_count: 0, seam_count: 0 }
+  var turn: io.File? = none
   file_changes.save_by_writer(out.path(), f: (edit file) => {
     built = builder.build(mail, depth, Division {}, block => file.add(block))
 
-    // Mail may have been put there meanwhile. The slow sync comes first, so this look is fresh.
+    // The slow sync comes first, so that a build's turn is short, and the look after it is fresh.
     file.sync()
+    if replaces is none {
+      turn = some(take_turn(out.path())) catch io.Error { reason: :missing, .. } { none }
+    }
+
+    // Mail may have been put there meanwhile.
     check_replaceable(out)
     if replaces is not none and io.stat(out.path()) != replaces {
       fail Refused { message: "{out.text()} has changed meanwhile, so no mail was added" }
     }
   })
 
+  _ = take turn  // It had to last until after the rename.
   io.with_stdout(print => {
     print("{count(mail.message_count(), "message")} of {count(mail.text.size, "byte")}\n")
     print("{count(built.fresh_size, "fresh byte")} ")

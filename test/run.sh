@@ -85,6 +85,16 @@ expect_text out '9 occurrences'
 expect_exit 0 "$PROGRAM" show piped 11
 expect_text out 'the last note'
 
+# A build isn't undone by an add that starts with it.
+for i in $(seq 100); do
+  cp club raced
+  "$PROGRAM" add raced second > /dev/null &
+  expect_exit 0 "$PROGRAM" build first -o raced
+  wait $!
+  expect_exit 0 "$PROGRAM" show raced
+  cmp -s first out || cmp mbox out
+done
+
 # Mail that gets to the archive's name during a build is kept. The pipe opens once that has begun.
 mkfifo slow
 { cat mbox > late; cat mbox; } > slow &
