@@ -791,3 +791,31 @@ test "builds and adds at once leave what some order of the successful ones would
     for i, answer in answers { expect answer.exit_code == 0 or (is_new and not builds[i]) }
   })
 }
+
+table Author | field: Str             | shown: Str {
+  first_word | `"Doc" Brown <d@x>`    | `"Doc" Brown`
+  last_word  | `Ann "Tape" <a@x>`     | `Ann "Tape"`
+  bracket    | `"Ann <3" <a@x>`       | `Ann <3`
+  escaped    | `"Ann \"Tape\"" <a@x>` | `Ann "Tape"`
+  comma      | `"Lee, Ann" <a@x>`     | `Lee, Ann`
+  two_quoted | `"Ann" "Lee" <a@x>`    | `"Ann" "Lee"`
+  unclosed   | `Bob 5" Disk <b@x>`    | `Bob 5" Disk`
+  backslash  | `"LAB\cy \\" <c@x>`    | `LAB\cy \`
+  empty      | `"" <e@x>`             | `"" <e@x>`
+  no_address | `"Flo"`                | `Flo`
+}
+
+test "an author's name keeps its punctuation" with scenarios {
+  var mbox = "", trees = ""
+  for i, author in Author.all {
+    header = "From list@club.example Tue Mar  4 09:00:00 1997\nFrom: {author.field}\n\n"
+    mbox.add("{header}hello\n\n")
+    trees.add("message {i + 1}, byte {header.size} · {author.shown}\n   [hello]\n\n")
+  }
+
+  with_tool(() => {
+    expect run_command("build - -o club --depth 0", input: mbox).exit_code == 0
+    expect run_command("search club hello")
+      == CommandResult { stdout: "{trees}10 occurrences: 10 originals and 0 repeats\n" }
+  })
+}
