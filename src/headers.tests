@@ -29,7 +29,7 @@ fn plain_summarize(message: [u8]) -> Summary {
   header = lines.first_items(lines.find_where(line => line.is_empty()) else lines.size)
   Summary {
     date: plain_day_of(plain_field(header, "date:")),
-    author: name_of(plain_field(header, "from:")),
+    author: plain_name_of(plain_field(header, "from:")),
     subject: plain_field(header, "subject:"),
   }
 }
@@ -54,6 +54,32 @@ fn plain_day_of(date: [u8]) -> List<u8> {
   }
 }
 
+// Reads a character or a whole quoted string at a time, and tries each quote afresh.
+fn plain_name_of(field: [u8]) -> List<u8> {
+  var size = 0
+  while size < field.size and field[size] != '<' { size += plain_string(field[size..])?.0 else 1 }
+  written = field[..size].trim()
+  name = if plain_string(written) is some((length, meaning)) and length == written.size {
+    meaning
+  } else {
+    copy written
+  }
+
+  if name.is_empty() { copy field } else { name }
+}
+
+// Returns the size and the meaning of the quoted string that a text starts with.
+fn plain_string(text: [u8]) -> (Int, List<u8>)? {
+  var rest = try text.strip_prefix(`"`), meaning = List<u8>()
+  while not rest.starts_with(`"`) {
+    if rest.starts_with(`\"`) or rest.starts_with(`\\`) { rest = rest[1..] }
+    meaning.push(try rest.first())
+    rest = rest[1..]
+  }
+
+  (text.size - rest.size + 1, meaning)
+}
+
 table Part  | text: Str {
   date      | "Date:"
   author    | "FROM:"
@@ -73,4 +99,26 @@ table Part  | text: Str {
 test "a summary is the plain version's" (parts: List<Part>) {
   message = parts.map(part => part.text).join("")
   expect summarize(message) == plain_summarize(message)
+}
+
+fn author_of(field: [u8]) -> List<u8> { summarize(concat(["From: ", field, "\n"])).author }
+
+// Each number stands for another text of the characters that matter in a name, shortest first.
+fn numbered_text(number: Int) -> List<u8> {
+  characters = `"\<x `.bytes
+  if number == 0 { return [] }
+  numbered_text((number - 1) / characters.size) + [characters[(number - 1) % characters.size]]
+}
+
+test "every short field gives the plain version's name" {
+  for number in 0..100_000 {
+    field = numbered_text(number)
+    expect author_of(field) == plain_name_of(field.words().list().join(" "))
+  }
+}
+
+test "any name that a mail program has quoted is shown as its owner wrote it" (number: u32) {
+  name = numbered_text(number).words().list().join(" ")
+  quoted = concat([`"`, name.replace(`\`, `\\`).replace(`"`, `\"`), `"`])
+  expect name.is_empty() or author_of(concat([quoted, each("", " <a@x>", ` <"a"@x>`)])) == name
 }
