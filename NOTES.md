@@ -16,7 +16,8 @@ None.
    the references' length.
 7. A damaged archive is refused and never misread, and a build or an add never harms my mail or
    leaves half an archive.
-8. An archive that an earlier release wrote still opens, and gives the same answers.
+8. An archive that an earlier release wrote still opens, and gives the same answers, but for the
+   corrections to authors' names and to excerpts.
 9. A build or an add that's given no mail never touches my archive.
 10. The places that a search finds depend only on the mail, and never on the depth or on how the
     text is stored.
@@ -63,6 +64,12 @@ None.
 - A search shows up to 60 bytes on each side of an original, and 80 of a header's field. Control
   characters and bytes that aren't UTF-8 are replaced there, but never by `show`. A loose original
   is shown on one line, in the mail's own words with a space for each gap.
+- An author's name is what precedes the first `<` outside double quotes, or the whole field if
+  there's none, trimmed. Inside quotes, `\"` stands for a quote and `\\` for a backslash. A quote
+  that's never closed is an ordinary character. A name that's one quoted string is shown as what it
+  stands for, and any other as written. If that leaves nothing, the whole field is shown.
+- An archive keeps the names that it was built with until it's built again or added to. One of the
+  first format stores none, so it shows today's.
 - The same mail and depth always give the same archive, on any number of cores.
 - A build replaces only an archive or an empty file, and refuses an archive as its input. It looks
   before it starts and again just before its rename, so only a file that's put there in that last

@@ -106,7 +106,7 @@ pub fn build<E>(
 // same mail and depth still give the same file. A release that writes other pages for those has to
 // change the seed.
 fn stamp_for(mail: Mail, max_depth: Depth) -> u32 {
-  var sum = crc.crc32c(2, mail.text)
+  var sum = crc.crc32c(3, mail.text)
   for bound in mail.bounds { sum = crc.crc32c(sum, u64(bound).le_bytes()) }
   crc.crc32c(sum, [max_depth])
 }

@@ -67,6 +67,40 @@ fn day_of(take date: List<u8>) -> List<u8> {
 
 // Shortens `"Ann Lee" <ann@club>` to `Ann Lee`, and leaves an address with no name whole.
 fn name_of(mailbox: [u8]) -> List<u8> {
-  name = mailbox.cut('<').0.trim().trim_chars("\"")
-  if name.is_empty() { copy mailbox } else { copy name }
+  written = mailbox[..address_start(mailbox)].trim()
+  name = if quoted_string(written) is some((size, meaning)) and size == written.size {
+    meaning
+  } else {
+    copy written
+  }
+
+  if name.is_empty() { copy mailbox } else { name }
+}
+
+const name_marks = ascii_set(`"<`)
+
+// Returns where the first `<` outside quotes is, or else the end.
+fn address_start(mailbox: [u8]) -> Size {
+  var at = 0
+  loop {
+    at += mailbox[at..].find_in(name_marks) else return mailbox.size
+
+    // If this quote is never closed, then nor is any later one, so those aren't tried.
+    (size, _) = quoted_string(mailbox[at..]) else return at + mailbox[at..].find_or_end('<')
+    at += size
+  }
+}
+
+// If a text starts with a quoted string, this returns its size and what it stands for.
+fn quoted_string(text: [u8]) -> (Size, List<u8>)? {
+  if text.first() != '"' { return none }
+  var meaning = List<u8>(), at = 1
+  while at < text.size {
+    if text[at] == '"' { return (at + 1, meaning) }
+    if text[at] == '\\' and text.get(at + 1) is some('"' | '\\') { at += 1 }
+    meaning.push(text[at])
+    at += 1
+  }
+
+  none
 }

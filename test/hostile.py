@@ -102,3 +102,8 @@ def far_lengths(field):
 
 # Lengths that end far ahead, at nothing, mustn't have the text between read again and again.
 check("far lengths", far_lengths(b"Content-Length"), far_lengths(b"Content-Weight"))
+
+# A name may have any number of quotes, whether or not they're closed.
+for unit in [b'\\"', b'""', b'"<']:
+    name = b'"' + unit * 1_000_000
+    check(unit, b"From: %s\n" % name, b"Note: %s\n" % name)

@@ -120,6 +120,12 @@ for archive in "$here"/club.format[1-4]; do
   expect_text out '2 occurrences: 1 original and 1 repeat'
 done
 
+# Labels have changed since that was written, so its pages mustn't pass for today's of the same mail.
+expect_exit 0 "$PROGRAM" build "$here/../examples/club.mbox" -o today
+{ head -c 1036 today; tail -c +1037 "$here/club.format4"; } > mixed
+expect_exit 2 "$PROGRAM" search mixed 'tape drive'
+expect_text err damaged
+
 # All but the first format answer a loose search.
 for archive in "$here"/club.format[2-4]; do
   expect_exit 0 "$PROGRAM" search "$archive" 'backups bad NEWS' --loose
