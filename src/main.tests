@@ -819,3 +819,23 @@ test "an author's name keeps its punctuation" with scenarios {
       == CommandResult { stdout: "{trees}10 occurrences: 10 originals and 0 repeats\n" }
   })
 }
+
+const complaint = "Our tape drive in the basement eats every third backup we give it!!"
+
+test "an excerpt doesn't end with its line's carriage return" with scenarios {
+  (excerpt, heading) = (complaint.replace("tape", "[tape]"), "message 1, byte 23 · Ann")
+  first = "From: Ann <a@x>\r\n\r\n{complaint}\r\nHelp.\r\n"
+  reply = "From: \"Doc\" Brown <d@x>\n\n> {complaint}\n\nFeed it less.\n"
+  with_tool(() => {
+    expect run_command("build - -o club", input: first).exit_code == 0
+    expect run_command("search club tape") == only_original(heading, excerpt)
+    expect run_command("search club TAPE --loose") == only_original(heading, excerpt)
+    expect run_command("add club -", input: reply).exit_code == 0
+    expect run_command("search club tape") == CommandResult {
+      stdout: "{heading}\n│  {excerpt}\n└─ message 2, byte 31 · \"Doc\" Brown\n\n"
+        + "2 occurrences: 1 original and 1 repeat\n",
+    }
+
+    expect run_command("show club") == CommandResult { stdout: first + reply }
+  })
+}
