@@ -146,3 +146,37 @@ fn use_all_of(take pages: Pages) {
     text.read(record.start, edit message) catch Unreadable(_) {}
   }
 }
+
+// The lines of a search's output, without the headings, whose byte positions count each CR.
+fn excerpts_in(output: [u8]) -> List<Text> {
+  output.utf8_lossy().lines().filter(line => line.starts_with("   ")).map(line => copy line)
+}
+
+// By each kind of search, and in the first format too.
+fn excerpts_of(message: Str, words: Str) -> List<List<Text>> {
+  (mail, phrase) = (mail_of([message]), Phrase(copy words.bytes))
+  archive = archive_of(mail, 0)
+  var plain_archive = plain_archive_of(mail, 0), plain_output = List<u8>()
+  _ = plain_report.search(edit plain_archive, phrase, true, line => plain_output.extend(line))
+  [
+    excerpts_in(output_of(archive, phrase, true, 1)),
+    excerpts_in(loose_output_of(archive, phrase)),
+    excerpts_in(plain_output),
+  ]
+}
+
+test "a line's excerpt is the same whether it ends in CR LF or LF" {
+  (phrase, last) = (each("key", "\nkey"), each("x", " ", "é", "\u{7}"))
+  (lead, more) = (each("", "\n"), each("", "more\n"))
+  for size in 0..=2 * context_size {
+    line = "x".repeat(size) + last
+    message = "{lead}{line}\nkey{line}\n{line}key\n{more}"
+    expect excerpts_of(message.replace("\n", "\r\n"), phrase) == excerpts_of(message, phrase)
+    expect excerpts_of("key{line}\r\n", "key") == excerpts_of("key{line}\n", "key")
+  }
+}
+
+test "a carriage return that ends no line is still shown, wherever the excerpt is cut" {
+  line = "x".repeat(context_size - 1)
+  expect excerpts_of("key{line}\rmore\n", "key").all(lines => lines == ["   [key]{line}\u{fffd}…"])
+}
