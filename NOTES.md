@@ -26,6 +26,7 @@ None.
 12. A build's or an add's time grows in step with the mail, whoever wrote it.
 13. Builds and adds that succeed on one archive leave what they would have left if run one after
     another.
+14. A line's excerpt is the same whether it ends in CR LF or LF.
 
 ## Other rules
 - "Earlier" means earlier in the files as they were given. Dates aren't used for the order.
@@ -64,6 +65,7 @@ None.
 - A search shows up to 60 bytes on each side of an original, and 80 of a header's field. Control
   characters and bytes that aren't UTF-8 are replaced there, but never by `show`. A loose original
   is shown on one line, in the mail's own words with a space for each gap.
+- A CR that a plain phrase itself has is shown as a replaced character, even at the end of a line.
 - An author's name is what precedes the first `<` outside double quotes, or the whole field if
   there's none, trimmed. Inside quotes, `\"` stands for a quote and `\\` for a backslash. A quote
   that's never closed is an ordinary character. A name that's one quoted string is shown as what it

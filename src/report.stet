@@ -7,6 +7,7 @@
 //   └─ message 4, byte 125 · 7 Mar 1997 · Di
 import ./archive { Archive, Phrase }
 import ./buffer { Buffer }
+import ./copies { Place }
 import ./forest { Forest }
 import ./labels { add_printable }
 import ./originals { Original, Plan, Readers }
@@ -60,7 +61,8 @@ pub fn Search.follow(self, first: Size, end: Size) -> Forest {
     Readers { text, copies } = edit part
     forest.add_original(edit copies, original.place, (edit out, record, has_repeats) => {
       if has_repeats { out.add("\n│  ") } else { out.add("\n   ") }
-      add_before(edit out, edit text, original)
+      start = if @phrase[0] == '\n' { from_line_end(edit text, original) } else { original }
+      add_before(edit out, edit text, start)
       out.add_part(shown_phrase, 0, shown_phrase.size)
       room = record.size - original.place.offset - @phrase.size
       if @phrase.last() != '\n' { add_after(edit out, edit text, original, @phrase.size, room) }
@@ -70,6 +72,15 @@ pub fn Search.follow(self, first: Size, end: Size) -> Forest {
 
   forest.finish(edit readers.copies)
   forest
+}
+
+// Moves an original that begins with an LF back over any CR, which isn't part of the line before.
+fn from_line_end(edit text: TextReader, original: Original) -> Original {
+  from original
+
+  Original { at, place, before, .. } = original
+  if place.offset == 0 or (before.last() else text.bytes(at - 1, at)[0]) != '\r' { return original }
+  Original { at: at - 1, place: Place { ..place, offset: place.offset - 1 } }
 }
 
 // Appends what's just before an original on its line.
@@ -113,7 +124,10 @@ pub inline fn add_after(
   after[..known.size].copy_from(known)
   rest = Size.of(original.at + phrase_size + known.size) else fail Unreadable.damaged
   text.read(rest, edit after[known.size..])
-  if after.has('\n') or size == room {
+  end = original.at + phrase_size + size
+  if after.has('\n')
+      or size == room
+      or (after.ends_with("\r") and text.bytes(end, end + 1)[0] == '\n') {
     add_printable(edit out, after.cut('\n').0.trim_end())
   } else {
     add_printable(edit out, after.trim_partial_char())

@@ -78,6 +78,17 @@ test "an excerpt is cut at the same place, wherever a reference or a line is" {
   expect_plain_output(mail, 3, [copy "key".bytes])
 }
 
+test "so it is in mail with CR LF, whichever of those a reference has" {
+  (quoted, line) = ("the printer is on fire again", "x".repeat(each(57..=61)))
+  mail = mail_of([
+    "{quoted}\r{quoted.upper_ascii()}",
+    "\n{quoted}.",
+    "{line}\r\n{quoted}\r\nthe{line}\r\n{quoted}-",
+    "{quoted}\r\nthe{line}\r\n",
+  ])
+  expect_plain_output(mail, 3, [copy "the".bytes, copy "\nthe".bytes, copy "\r\nthe".bytes])
+}
+
 test "an archive of the third format prints what one that's built today does" (seed: u16) {
   mail = club_mail(24)
   (earlier, current) = (Archive.open(Pages.in_memory(copy format3_file)), archive_of(mail, 16))

@@ -93,8 +93,10 @@ fn part(field: [u8]) -> Text {
 // Returns the phrase in brackets, with what's near it on the same line.
 fn excerpt(edit archive: Archive, message: Message, at: Size, phrase: Phrase) -> Text {
   end = at + phrase.size
-  (from, to) = (max(at - context_size, message.start), min(end + context_size, message.end))
-  (before, after) = (archive.read(from, at), archive.read(end, to))
+  start = if phrase[0] == '\n' and splits_line_end(edit archive, message, at) { at - 1 } else { at }
+  from = max(start - context_size, message.start)
+  to = min(end + context_size, message.end)
+  (before, after) = (archive.read(from, start), archive.read(end, to))
   left = if before.find_last('\n') is some(newline) {
     printable(before[newline + 1..])
   } else if from == message.start {
@@ -105,13 +107,18 @@ fn excerpt(edit archive: Archive, message: Message, at: Size, phrase: Phrase) ->
 
   right = if phrase.ends_with("\n") {
     ""
-  } else if after.has('\n') or to == message.end {
+  } else if after.has('\n') or to == message.end or splits_line_end(edit archive, message, to) {
     printable(after.cut('\n').0.trim_end())
   } else {
     "{printable(after.trim_partial_char())}…"
   }
 
   "{left}[{printable(phrase)}]{right}"
+}
+
+// Whether a place is between the CR and the LF that end a line.
+fn splits_line_end(edit archive: Archive, message: Message, at: Size) -> Bool {
+  message.start < at < message.end and archive.read(at - 1, at + 1).starts_with("\r\n")
 }
 
 // Whether a byte of UTF-8 is in the middle of a character.
