@@ -839,3 +839,72 @@ test "an excerpt doesn't end with its line's carriage return" with scenarios {
     expect run_command("show club") == CommandResult { stdout: first + reply }
   })
 }
+
+const bad_news = "Bad news: the tape drive eats every third backup."
+const accents = "é".repeat(50)
+
+// Its length covers the separator in its body.
+const reel = "From di@club.example Fri Mar  7 09:00:00 1997\nFrom: Di <di@club.example>\n"
+  + "Date: Fri, 7 Mar 1997 09:00:00 +0000\nSubject: Found\nContent-Length: 97\n\n"
+  + "This was on the reel:\n\nFrom root@old.example Mon Jan  2 03:04:05 1989\nFrom: Root\n\n"
+  + "Please rewind.\n\n"
+
+const odd_list = posted("Ann", "Tue", 4, "Mar", "Backups", bad_news)
+  + posted("Bob", "Wed", 5, "Mar", "Re: Backups", "> {bad_news}\nWhich third?\n----")
+  + posted("Cy", "Thu", 6, "Mar", "Re: Backups", "> > {bad_news}\nMine.")
+  + reel
+  + posted("Ed", "Sat", 8, "Mar", "x{accents}", "\u{7}a\tkey\u{1b}[2J  \n{accents} key {accents}")
+
+fn with_odd_list(scene: fn()) {
+  scenarios.run(main, autostart: false, () => {
+    write_file("list.mbox", odd_list)
+    expect run_command("build list.mbox -o club --depth 1").exit_code == 0
+    scene()
+  })
+}
+
+test "at the depth limit, a quotation hangs higher in its tree" with scenarios {
+  with_odd_list(() => {
+    expect run_command("search club 'tape drive'") == CommandResult {
+      stdout: "message 1, byte 145 · 4 Mar 1997 · Ann · Backups\n"
+        + "│  Bad news: the [tape drive] eats every third backup.\n"
+        + "├─ message 2, byte 151 · 5 Mar 1997 · Bob\n"
+        + "└─ message 3, byte 150 · 6 Mar 1997 · Cy\n\n"
+        + "3 occurrences: 1 original and 2 repeats\n",
+    }
+  })
+}
+
+test "a phrase may span lines, overlap itself or look like an option" with scenarios {
+  with_odd_list(() => {
+    expect run_command("search club 'backup.\nWhich'") == only_original(
+      "message 2, byte 179 · 5 Mar 1997 · Bob · Re: Backups",
+      "> Bad news: the tape drive eats every third [backup.↵Which] third?",
+    )
+    expect run_command("search club -- ---") == CommandResult {
+      stdout: "message 2, byte 200 · 5 Mar 1997 · Bob · Re: Backups\n   [---]-\n\n"
+        + "message 2, byte 201 · 5 Mar 1997 · Bob · Re: Backups\n   -[---]\n\n"
+        + "2 occurrences: 2 originals and 0 repeats\n",
+    }
+  })
+}
+
+test "an excerpt drops the blanks that end its line, and a long subject is cut" with scenarios {
+  (label, context) = ("8 Mar 1997 · Ed · x{"é".repeat(39)}…", "é".repeat(29))
+  with_odd_list(() => {
+    expect run_command("search club key") == CommandResult {
+      stdout: "message 5, byte 225 · {label}\n   \u{fffd}a [key]\u{fffd}[2J\n\n"
+        + "message 5, byte 336 · {label}\n   …{context} [key] {context}…\n\n"
+        + "2 occurrences: 2 originals and 0 repeats\n",
+    }
+  })
+}
+
+test "a Content-Length keeps a separator inside its message" with scenarios {
+  with_odd_list(() => {
+    expect run_command("show club 4") == CommandResult { stdout: reel }
+    expect run_command("show club 1 6") == refusal("there's no message 6: the archive has 5")
+    expect run_command("build list.mbox -o list.mbox")
+      == refusal("list.mbox isn't an archive, so it won't be replaced")
+  })
+}
