@@ -1,4 +1,4 @@
-// The command line. This is the only module that names files or prints.
+// The command line. Only this module and those in commands/ name files or print.
 import cli
 import cores
 import file_changes
@@ -7,15 +7,16 @@ import system
 import ./archive { Archive, Phrase }
 import ./buffer { Buffer }
 import ./builder { Built, Division }
-import ./format1/archive as old_archive
-import ./format1/pages as old_pages
+import ./commands/mailboxes { read_mail }
+import ./commands/opened { Opened, current, is_signature, with_archive }
+import ./commands/refused { Refused }
 import ./format1/report as old_report
 import ./keyword { Keyword, TooCommon }
 import ./loose_report
 import ./mail { Mail }
 import ./occurrences { Occurrences }
 import ./originals { Plan, Span }
-import ./pages { Pages }
+import ./pages
 import ./pieces { Depth }
 import ./report { Totals, count }
 import ./stored_text { TextReader }
@@ -46,7 +47,6 @@ claim before file_changes.save_by_writer {
 
 claim before builder.build(mail, _, _, _) { mail.text.size > 0 }
 
-const huge_page_size = 1 << 21
 const output_block_size = 1 << 16
 
 // Starting the other cores takes about as long as looking at this many pages and joints.
@@ -86,9 +86,6 @@ Build is cli.Cli {
 }
 
 Search is cli.Cli { count as "-c --count" }
-
-// A request that can't be carried out, with the message for the user.
-type Refused { message: Text }
 
 fn build(options: Build) {
   // A build takes a while, so what it replaces is looked at once the archive has been written.
@@ -170,64 +167,6 @@ fn check_replaceable(out: cli.File) {
   }
 }
 
-// Reads the files straight into one list, which is made as large as they seem to be.
-fn read_mail(mailboxes: [cli.FileOrDash]) -> Mail {
-  claim if succeeds { result.text.size > 0 }
-
-  sizes = mailboxes.map(mailbox => size_if_plain_file(mailbox))
-  var text = List.filled(sizes.sum(size => size else 0), u8(0)), ends = List<Size>(), used = 0
-
-  // The system takes longer to provide the memory than to fill it, so all cores ask for some.
-  text.parallel_chunks(huge_page_size, (_, edit page) => { page[0] = 0 })
-  for i, mailbox in mailboxes {
-    start = used
-    var rest = if mailbox.path() is some(path) and sizes[i] is some(size) {
-      file = io.open(path)
-      text.grow_to(used + size, 0)
-      used += file.read_at(0, edit text[used..used + size])
-      file.into_reader(at: used - start)
-    } else {
-      io.reader_or_stdin(mailbox.path())
-    }
-
-    while rest.next() is some(chunk) {
-      text.grow_to(used + chunk.size, 0)
-      text[used..used + chunk.size].copy_from(chunk)
-      used += chunk.size
-    }
-
-    if why_not_mail(text[start..used]) is some(reason) {
-      fail Refused { message: "{mailbox.text()} {reason}" }
-    }
-
-    ends.push(used)
-  }
-
-  // This is how a pipe looks if its writer has failed, and the archive may be the only copy.
-  if used == 0 {
-    fail Refused { message: "there's no mail to store: the input is empty" }
-  }
-
-  text.truncate(used)
-  Mail.of_files(text, ends)
-}
-
-// No search would find the mail in these, and an add can't be undone.
-fn why_not_mail(input: [u8]) -> Text? {
-  if is_signature(input.first_items(pages.signature.size)) { return "is an archive, and not mail" }
-  match input {
-    [0x1f, 0x8b, ..] => "is compressed with gzip: unpack it first"
-    [0xff, 0xfe, ..] | [0xfe, 0xff, ..] => "is in UTF-16: convert it to UTF-8 first"
-    else => none
-  }
-}
-
-// Any problem with the file is reported when it's opened.
-fn size_if_plain_file(mailbox: cli.FileOrDash) -> Size? {
-  stat = try (io.stat(try mailbox.path()) catch _ { none })
-  if stat.kind == :file { stat.size } else { none }
-}
-
 // This keeps a slip such as `-o *.mbox` from destroying mail.
 fn is_replaceable(path: Path) -> Bool {
   claim if succeeds and result {
@@ -241,39 +180,6 @@ fn is_replaceable(path: Path) -> Bool {
 }
 
 fn signature_of(file: io.File) -> List<u8> { file.read_exact(0, pages.signature.size) else [] }
-
-fn is_signature(bytes: [u8]) -> Bool {
-  pages.is_signature(bytes) or bytes == old_pages.signature.bytes
-}
-
-type Opened = current(Archive) | format1(old_archive.Archive)
-
-fn with_archive<T: Owned>(
-  name: cli.File,
-  use: fn(edit Opened) -> T fails Refused | Unreadable | io.Error,
-) -> T {
-  {
-    file = io.open(name.path())
-    var opened: Opened = if old_pages.has_signature(file) {
-      :format1(old_archive.Archive.open(old_pages.Pages.open(file)))
-    } else {
-      :current(Archive.open(Pages.open(file)))
-    }
-
-    use(edit opened)
-  } catch Unreadable(problem) {
-    fail Refused { message: "{name.text()}: {problem.message}" }
-  }
-}
-
-// Refuses an archive of the first format.
-fn current(opened: Opened, name: cli.File, job: Str) -> read Archive {
-  from opened
-
-  :current(archive) = opened
-    else fail Refused { message: "{name.text()} is too old for {job}: build it again" }
-  archive
-}
 
 // Returns the exit code.
 fn search(edit opened: Opened, path: Path, phrase: Phrase, options: Search) -> u8 {

@@ -6,6 +6,7 @@ import server/scenarios {
   write_file,
 }
 import ./format1/writer
+import ./pages { Pages }
 import ./samples { archive_file, club_mail, format3_file, thread, tiny_division }
 
 // Runs a test's commands on a machine that has the thread in `mbox`, and its archive in `club`.
