@@ -6,19 +6,18 @@ import io
 import system
 import ./archive { Archive, Phrase }
 import ./buffer { Buffer }
-import ./builder { Built, Division }
+import ./builder
 import ./commands/mailboxes { read_mail }
-import ./commands/opened { Opened, current, is_signature, with_archive }
+import ./commands/opened { Opened, current, with_archive }
 import ./commands/refused { Refused }
+import ./commands/saving
 import ./format1/report as old_report
 import ./keyword { Keyword, TooCommon }
 import ./loose_report
-import ./mail { Mail }
 import ./occurrences { Occurrences }
 import ./originals { Plan, Span }
-import ./pages
 import ./pieces { Depth }
-import ./report { Totals, count }
+import ./report { Totals }
 import ./stored_text { TextReader }
 import ./trees { Trees }
 import ./unreadable { Unreadable }
@@ -38,7 +37,9 @@ claim never uses files except [
 // An archive is opened like that only to lock it, and no file is ever made by doing so.
 claim before io.open_to_write(_, creates, _) { not creates }
 
-claim before file_changes.save_by_writer(path: out) { last is_replaceable(out) returned true }
+claim before file_changes.save_by_writer(path: out) {
+  last saving.is_replaceable(out) returned true
+}
 
 // A run that's given no mail doesn't even begin a save, and no archive is ever made of nothing.
 claim before file_changes.save_by_writer {
@@ -86,100 +87,6 @@ Build is cli.Cli {
 }
 
 Search is cli.Cli { count as "-c --count" }
-
-fn build(options: Build) {
-  // A build takes a while, so what it replaces is looked at once the archive has been written.
-  claim if succeeds {
-    after builder.build returned _ { is_replaceable(options.out.path()) returned true }
-  }
-
-  check_replaceable(options.out)
-  store(read_mail(options.mailboxes), options.depth, options.out)
-}
-
-// Builds the archive again, from its own messages and then the new ones.
-fn add(name: cli.File, mailboxes: [cli.FileOrDash]) {
-  // The old mail isn't read until the lock has been taken, and what's read is what's stored.
-  claim before Archive.mail_with { io.File.lock returned _ }
-  claim before builder.build(mail, _, _, _) {
-    any Archive.mail_with returned all { all.text == mail.text and all.bounds == mail.bounds }
-  }
-
-  // A pipe can only be read once, so a wrong name is refused first.
-  check_replaceable(name)
-  with_archive(name, (edit opened) => { _ = current(opened, name, "an add") })
-  var more = read_mail(mailboxes)
-  locked = take_turn(name.path())
-  stat = locked.stat()
-  (mail, depth) = with_archive(name, (edit opened) => {
-    archive = current(opened, name, "an add")
-    (archive.mail_with(replace(edit more, Mail.new())), archive.contents.text.max_depth)
-  })
-
-  store(mail, depth, name, replaces: stat)
-}
-
-// Waits for any other turn at this archive, and keeps the rest out until the result is dropped.
-fn take_turn(path: Path) -> io.File {
-  loop {
-    file = io.open_to_write(path, create: false)  // A lock needs this, though nothing is written.
-    file.lock()
-
-    // Whoever had the lock may have put a new file at this name, which has a lock of its own.
-    if io.stat(path) is some(stat) and stat.is_same_file(file.stat()) { return file }
-  }
-}
-
-// Saves the archive, and prints what's in it. An add has its turn already, and only `replaces` the
-// very file that it read.
-fn store(mail: Mail, depth: Depth, out: cli.File, replaces: io.Stat? = none) {
-  var built = Built { file_size: 0, fresh_size: 0, reference_count: 0, seam_count: 0 }
-  var turn: io.File? = none
-  file_changes.save_by_writer(out.path(), f: (edit file) => {
-    built = builder.build(mail, depth, Division {}, block => file.add(block))
-
-    // The slow sync comes first, so that a build's turn is short, and the look after it is fresh.
-    file.sync()
-    if replaces is none {
-      turn = some(take_turn(out.path())) catch io.Error { reason: :missing, .. } { none }
-    }
-
-    // Mail may have been put there meanwhile.
-    check_replaceable(out)
-    if replaces is not none and io.stat(out.path()) != replaces {
-      fail Refused { message: "{out.text()} has changed meanwhile, so no mail was added" }
-    }
-  })
-
-  _ = take turn  // It had to last until after the rename.
-  io.with_stdout(print => {
-    print("{count(mail.message_count(), "message")} of {count(mail.text.size, "byte")}\n")
-    print("{count(built.fresh_size, "fresh byte")} ")
-    print("and {count(built.reference_count, "reference")}\n")
-    print("{count(built.seam_count, "seam")} indexed, ")
-    print("in an archive of {count(built.file_size, "byte")}\n")
-  })
-}
-
-fn check_replaceable(out: cli.File) {
-  if not is_replaceable(out.path()) {
-    fail Refused { message: "{out.text()} isn't an archive, so it won't be replaced" }
-  }
-}
-
-// This keeps a slip such as `-o *.mbox` from destroying mail.
-fn is_replaceable(path: Path) -> Bool {
-  claim if succeeds and result {
-    io.stat(path) returned none or any io.stat(looked_at) returned some(stat) {
-      looked_at == path and stat.kind == :file and (stat.size == 0 or is_signature returned true)
-    }
-  }
-
-  stat = io.stat(path) else return true
-  stat.kind == :file and (stat.size == 0 or is_signature(signature_of(io.open(path))))
-}
-
-fn signature_of(file: io.File) -> List<u8> { file.read_exact(0, pages.signature.size) else [] }
 
 // Returns the exit code.
 fn search(edit opened: Opened, path: Path, phrase: Phrase, options: Search) -> u8 {
@@ -397,8 +304,8 @@ fn print_text(
 
 fn run(command: Command) -> u8 {
   match command {
-    :build(options) => build(options)
-    :add(file, mailboxes) => add(file, mailboxes)
+    :build(options) => saving.build(options.mailboxes, options.depth, options.out)
+    :add(file, mailboxes) => saving.add(file, mailboxes)
     :search(file, words, options) if options.loose => {
       phrase = LoosePhrase.of(system.raw_name_bytes(words.text()))
         else fail Refused { message: "the phrase is empty" }

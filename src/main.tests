@@ -6,6 +6,7 @@ import server/scenarios {
   write_file,
 }
 import ./format1/writer
+import ./mail { Mail }
 import ./pages { Pages }
 import ./samples { archive_file, club_mail, format3_file, thread, tiny_division }
 

@@ -32,16 +32,12 @@ pub fn Totals.add(edit self, more: Totals) {
 }
 
 pub fn Totals.line(self) -> Text {
-  "{count(@occurrences, "occurrence")}: {count(@originals, "original")} and "
-    + "{count(@occurrences - @originals, "repeat")}\n"
+  "{@occurrences.with_noun("occurrence")}: {@originals.with_noun("original")} and "
+    + "{(@occurrences - @originals).with_noun("repeat")}\n"
 }
 
 pub fn Totals.exit_code(self) -> u8 {
   if @originals == 0 { 1 } else { 0 }
-}
-
-pub fn count(n: Int, noun: Str) -> Text {
-  "{n.with_commas()} {noun}{if n == 1 { "" } else { "s" }}"
 }
 
 pub data Search { archive: read Archive, phrase: read Phrase, plan: read Plan, draws: Bool }
