@@ -11,16 +11,16 @@ import ./commands/mailboxes { read_mail }
 import ./commands/opened { Opened, current, with_archive }
 import ./commands/refused { Refused }
 import ./commands/saving
+import ./commands/sharing { next_part, print_part, with_own_handle }
+import ./commands/showing
 import ./format1/report as old_report
 import ./keyword { Keyword, TooCommon }
 import ./loose_report
 import ./occurrences { Occurrences }
-import ./originals { Plan, Span }
+import ./originals { Plan }
 import ./pieces { Depth }
 import ./report { Totals }
-import ./stored_text { TextReader }
 import ./trees { Trees }
-import ./unreadable { Unreadable }
 import ./words { LoosePhrase }
 
 // The only file that's ever written is the archive. It's replaced whole, and only after a look has
@@ -53,9 +53,9 @@ const output_block_size = 1 << 16
 // Starting the other cores takes about as long as looking at this many pages and joints.
 const min_shared_work = 500
 
-// Text is shown in parts of this size. A reference into the same part is only a copy in memory.
-const show_part_size = 1 << 24
-const show_cached_pages = 4096
+// A loose search reads the text in parts of this size.
+const text_part_size = 1 << 24
+const text_cached_pages = 4096
 
 const parents_per_part = 1 << 12
 
@@ -168,11 +168,11 @@ fn find_loosely(archive: Archive, path: Path, phrase: LoosePhrase) -> Occurrence
   places = some(places_of(archive, path, key)) catch TooCommon(_) { none }
   (found, _) = cores.fold_stream(
     Size(0),
-    (edit at) => next_part(edit at, end, show_part_size),
+    (edit at) => next_part(edit at, end, text_part_size),
     :in_order,
     Occurrences.new(),
     part => with_own_handle(archive, path, own => {
-      var text = own.text_reader(show_cached_pages), more = Occurrences.new()
+      var text = own.text_reader(text_cached_pages), more = Occurrences.new()
       spans = if places is some(all) { key.spans(edit text, all, part) } else { [part] }
       for span in spans { more.search(edit text, phrase, span) }
       more
@@ -226,82 +226,6 @@ fn parents_of(
   parents
 }
 
-// Returns the next part of what's before `end`, and moves `at` past it.
-fn next_part(edit at: Size, end: Size, size: Size) -> Span? {
-  if at >= end { return none }
-  part = Span { start: at, end: min(at + size, end) }
-  at = part.end
-  part
-}
-
-// Prints for whichever core's turn it is. It fails as soon as any output has been lost.
-fn print_part(bytes: [u8]) {
-  io.with_stdout(print => for block in bytes.chunks(show_part_size) { print(block) })
-}
-
-// Cores that read through one handle slow each other down. They only share it if the archive can't
-// be opened again, as when a build has just replaced it.
-inline fn with_own_handle<T: Owned, E>(
-  archive: Archive,
-  path: Path,
-  use: fn(Archive) -> T fails E,
-) -> T {
-  own = archive.through(io.open(path)) catch _ { none }
-  if own is some(reopened) { use(reopened) } else { use(archive) }
-}
-
-fn show(edit opened: Opened, path: Path, numbers: [Int]) {
-  message_count = match opened {
-    :current(archive) => archive.message_count()
-    :format1(archive) => archive.text.message_count()
-  }
-
-  if numbers.first_where(number => not (1 <= number <= message_count)) is some(number) {
-    fail Refused { message: "there's no message {number}: the archive has {message_count}" }
-  }
-
-  io.with_stdout(print => match edit opened {
-    :current(archive) => print_messages(archive, path, numbers, print)
-    :format1(archive) => archive.show(numbers, print)
-  })
-}
-
-fn print_messages(archive: Archive, path: Path, numbers: [Int], print: fn([u8]) fails io.Error) {
-  var text = archive.text_reader(show_cached_pages), records = archive.copy_reader()
-  if numbers.is_empty() {
-    return print_text(archive, path, edit text, 0, archive.contents.text.size, print)
-  }
-
-  for number in numbers {
-    record = records.record(number - 1)
-    print_text(archive, path, edit text, record.start, record.size, print)
-  }
-}
-
-fn print_text(
-  archive: Archive,
-  path: Path,
-  edit text: TextReader,
-  start: Size,
-  size: Size,
-  print: fn([u8]) fails io.Error,
-) {
-  end = start + size
-  if end > archive.contents.text.size { fail Unreadable.damaged }
-  if size <= show_part_size { return print(text.bytes(start, end)) }
-  (_, _) = cores.fold_stream(
-    start,
-    (edit at) => next_part(edit at, end, show_part_size),
-    :in_order,
-    0,
-    part => with_own_handle(archive, path, own => {
-      var reader = own.text_reader(show_cached_pages)
-      reader.bytes(part.start, part.end)
-    }),
-    (_, take bytes) => print_part(bytes),
-  )
-}
-
 fn run(command: Command) -> u8 {
   match command {
     :build(options) => saving.build(options.mailboxes, options.depth, options.out)
@@ -316,8 +240,7 @@ fn run(command: Command) -> u8 {
         else fail Refused { message: "the phrase is empty" }
       return with_archive(file, (edit opened) => search(edit opened, file.path(), phrase, options))
     }
-    :show(file, numbers) =>
-      with_archive(file, (edit opened) => show(edit opened, file.path(), numbers))
+    :show(file, numbers) => showing.show(file, numbers)
   }
 
   0

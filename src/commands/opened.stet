@@ -15,6 +15,13 @@ pub fn is_signature(bytes: [u8]) -> Bool {
 
 pub type Opened = current(Archive) | format1(old_archive.Archive)
 
+pub fn Opened.message_count(self) -> Size {
+  match self {
+    :current(archive) => archive.message_count()
+    :format1(archive) => archive.text.message_count()
+  }
+}
+
 // If the archive turns out to be unreadable, even during `use`, the refusal names it.
 pub fn with_archive<T: Owned>(
   name: cli.File,
