@@ -5,8 +5,11 @@ import server/scenarios {
   CommandResult, check_all_or_nothing, check_concurrent, read_file, read_file_bytes, run_command,
   write_file,
 }
+import ./archive { Archive }
+import ./commands/searching { min_shared_work }
 import ./format1/writer
 import ./mail { Mail }
+import ./originals { Plan }
 import ./pages { Pages }
 import ./samples { archive_file, club_mail, format3_file, thread, tiny_division }
 
