@@ -6,6 +6,7 @@ import server/scenarios {
   write_file,
 }
 import ./archive { Archive }
+import ./commands/letters { april, bad_news, late, march, may, odd_list, posted, reel }
 import ./commands/searching { min_shared_work }
 import ./format1/writer
 import ./mail { Mail }
@@ -13,9 +14,12 @@ import ./originals { Plan }
 import ./pages { Pages }
 import ./samples { archive_file, club_mail, format3_file, thread, tiny_division }
 
-// Runs a test's commands on a machine that has the thread in `mbox`, and its archive in `club`.
-fn with_tool(scene: fn()) {
-  scenarios.run(main, autostart: false, () => {
+// Runs a test's commands on a machine that has no files yet.
+pub fn on_machine(scene: fn()) { scenarios.run(main, autostart: false, scene) }
+
+// The same on one that has a `note`, the thread in `mbox`, and its archive in `club`.
+pub fn with_tool(scene: fn()) {
+  on_machine(() => {
     write_file("mbox", thread.join(""))
     write_file("note", "Subject: hi\n\nhello")
     expect run_command("build mbox -o club").exit_code == 0
@@ -23,7 +27,7 @@ fn with_tool(scene: fn()) {
   })
 }
 
-fn refusal(message: Str) -> CommandResult {
+pub fn refusal(message: Str) -> CommandResult {
   CommandResult { exit_code: 2, stderr: "quotes: {message}\n" }
 }
 
@@ -114,11 +118,8 @@ test "the first message keeps its label if the mbox begins with an empty line" w
 }
 
 const list: List<Text> = [
-  "From ann@club.example Tue Mar  4 09:00:00 1997\nFrom: Ann <ann@club.example>\n"
-    + "Date: Tue, 4 Mar 1997 09:00:00 +0000\nSubject: Backups\n\n"
-    + "Bad news: the tape drive eats every third backup.\n\n",
-  "From ed@club.example Sat Mar  8 09:00:00 1997\nFrom: Ed <ed@club.example>\n"
-    + "Date: Sat, 8 Mar 1997 09:00:00 +0000\nSubject: For sale\n\nOne tape drive, hungry.\n\n",
+  posted("Ann", "Tue", 4, "Mar", "Backups", bad_news),
+  posted("Ed", "Sat", 8, "Mar", "For sale", "One tape drive, hungry."),
 ]
 
 const wanted = "From: Flo <flo@club.example>\nDate: Sun, 9 Mar 1997 10:30:00 +0000\n"
@@ -249,7 +250,7 @@ test "so it is for a loose search" with scenarios {
 }
 
 fn expect_damage_is_noticed(file: List<u8>, command: Str) {
-  scenarios.run(main, autostart: false, () => {
+  on_machine(() => {
     write_file("club", file)
     right = run_command(command)
     expect right.exit_code == 0
@@ -272,7 +273,7 @@ fn expect_damage_is_noticed(file: List<u8>, command: Str) {
 
 test "an archive isn't misread if its signature names another format" with scenarios {
   file = each(archive_file(club_mail(24), 16, tiny_division), copy format3_file)
-  scenarios.run(main, autostart: false, () => {
+  on_machine(() => {
     write_file("club", file)
     right = run_command("search club printer")
     expect right.exit_code == 0
@@ -313,7 +314,7 @@ fn mail_with_many_joints(name: Str) -> Text {
 test "a search on all cores keeps to the archive that it opened, if a build replaces it"
     with scenarios {
   options = each("", " --loose")
-  scenarios.run(main, autostart: false, () => {
+  on_machine(() => {
     write_file("first", "{quoted}.")
     for name in ["Ann", "Bob"] { write_file(name, mail_with_many_joints(name)) }
     expect run_command("build first Ann -o club --depth 1").exit_code == 0
@@ -323,62 +324,41 @@ test "a search on all cores keeps to the archive that it opened, if a build repl
   })
 }
 
-const rewrapped_list = """
-  From ann@club.example Tue Mar  4 09:00:00 1997
-  From: Ann <ann@club.example>
-  Date: Tue, 4 Mar 1997 09:00:00 +0000
-  Subject: Backups
-
+const breakdown = """
   Bad news from the machine room: the old Tape
   Drive eats every third backup that we give it.
+  """
 
-  From bob@club.example Wed Mar  5 09:00:00 1997
-  From: Bob <bob@club.example>
-  Date: Wed, 5 Mar 1997 09:00:00 +0000
-  Subject: Re: Backups
-
+const quoted_breakdown = """
   > Bad news from the machine room: the old Tape
   > Drive eats every third backup that we give it.
 
   Then we make two and skip one.
+  """
 
-  From cy@club.example Thu Mar  6 09:00:00 1997
-  From: Cy <cy@club.example>
-  Date: Thu, 6 Mar 1997 09:00:00 +0000
-  Subject: Re: Backups
-
+const rewrapped_breakdown = """
   > > Bad news from the machine room: the old
   > > Tape Drive eats every third backup that we
   > > give it.
 
   It can count, Bob.
-
-  From di@club.example Fri Mar  7 09:00:00 1997
-  From: Di <di@club.example>
-  Date: Fri, 7 Mar 1997 09:00:00 +0000
-  Subject: Minutes
-
-  Noted, about our tape
-  |
-  | Drive eats every third backup that we give it.
-
-  From ed@club.example Sat Mar  8 09:00:00 1997
-  From: Ed <ed@club.example>
-  Date: Sat, 8 Mar 1997 09:00:00 +0000
-  Subject: For sale
-
-  One TAPE \t DRIVE, hungry. Not a tapedrive.
-  To test it: cat tape > drive
-
-
   """
+
+const minutes = "Noted, about our tape\n|\n| Drive eats every third backup that we give it."
+const advertisement = "One TAPE \t DRIVE, hungry. Not a tapedrive.\nTo test it: cat tape > drive"
+
+const rewrapped_list = posted("Ann", "Tue", 4, "Mar", "Backups", breakdown)
+  + posted("Bob", "Wed", 5, "Mar", "Re: Backups", quoted_breakdown)
+  + posted("Cy", "Thu", 6, "Mar", "Re: Backups", rewrapped_breakdown)
+  + posted("Di", "Fri", 7, "Mar", "Minutes", minutes)
+  + posted("Ed", "Sat", 8, "Mar", "For sale", advertisement)
 
 const sold = "From: Flo <flo@club.example>\r\nDate: Sun, 9 Mar 1997 10:30:00 +0000\r\n"
   + "Subject: Sold\r\n\r\nHa ha\r\n>\tHA! Mine.\r\n"
   + "> > > Tape Drive eats every third backup that we\r\n"
 
 fn with_rewrapped_list(scene: fn()) {
-  scenarios.run(main, autostart: false, () => {
+  on_machine(() => {
     write_file("list.mbox", rewrapped_list)
     write_file("note", sold)
     expect run_command("build list.mbox note -o club").exit_code == 0
@@ -484,26 +464,6 @@ test "a loose search gives the same answer whether its longest word is rare or c
   })
 }
 
-fn posted(name: Str, weekday: Str, day: Int, month: Str, subject: Str, body: Str) -> Text {
-  address = "{name.lower_ascii()}@club.example"
-  "From {address} {weekday} {month}  {day} 09:00:00 1997\nFrom: {name} <{address}>\n"
-    + "Date: {weekday}, {day} {month} 1997 09:00:00 +0000\nSubject: {subject}\n\n{body}\n\n"
-}
-
-const jams = "The line printer in the basement jams on every second page."
-const odd_ones = "Then we print only the odd ones."
-
-const march = posted("Ann", "Tue", 4, "Mar", "Printing", jams)
-  + posted("Bob", "Wed", 5, "Mar", "Re: Printing", "> {jams}\n\n{odd_ones}")
-
-const thesis = "> > {jams}\n>\n> {odd_ones}\n\nMy thesis has even ones too."
-
-const april = posted("Cy", "Tue", 1, "Apr", "Re: Printing", thesis)
-  + posted("Di", "Wed", 2, "Apr", "Wanted", "One line printer, any age.")
-
-const may = posted("Ed", "Thu", 1, "May", "Free", "Take our Line\nPrinter away, please.")
-const late = posted("Flo", "Fri", 2, "May", "Thanks", "We collected it today.")
-
 const line_printer = """
   message 1, byte 136 · 4 Mar 1997 · Ann · Printing
   │  The [line printer] in the basement jams on every second page.
@@ -517,7 +477,7 @@ const line_printer = """
   """
 
 test "each month's mail is added, and its quotations hang under the old mail" with scenarios {
-  scenarios.run(main, autostart: false, () => {
+  on_machine(() => {
     expect run_command("build - -o club", input: march).exit_code == 0
     write_file("april.mbox", april)
     expect run_command("add club april.mbox").exit_code == 0
@@ -555,7 +515,7 @@ test "adds give the very archive and summary that one build would" (
   adds: List<(Input, Input)>,
   depth: u8,
 ) with scenarios {
-  scenarios.run(main, autostart: false, () => {
+  on_machine(() => {
     for input in Input.all { write_file(input.name, input.text) }
     var names = "{first.name} march"
     options = "--depth {[0, 1, 2, 16, 255][depth % 5]}"
@@ -607,7 +567,7 @@ test "damage to any page stops an add, or leaves no trace in what it saves" with
   var mail = club_mail(24), refusals = 0
   mail.add_message(late)
   right = archive_file(mail, 16)
-  scenarios.run(main, autostart: false, () => {
+  on_machine(() => {
     for at in pages.signature.size..file.size by 509 {
       var damaged = copy file
       damaged[at] ^= u8(1) << (at % 8)
@@ -845,23 +805,8 @@ test "an excerpt doesn't end with its line's carriage return" with scenarios {
   })
 }
 
-const bad_news = "Bad news: the tape drive eats every third backup."
-const accents = "é".repeat(50)
-
-// Its length covers the separator in its body.
-const reel = "From di@club.example Fri Mar  7 09:00:00 1997\nFrom: Di <di@club.example>\n"
-  + "Date: Fri, 7 Mar 1997 09:00:00 +0000\nSubject: Found\nContent-Length: 97\n\n"
-  + "This was on the reel:\n\nFrom root@old.example Mon Jan  2 03:04:05 1989\nFrom: Root\n\n"
-  + "Please rewind.\n\n"
-
-const odd_list = posted("Ann", "Tue", 4, "Mar", "Backups", bad_news)
-  + posted("Bob", "Wed", 5, "Mar", "Re: Backups", "> {bad_news}\nWhich third?\n----")
-  + posted("Cy", "Thu", 6, "Mar", "Re: Backups", "> > {bad_news}\nMine.")
-  + reel
-  + posted("Ed", "Sat", 8, "Mar", "x{accents}", "\u{7}a\tkey\u{1b}[2J  \n{accents} key {accents}")
-
 fn with_odd_list(scene: fn()) {
-  scenarios.run(main, autostart: false, () => {
+  on_machine(() => {
     write_file("list.mbox", odd_list)
     expect run_command("build list.mbox -o club --depth 1").exit_code == 0
     scene()
