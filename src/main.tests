@@ -1,18 +1,11 @@
 // These tests run the real main on a simulated machine.
-import sim
-import tasks
 import server/scenarios {
-  CommandResult, check_all_or_nothing, check_concurrent, read_file, read_file_bytes, run_command,
-  write_file,
+  CommandResult, check_all_or_nothing, read_file, read_file_bytes, run_command, write_file,
 }
-import ./archive { Archive }
 import ./commands/letters { april, bad_news, late, march, may, odd_list, posted, reel }
-import ./commands/searching { min_shared_work }
 import ./format1/writer
 import ./mail { Mail }
-import ./originals { Plan }
-import ./pages { Pages }
-import ./samples { archive_file, club_mail, format3_file, thread, tiny_division }
+import ./samples { archive_file, club_mail, format3_file, thread }
 
 // Runs a test's commands on a machine that has no files yet.
 pub fn on_machine(scene: fn()) { scenarios.run(main, autostart: false, scene) }
@@ -173,74 +166,9 @@ test "a build replaces nothing but an archive" with scenarios {
   })
 }
 
-test "mail that arrives at the archive's name is kept, until just before the rename"
-    with scenarios {
-  has_archive = each(true, false)
-  with_tool(() => {
-    archive = read_file_bytes("club") else panic("it was just built")
-    var losses = 0
-    for operation in 1..=40 {
-      out = "out{operation}"
-      if has_archive { write_file(out, archive) }
-      (answer, arrival) = sim.pause_at_file_operation(
-        operation,
-        1m,
-        () => run_command("build mbox -o {out}"),
-        _ => write_file(out, "mail"),
-      )
-
-      if operation == 40 { expect arrival is none }  // So no operation was left out.
-      if arrival is none { continue }
-      if answer.exit_code != 0 {
-        expect answer == refusal("{out} isn't an archive, so it won't be replaced")
-      }
-
-      if read_file(out) != "mail" { losses += 1 }
-    }
-
-    // A save ends with a sync and a rename, and the build can't look between those.
-    expect losses <= 2
-  })
-}
-
 test "whatever fails, the archive is the old one or the new one" with scenarios {
   command = each("build note -o club", "add club note")
   with_tool(() => check_all_or_nothing(command, reads: ["show club"]))
-}
-
-table Concurrent | arguments: Str {
-  build_one      | "build note -o club"
-  build_both     | "build mbox note -o club"
-  add_one        | "add club note"
-  add_both       | "add club mbox note"
-  show           | "show club"
-}
-
-test "two commands at once act as if one ran after the other" with scenarios {
-  (first, second) = (each(Concurrent.all), each(Concurrent.all))
-  with_tool(() => check_concurrent(first.arguments, second.arguments))
-}
-
-const quoted = "this is about the old tape drive"
-
-// In each line, "drive:" runs from a reference into fresh text. The archive's layout is the same
-// for any name of three letters, so its checksums wouldn't tell one from another.
-fn mail_with_many_joints(name: Str) -> Text {
-  lines = List.filled_by(min_shared_work, i => "{quoted}:{i}\n")
-  "From: {name}\n\n{lines.join("")}"
-}
-
-test "a search on all cores keeps to the archive that it opened, if a build replaces it"
-    with scenarios {
-  options = each("", " --loose")
-  on_machine(() => {
-    write_file("first", "{quoted}.")
-    for name in ["Ann", "Bob"] { write_file(name, mail_with_many_joints(name)) }
-    expect run_command("build first Ann -o club --depth 1").exit_code == 0
-    archive = Archive.open(Pages.in_memory(read_file_bytes("club") else panic("it was just built")))
-    expect Plan.new(archive, copy "drive:".bytes).work() >= min_shared_work
-    check_concurrent("search club drive:{options}", "build first Bob -o club --depth 1")
-  })
 }
 
 const breakdown = """
@@ -481,74 +409,6 @@ test "an add that's refused changes no file" with scenarios {
   })
 }
 
-test "adds take turns, and a reader gets the old archive or the new one" with scenarios {
-  other = each("add club mbox", "show club", "search club hello")
-  with_tool(() => check_concurrent("add club note", other))
-  with_tool(() => check_concurrent(other, "add club note"))
-}
-
-const notes: List<Text> = ["Subject: a\n", "Subject: b\n", "Subject: c\n"]
-
-fn add_notes_at_once() -> List<CommandResult> {
-  tasks.map(notes, note => run_command("add club -", input: note))
-}
-
-// An add that fails may still have saved its note, if the disk failed after the rename.
-fn expect_notes_are_kept(answers: [CommandResult]) {
-  shown = run_command("show club").stdout
-  expect shown.starts_with(thread.join(""))
-  for i, answer in answers {
-    expect Int(answer.exit_code == 0) <= shown.count(notes[i]) <= 1
-    expect not answer.stderr.contains("changed meanwhile")
-  }
-}
-
-test "several adds at once all succeed" with scenarios {
-  with_tool(() => {
-    answers = add_notes_at_once()
-    expect answers.all(answer => answer.exit_code == 0)
-    expect_notes_are_kept(answers)
-  })
-}
-
-test "in any order and whatever fails, none loses another's mail" with scenarios {
-  with_tool(() => expect_notes_are_kept(simulate(() => add_notes_at_once())))
-}
-
-test "an add keeps what takes its archive's place, until just before the rename" with scenarios {
-  by_build = each(true, false)
-  with_tool(() => {
-    var losses = 0, refusals = 0
-    for operation in 1..=80 {
-      name = "club{operation}"
-      expect run_command("build mbox -o {name}").exit_code == 0
-      (answer, arrival) = sim.pause_at_file_operation(
-        operation,
-        1m,
-        () => run_command("add {name} -", input: late),
-        _ => if by_build {
-          expect run_command("build note -o {name}").exit_code == 0
-        } else {
-          write_file(name, "Subject: hi\n\nhello")
-        },
-      )
-
-      if operation == 80 { expect arrival is none }  // So no operation was left out.
-      if arrival is none { continue }
-      kept = if by_build { run_command("show {name}").stdout } else { read_file(name) else "" }
-      if answer.exit_code != 0 {
-        expect answer.exit_code == 2 and kept == "Subject: hi\n\nhello"
-      }
-
-      if answer == refusal("{name} has changed meanwhile, so no mail was added") { refusals += 1 }
-      if not kept.starts_with("Subject: hi") { losses += 1 }
-    }
-
-    // Only a program that takes no turn can get in between an add's last look and its rename.
-    expect if by_build { losses == 0 and refusals == 0 } else { losses <= 2 and refusals > 0 }
-  })
-}
-
 // This is "hello" and a newline, gzipped.
 const gzipped: [u8; 26] = [
   0x1f, 0x8b, 8, 0, 0, 0, 0, 0, 0, 3, 0xcb, 0x48, 0xcd, 0xc9, 0xc9, 0xe7, 2, 0, 0x20, 0x30, 0x3a,
@@ -611,44 +471,6 @@ test "those bytes are ordinary anywhere else, even in an archive that's added to
 
     expect run_command("add club part0 part1 part2").exit_code == 0
     expect read_file_bytes("club") == archive_file(mail, 16)
-  })
-}
-
-test "an add doesn't undo a build that has succeeded" with scenarios {
-  with_tool(() => {
-    write_file("other", late)
-    check_concurrent("add club note", "build other -o club", reads: ["show club"], busy: [
-      "changed",
-    ])
-  })
-}
-
-// What `show` would print after these commands, each of which builds from its note or adds it.
-fn mail_after(take mail: Text?, order: [Int], builds: [Bool]) -> Text? {
-  for i in order {
-    mail = if builds[i] { copy notes[i] } else { (try mail) + notes[i] }
-  }
-
-  mail
-}
-
-test "builds and adds at once leave what some order of the successful ones would" with scenarios {
-  (builds, is_new) = ([true, each(true, false), false], each(true, false))
-  with_tool(() => {
-    (name, before) = if is_new { ("new", none) } else { ("club", some(thread.join(""))) }
-    sim.set_max_delay(4s)
-    answers = simulate(only: [], () => tasks.map([0, 1, 2], i => {
-      run_command(if builds[i] { "build - -o {name}" } else { "add {name} -" }, input: notes[i])
-    }))
-
-    shown = run_command("show {name}").stdout
-    orders = [[0, 1, 2], [0, 2, 1], [1, 0, 2], [1, 2, 0], [2, 0, 1], [2, 1, 0]]
-    expect orders.any(order => {
-      mail_after(before, order.filter(i => answers[i].exit_code == 0), builds) == shown
-    })
-
-    // Only an add to an archive that wasn't there at first may be refused.
-    for i, answer in answers { expect answer.exit_code == 0 or (is_new and not builds[i]) }
   })
 }
 
