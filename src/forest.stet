@@ -62,13 +62,12 @@ pub fn Forest.new(phrase_size: Size, max_depth: Depth, draws: Bool) -> Forest {
   Forest { phrase_size, max_depth, draws }
 }
 
-// Adds an original that comes after the others. `describe` is told whether it has repeats, and adds
-// its lines after the start of the first.
+// Adds an original that comes after the others. `describe` adds its excerpt.
 pub inline fn Forest.add_original<E>(
   edit self,
   edit copies: CopyReader,
   place: Place,
-  describe: fn(edit Buffer, Record, Bool) fails E | Unreadable | io.Error,
+  describe: fn(edit Buffer, Record) fails E | Unreadable | io.Error,
 ) {
   claim if succeeds and (old self).is_in_order() { @is_in_order() }
 
@@ -79,7 +78,7 @@ pub inline fn Forest.add_original<E>(
   first = @add_repeats(edit copies, record, place.offset, 0)
   if @draws {
     @trees.set_original(edit copies, node, first, record, place, (edit out) => {
-      describe(edit out, record, first != 0)
+      describe(edit out, record)
     })
   }
 

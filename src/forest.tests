@@ -164,6 +164,6 @@ test "a tree that's deeper than the archive says is refused" {
   line = "the tape drive eats every third backup\n"
   archive = archive_of(mail_of([line, "> {line}", "> > {line}"]), 2)
   var copies = archive.copy_reader(), forest = Forest.new(4, 1, true)
-  forest.add_original(edit copies, Place { message: 0, offset: 4 }, (_, _, _) => {})
+  forest.add_original(edit copies, Place { message: 0, offset: 4 }, (_, _) => {})
   expect forest.finish(edit copies) fails Unreadable.damaged
 }

@@ -1,11 +1,7 @@
 // Puts the occurrences of a loose search into trees, and words them as src/report.stet does.
 import ./archive { Archive }
-import ./buffer { Buffer }
-import ./copies { Record }
-import ./labels { add_printable }
+import ./excerpts { Highlight, Stretch, add_excerpt }
 import ./occurrences { Occurrence, Occurrences }
-import ./originals { Original }
-import ./report { add_after, add_before }
 import ./stored_text { TextReader }
 import ./trees { Trees }
 import ./unreadable { Unreadable }
@@ -27,6 +23,7 @@ pub fn trees_of(
 
   var text = archive.text_reader(cached_pages), copies = archive.copy_reader(), trees = Trees.new()
   var next_nodes = List<Size>()  // For each occurrence, the node that its next repeat will take.
+  var highlight = Highlight.new()
   for index, occurrence in found.list {
     (place, record) = (occurrence.place, copies.record(occurrence.place.message))
     if parents[index] is some(parent) {
@@ -39,24 +36,24 @@ pub fn trees_of(
     root = trees.add_root()
     next_nodes.push(trees.add_repeats(repeat_counts[index]))
     trees.set_original(edit copies, root, next_nodes[index], record, place, (edit out) => {
-      out.add(if repeat_counts[index] > 0 { "\n│  " } else { "\n   " })
-      add_excerpt(edit out, edit text, phrase, found, occurrence, record)
-      out.add("\n")
+      (words, size) = words_of(edit text, phrase, found, occurrence)
+      if not (0 < size <= record.size - place.offset) { fail Unreadable.damaged }
+      highlight.set(words)
+      stretch = Stretch { at: occurrence.at, size, offset: place.offset, message_size: record.size }
+      add_excerpt(edit out, edit text, highlight, stretch)
     })
   }
 
   trees
 }
 
-// Appends the mail's own words in brackets, with what's near them on their first and last lines.
-fn add_excerpt(
-  edit out: Buffer,
+// Returns the mail's own words with a space for each gap, and how many bytes they span there.
+fn words_of(
   edit text: TextReader,
   phrase: LoosePhrase,
   found: Occurrences,
   occurrence: Occurrence,
-  record: Record,
-) {
+) -> (List<u8>, Int) {
   var words = copy phrase.text, size = 0
   for i, word in phrase.words {
     start = found.word_start(occurrence, i)
@@ -64,11 +61,5 @@ fn add_excerpt(
     size = start + word.size - occurrence.at
   }
 
-  original = Original { at: occurrence.at, place: occurrence.place }
-  if not (0 < size <= record.size - original.place.offset) { fail Unreadable.damaged }
-  add_before(edit out, edit text, original)
-  out.add("[")
-  add_printable(edit out, words)
-  out.add("]")
-  add_after(edit out, edit text, original, size, record.size - original.place.offset - size)
+  (words, size)
 }

@@ -1,5 +1,7 @@
+import ./buffer { Buffer }
 import ./forest { expected_lines }
 import ./keyword { found_by_keyword }
+import ./labels { add_printable }
 import ./loose_model { loose_phrases_from, rewrapped_mail }
 import ./mail { Mail }
 import ./samples { archive_of, noise }

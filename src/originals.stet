@@ -7,6 +7,7 @@ import io
 import masks
 import ./archive { Archive, Phrase }
 import ./copies { CopyReader, Place }
+import ./excerpts { Nearby }
 import ./format3/fresh_seams as old_seams
 import ./fresh_seams { Query }
 import ./joints { Candidate }
@@ -121,16 +122,8 @@ spec fn divide(parts: [(Size, Size)], end: Int) -> Bool {
   }
 }
 
-// An original at `at` in the text, and as much of the text on each side as came with it. If those
-// reach a newline that they don't include, the flags may say so.
-pub data Original {
-  at: Size,
-  place: Place,
-  before: [u8] = [],
-  after: [u8] = [],
-  starts_line: Bool = false,
-  ends_line: Bool = false,
-}
+// An original at `at` in the text, and what came with it of the text on each side.
+pub data Original { at: Size, place: Place, nearby: Nearby = Nearby {} }
 
 // What one core reads an archive through.
 pub data Readers { text: TextReader, copies: CopyReader }
@@ -188,10 +181,12 @@ pub inline fn Plan.each_original<E>(
       visit(edit readers, Original {
         at: Size.of(at) else fail Unreadable.damaged,
         place: Place { message: step.message, offset: at - step.message_start },
-        before: page[step.run_start..offset],
-        after: page[offset + phrase.size..step.run_end],
-        starts_line: step.run_starts_line(),
-        ends_line: step.run_ends_line(),
+        nearby: Nearby {
+          before: page[step.run_start..offset],
+          after: page[offset + phrase.size..step.run_end],
+          starts_line: step.run_starts_line(),
+          ends_line: step.run_ends_line(),
+        },
       })
     }
   }

@@ -1,4 +1,6 @@
+import ./buffer { Buffer }
 import ./builder { Division }
+import ./excerpts { context_size }
 import ./format1/report as plain_report
 import ./loose_report { loose_output_of }
 import ./pieces { Depth }
@@ -8,6 +10,7 @@ import ./samples {
   archive_file, archive_of, club_mail, format3_file, mail_of, phrases_from, plain_archive_of,
   tangled_mail, thread, tiny_division,
 }
+import ./unreadable { Unreadable }
 
 fn output_of(archive: Archive, phrase: Phrase, draws: Bool, pages_per_part: Size) -> List<u8> {
   plan = Plan.new(archive, phrase)

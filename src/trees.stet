@@ -26,7 +26,7 @@ pub inline fn Trees.add_repeats(edit self, count: Size) -> Size {
   if count == 0 { 0 } else { @nodes.size - count }
 }
 
-// Gives an original its lines and its first repeat. `describe` adds what comes after its label.
+// Gives an original its lines and its first repeat. `describe` adds its excerpt.
 pub inline fn Trees.set_original<E>(
   edit self,
   edit copies: CopyReader,
@@ -39,7 +39,9 @@ pub inline fn Trees.set_original<E>(
   line = @lines.size
   add_place(edit @lines, place)
   copies.add_label(record, with_subject: true, edit @lines)
+  if first != 0 { @lines.add("\n│  ") } else { @lines.add("\n   ") }
   describe(edit @lines)
+  @lines.add("\n")
   @nodes[node] = Node { first, line, line_size: u32(@lines.size - line), is_last: true }
 }
 
