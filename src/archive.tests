@@ -1,8 +1,6 @@
 import random
-import ./buffer
 import ./mail { Mail }
-import ./originals { Plan }
-import ./report { Search }
+import ./report { search_in_parts }
 import ./samples { archive_file, archive_of, club_mail, format3_file, tangled_mail, tiny_division }
 import ./builder { Division }
 
@@ -12,23 +10,17 @@ const sealed_size = page_size + 4
 fn answers_from(file: [u8], message_count: Size) -> List<List<u8>?> {
   archive = Archive.open(Pages.in_memory(copy file)) catch Unreadable(_) { return [] }
   shown = List.filled_by(message_count, i => some(message_in(archive, i)) catch _ { none })
-  shown
-    + ["e", "Ann", "keeps the"].list().map(word => some(trees_in(archive, word)) catch _ { none })
+  trees = ["e", "Ann", "keeps the"].list().map(word => {
+    some(search_in_parts(archive, copy word.bytes, true, :whole).0) catch _ { none }
+  })
+
+  shown + trees
 }
 
 fn message_in(archive: Archive, index: Size) -> List<u8> {
   var text = archive.text_reader(16), records = archive.copy_reader()
   record = records.record(index)
   text.bytes(record.start, record.start + record.size)
-}
-
-fn trees_in(archive: Archive, word: Str) -> List<u8> {
-  phrase: Phrase = copy word.bytes
-  plan = Plan.new(archive, phrase)
-  var out = buffer.Buffer.new()
-  Search { archive, phrase, plan, draws: true }.follow(0, plan.page_count).trees
-    .draw(edit out, _ => {})
-  out.into_list()
 }
 
 // The small differences, which leave most of an archive as it was, are the hardest to notice.

@@ -2,8 +2,7 @@
 import ./archive { Archive, Phrase }
 import ./builder { Division }
 import ./mail { Mail }
-import ./originals { Plan }
-import ./report { Search, Totals }
+import ./report { Split, Totals, search_in_parts }
 import ./samples {
   archive_of, busy_mail, club_mail, mail_of, noise, phrases_from, positions_of, tangled_mail,
   tiny_division,
@@ -61,22 +60,14 @@ pub fn expected_lines(occurrences: [Occurrence]) -> List<Text> {
 }
 
 // Returns the lines that name a place, without their labels.
-fn search_in_parts(
+fn places_drawn(
   archive: Archive,
   phrase: Phrase,
   draws: Bool,
-  is_divided: Bool,
+  split: Split,
 ) -> (List<Text>, Totals) {
-  plan = Plan.new(archive, phrase)
-  var out = Buffer.new(), totals = Totals {}
-  for (first, end) in if is_divided { plan.parts() } else { [(0, plan.page_count)] } {
-    forest = Search { archive, phrase, plan, draws }.follow(first, end)
-    totals.add(Totals.of(forest))
-    forest.trees.draw(edit out, _ => {})
-  }
-
-  lines = out.contents()
-    .utf8_lossy()
+  (trees, totals) = search_in_parts(archive, phrase, draws, split)
+  lines = trees.utf8_lossy()
     .lines()
     .filter(line => line.contains(", byte "))
     .map(line => copy line.cut_text(" · ").0)
@@ -95,11 +86,11 @@ pub fn expect_rules_hold(mail: Mail, archive: Archive, max_depth: Depth, phrases
     // No occurrence hangs under a place that isn't one, or deeper than was asked for.
     expect expected.size == occurrences.size
     expect expected.all(line => line.cut('m').0.char_count() <= 3 * Int(max_depth))
-    for is_divided in [false, true] {
-      expect search_in_parts(archive, phrase, true, is_divided) == (expected, totals)
+    for split in [Split.whole, :for_cores] {
+      expect places_drawn(archive, phrase, true, split) == (expected, totals)
     }
 
-    expect search_in_parts(archive, phrase, false, true) == ([], totals)
+    expect places_drawn(archive, phrase, false, :for_cores) == ([], totals)
   }
 }
 
@@ -140,7 +131,7 @@ test "a phrase that runs from one message into the next isn't found, even if it'
   (first, second) = ("this is where the first message ends", "and this is where the second begins")
   mail = mail_of([first, "", second, first + second, first, second])
   expect_trees(mail, 9, phrases_of(["sa", "endsand", first + second]))
-  expect search_in_parts(archive_of(mail, 9), copy "endsand".bytes, true, false).0
+  expect places_drawn(archive_of(mail, 9), copy "endsand".bytes, true, :whole).0
     == ["message 4, byte 32"]
 }
 
@@ -156,7 +147,7 @@ test "a long stretch of joints is searched in chunks, which lose nothing between
   (size, phrase_size) = (135_000, 1001)
   archive = archive_of(mail_of(["a".repeat(size)]), 0)
   count = size - phrase_size + 1
-  expect search_in_parts(archive, List.filled(phrase_size, 'a'), false, false).1
+  expect places_drawn(archive, List.filled(phrase_size, 'a'), false, :whole).1
     == Totals { originals: count, occurrences: count }
 }
 

@@ -12,17 +12,38 @@ import ./samples {
 }
 import ./unreadable { Unreadable }
 
-fn output_of(archive: Archive, phrase: Phrase, draws: Bool, pages_per_part: Size) -> List<u8> {
+// How a search is divided: not at all, as the cores would share it, or by a number of pages.
+pub type Split = whole | for_cores | by_pages(Size)
+
+// Plans, follows and draws a search. Returns its trees and its totals.
+pub fn search_in_parts(
+  archive: Archive,
+  phrase: Phrase,
+  draws: Bool,
+  split: Split,
+) -> (List<u8>, Totals) {
   plan = Plan.new(archive, phrase)
+  parts: List<(Size, Size)> = match split {
+    :whole => [(0, plan.page_count)]
+    :for_cores => plan.parts()
+    :by_pages(size) => List.filled_by(plan.page_count.ceil_div(size), k => {
+      (Size(k * size), Size(min((k + 1) * size, plan.page_count)))
+    })
+  }
+
   var out = Buffer.new(), totals = Totals {}
-  for first in 0..plan.page_count by pages_per_part {
-    end = min(first + pages_per_part, plan.page_count)
+  for (first, end) in parts {
     forest = Search { archive, phrase, plan, draws }.follow(first, end)
     totals.add(Totals.of(forest))
     forest.trees.draw(edit out, _ => {})
   }
 
-  concat([out.contents(), totals.line()])
+  (out.into_list(), totals)
+}
+
+fn output_of(archive: Archive, phrase: Phrase, draws: Bool, pages_per_part: Size) -> List<u8> {
+  (trees, totals) = search_in_parts(archive, phrase, draws, :by_pages(pages_per_part))
+  concat([trees, totals.line()])
 }
 
 // The first format's code is the plain version. Its own tests compare it with a look at every byte.
