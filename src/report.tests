@@ -2,13 +2,14 @@ import ./buffer { Buffer }
 import ./builder { Division }
 import ./excerpts { context_size }
 import ./format1/report as plain_report
+import ./format1/writer
 import ./loose_report { loose_output_of }
 import ./pieces { Depth }
 import ./mail { Mail }
 import ./pages { Pages, Sealer, page_size, signature }
 import ./samples {
-  archive_file, archive_of, club_mail, format3_file, mail_of, phrases_from, plain_archive_of,
-  tangled_mail, thread, tiny_division,
+  archive_file, archive_of, club_mail, format3_file, mail_of, phrases_from, tangled_mail, thread,
+  tiny_division,
 }
 import ./unreadable { Unreadable }
 
@@ -50,7 +51,7 @@ fn output_of(archive: Archive, phrase: Phrase, draws: Bool, pages_per_part: Size
 fn expect_plain_output(mail: Mail, max_depth: Depth, phrases: [List<u8>]) {
   (division, pages_per_part) = each((Division {}, 1000), (tiny_division, 1))
   archive = archive_of(mail, max_depth, division)
-  var plain_archive = plain_archive_of(mail, max_depth)
+  var plain_archive = writer.archive_of(mail, max_depth)
   for phrase in phrases {
     var expected = List<u8>()
     totals = plain_report.search(edit plain_archive, phrase, true, line => expected.extend(line))
@@ -191,7 +192,7 @@ fn excerpts_in(output: [u8]) -> List<Text> {
 fn excerpts_of(message: Str, words: Str) -> List<List<Text>> {
   (mail, phrase) = (mail_of([message]), Phrase(copy words.bytes))
   archive = archive_of(mail, 0)
-  var plain_archive = plain_archive_of(mail, 0), plain_output = List<u8>()
+  var plain_archive = writer.archive_of(mail, 0), plain_output = List<u8>()
   _ = plain_report.search(edit plain_archive, phrase, true, line => plain_output.extend(line))
   [
     excerpts_in(output_of(archive, phrase, true, 1)),

@@ -1,12 +1,10 @@
-// Mail for the other tests.
+// Mail and phrases for the other tests, and archives that are made from that mail. The first format
+// has its own helpers, in format1/writer.tests.
 import random
 import ./archive { Archive }
 import ./builder { Division }
-import ./format1/archive as old_archive
 import ./mail { Mail }
-import ./pages
-import ./format1/pages as old_pages { Pages, signature }
-import ./format1/writer { seal }
+import ./pages { Pages, Sealer }
 
 const alphabet: [u8; 7] = [0, 255, '\n', 'a', 'b', ' ', 'c']
 
@@ -70,21 +68,11 @@ pub fn noise(size: Size, seed: u64) -> List<u8> {
   List.filled_by(size, _ => u8(rng.below(256)))
 }
 
-// Where the first column starts in the pages that `pages_of` makes.
-pub const first_column: Size = signature.size
-
-pub fn pages_of(write: fn(edit List<u8>)) -> Pages {
-  var file = copy signature.bytes
-  write(edit file)
-  seal(edit file)
-  Pages.in_memory(file)
-}
-
-pub fn sealed_pages(contents: [u8]) -> pages.Pages {
-  var file = List<u8>(), sealer = pages.Sealer.new()
+pub fn sealed_pages(contents: [u8]) -> Pages {
+  var file = List<u8>(), sealer = Sealer.new()
   sealer.add(contents, block => file.extend(block))
   _ = sealer.finish(block => file.extend(block))
-  pages.Pages.in_memory(file)
+  Pages.in_memory(file)
 }
 
 pub const tiny_division = Division { batch_size: 3000, segment_pages: 2, joint_span: 2500 }
@@ -100,11 +88,7 @@ pub fn archive_file(mail: Mail, max_depth: u8, division: Division = Division {})
 pub const format3_file: [u8] = embed "../test/segments.format3"
 
 pub fn archive_of(mail: Mail, max_depth: u8, division: Division = Division {}) -> Archive {
-  Archive.open(pages.Pages.in_memory(archive_file(mail, max_depth, division)))
-}
-
-pub fn plain_archive_of(mail: Mail, max_depth: u8) -> old_archive.Archive {
-  old_archive.Archive.open(Pages.in_memory(writer.file_of(mail, max_depth)))
+  Archive.open(Pages.in_memory(archive_file(mail, max_depth, division)))
 }
 
 // A short thread, as the messages of an mbox file.

@@ -1,12 +1,8 @@
 import /src/mail { Mail }
-import ./writer { file_of, seal }
+import ./writer { archive_of, file_of, seal }
 import /src/pieces { Reference }
 import /src/plain_parser
 import /src/samples { mail_of, noise, phrases_from, positions_of, tangled_mail, thread }
-
-fn archive_of(mail: Mail, max_depth: Depth) -> Archive {
-  Archive.open(Pages.in_memory(file_of(mail, max_depth)))
-}
 
 fn Archive.forest(edit self, phrase: Phrase) -> List<Occurrence> {
   @originals(phrase).flat_map(original => @tree(phrase, original))

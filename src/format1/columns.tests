@@ -1,5 +1,4 @@
-import ./writer { write_bytes, write_column }
-import /src/samples { first_column, pages_of }
+import ./writer { first_column, pages_of, write_bytes, write_column }
 
 test "the format, worked by hand" {
   var out = List<u8>()

@@ -1,7 +1,7 @@
 import random
 import /src/pieces { Reference }
-import ./writer { write_copies, write_text }
-import /src/samples { first_column, mail_of, pages_of }
+import ./writer { first_column, pages_of, write_copies, write_text }
+import /src/samples { mail_of }
 import ./stored_text
 
 test "the table finds the same copies as a look at every reference" {

@@ -1,7 +1,7 @@
-import ./writer { write_seams, write_text }
+import ./writer { first_column, pages_of, write_seams, write_text }
 import /src/mail { Mail }
 import /src/plain_parser
-import /src/samples { first_column, mail_of, pages_of, phrases_from, positions_of, tangled_mail }
+import /src/samples { mail_of, phrases_from, positions_of, tangled_mail }
 import ./stored_text
 
 fn expect_plain_answers(mail: Mail, max_depth: u8, phrases: [List<u8>]) {

@@ -1,7 +1,7 @@
 import /src/mail { Mail }
-import ./writer { write_text }
+import ./writer { first_column, pages_of, write_text }
 import /src/plain_parser
-import /src/samples { first_column, mail_of, pages_of, tangled_mail }
+import /src/samples { mail_of, tangled_mail }
 
 fn store(mail: Mail, references: [Reference], max_depth: Depth) -> (StoredText, Pages) {
   var pages = pages_of((edit out) => write_text(edit out, mail, references, max_depth))

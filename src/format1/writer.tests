@@ -4,8 +4,9 @@ import parallel
 import /src/mail { Mail }
 import /src/pieces { Depth, Reference }
 import /src/plain_parser
+import ./archive { Archive }
 import ./copies { fanout }
-import ./pages { checksum, page_size, signature }
+import ./pages { Pages, checksum, page_size, signature }
 import ./seams { Key, fresh_piece_size, head_key, tail_key }
 import ./columns { packed_size, spare_size }
 
@@ -17,6 +18,20 @@ pub fn file_of(mail: Mail, max_depth: Depth) -> List<u8> {
   write_copies(edit file, references)
   seal(edit file)
   file
+}
+
+pub fn archive_of(mail: Mail, max_depth: Depth) -> Archive {
+  Archive.open(Pages.in_memory(file_of(mail, max_depth)))
+}
+
+// Where the first column starts in the pages that `pages_of` makes.
+pub const first_column: Size = signature.size
+
+pub fn pages_of(write: fn(edit List<u8>)) -> Pages {
+  var file = copy signature.bytes
+  write(edit file)
+  seal(edit file)
+  Pages.in_memory(file)
 }
 
 // Appends the checksums, which makes the contents a whole file.
