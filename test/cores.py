@@ -8,8 +8,8 @@ import sys
 
 sys.dont_write_bytecode = True
 import club_mail
+from program import PROGRAM
 
-PROGRAM = os.environ["PROGRAM"]
 READS = [
     ["show", "archive"],
     ["search", "archive", "wrote:"],

@@ -3,21 +3,20 @@
 import os
 import random
 import resource
-import subprocess
+import sys
 
-SAMPLE = os.path.join(os.path.dirname(os.path.abspath(__file__)), "..", "examples", "club.mbox")
+sys.dont_write_bytecode = True
+from program import HERE, run
+
+SAMPLE = os.path.join(HERE, "..", "examples", "club.mbox")
 SEPARATOR = b"From eve@club.example Tue Mar  4 09:00:00 1997\n"
-
-
-def run(*arguments):
-    return subprocess.run([os.environ["PROGRAM"], *arguments], stdout=subprocess.PIPE, check=True,
-                          timeout=60).stdout
+TIMEOUT = 60  # In seconds, so that a command that has stalled fails the test.
 
 
 def work_of(*arguments):
     """Returns the processor's seconds, since other scripts run beside this one."""
     before = resource.getrusage(resource.RUSAGE_CHILDREN).ru_utime
-    run(*arguments)
+    run(*arguments, timeout=TIMEOUT)
     return resource.getrusage(resource.RUSAGE_CHILDREN).ru_utime - before
 
 
@@ -25,12 +24,12 @@ def work_on(mail, depth):
     """Times a build of the mail, an add of it, and the next add."""
     with open("mail", "wb") as file:
         file.write(mail)
-    run("build", SAMPLE, "-o", "club", "--depth", str(depth))
+    run("build", SAMPLE, "-o", "club", "--depth", str(depth), timeout=TIMEOUT)
     seconds = [work_of("build", "mail", "-o", "alone", "--depth", str(depth)),
                work_of("add", "club", "mail"), work_of("add", "club", SAMPLE)]
     with open(SAMPLE, "rb") as file:
         sample = file.read()
-    assert run("show", "club") == sample + mail + sample
+    assert run("show", "club", timeout=TIMEOUT) == sample + mail + sample
     return seconds
 
 

@@ -7,19 +7,14 @@ import sys
 
 sys.dont_write_bytecode = True
 import club_mail
+from program import PLACE, PROGRAM, run
 
-PROGRAM = os.environ["PROGRAM"]
-PLACE = re.compile(r"^([│├└─ ]*)message (\d+), byte (\d+)", re.MULTILINE)
 LIMIT = 1 << 32
 
 if os.sysconf("SC_PHYS_PAGES") * os.sysconf("SC_PAGE_SIZE") < 8 << 30:
     with open(os.environ["SKIP_FILE"], "w") as file:
         file.write("this machine has less than 8 GB of memory")
     sys.exit()
-
-
-def run(*arguments):
-    return subprocess.run([PROGRAM, *arguments], stdout=subprocess.PIPE, check=True).stdout
 
 
 def search(phrase, *options):

@@ -8,17 +8,11 @@ import sys
 
 sys.dont_write_bytecode = True
 import club_mail
+from program import PLACE, PROGRAM, run
 
-PLACE = re.compile(r"^([│├└─ ]*)message (\d+), byte (\d+)", re.MULTILINE)
 LABEL = re.compile(rb"From: (.*) <.*\n.*\nDate: ..., (.{11}).*\nSubject: (.*)")
 MARGIN = re.compile(rb"^[ \t\r>|]+", re.MULTILINE)
 BLANKS = bytes.maketrans(b"\t\r\n", b"   ")
-
-
-def run(*arguments, exit_code=0):
-    done = subprocess.run([os.environ["PROGRAM"], *arguments], stdout=subprocess.PIPE)
-    assert done.returncode == exit_code, (arguments, done.returncode)
-    return done.stdout
 
 
 def plain_search(messages, phrase):
@@ -99,7 +93,7 @@ assert fresh <= written and references <= len(quoted), (fresh, references)
 run("build", "mail", "mail", "-o", "archive")
 for command in [["show", "archive"], ["search", "archive", " "], ["search", "archive", "ee", "--loose"]]:
     with open("/dev/full", "wb") as full:
-        done = subprocess.run([os.environ["PROGRAM"], *command], stdout=full, stderr=subprocess.PIPE)
+        done = subprocess.run([PROGRAM, *command], stdout=full, stderr=subprocess.PIPE)
     assert (done.returncode, done.stderr) == (2, b"quotes: standard output: the disk is full\n")
 
 # One line has more copies than 16 bits can count, and they're more messages away than that.

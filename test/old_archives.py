@@ -9,15 +9,10 @@ import hashlib
 import os
 import re
 import shutil
-import subprocess
+import sys
 
-HERE = os.path.dirname(os.path.abspath(__file__))
-
-
-def run(*arguments):
-    return subprocess.run([os.environ["PROGRAM"], *arguments], stdout=subprocess.PIPE,
-                          check=True).stdout
-
+sys.dont_write_bytecode = True
+from program import HERE, run
 
 for name in ["forty.format1", "forty.format2", "forty.format3", "forty.format4"]:
     archive = os.path.join(HERE, name)
