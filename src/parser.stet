@@ -19,7 +19,7 @@ import ./pieces { Depth, Reference }
 import ./recent { Recent }
 import ./repeats { Hit, same_after }
 import ./scout { Findings }
-import ./windows { NewSamples, Sample, Windows, window_size }
+import ./windows { HashKey, NewSamples, Sample, Windows, window_size }
 
 // Shorter repeats are mostly chance, and would clutter the trees of real quotations.
 pub const min_reference_size = 24
@@ -44,7 +44,7 @@ pub type Parser {
 // The part of the parser that changes while the scouts are out.
 type Cursor {
   chains: Chains,
-  recent: Recent,
+  recent: Recent = Recent.new(),
   new_samples: NewSamples = NewSamples.new(),
   messages_begun: Size = 0,
   start: Size = 0,  // These two are the bounds of the message that's being parsed.
@@ -59,14 +59,10 @@ type Cursor {
 pub fn Parser.new(mail: Mail, max_depth: Depth, part_size: Size = usual_part_size) -> Parser {
   claim result.settled() == []
 
-  windows = Windows.new(mail.text.size)
   var parser = Parser {
     part_size,
-    cursor: Cursor {
-      chains: Chains.new(mail.text.size, max_depth),
-      recent: Recent.new(windows.key),
-    },
-    windows,
+    cursor: Cursor { chains: Chains.new(mail.text.size, max_depth) },
+    windows: Windows.new(mail.text.size),
     round: List.filled_by(parts_per_round, k => part_at(mail, k * part_size, part_size)),
   }
 
@@ -121,8 +117,9 @@ pub fn Parser.parse_past(edit self, mail: Mail, end: Size) {
       )
 
       Cursor { recent, new_samples, next_sample, .. } = edit cursor
+      key = windows.key
       _ = parallel.both_complete(
-        () => recent.start_round(mail.text, next_sample),
+        () => recent.start_round(mail.text, key, next_sample),
         () => windows.add(mail.text, new_samples, next_start),
       )
 
@@ -155,23 +152,23 @@ simd fn Cursor.parse_part(edit self, mail: Mail, windows: Windows, part: Finding
   @next_hit = 0
   while @at < part.end {
     if @at + window_size > @end {
-      @sample_before(text, part, @end)
+      @sample_before(text, windows.key, part, @end)
       @at = @end
       if @at < part.end { @begin_message(mail) }
       continue
     }
 
     // A window that's sampled during the next 8 positions is too close to be a source for them.
-    @sample_before(text, part, @at)
+    @sample_before(text, windows.key, part, @at)
     text.prefetch(@at + 1024)
     text.prefetch(@at + 1024 + 64)
     (first, count) = (@at, min(sample_step, @end - window_size + 1 - @at))
-    var positions = @worth_a_look(text, part, first, count)
+    var positions = @worth_a_look(text, windows.key, part, first, count)
     @at += count
     @lookups += count
     while positions != 0 {
       if @best_match(mail, windows, part, first + positions.trailing_zeros()) is some(reference) {
-        @add(text, part, reference)
+        @add(text, windows.key, part, reference)
         @at = reference.end()
         break
       }
@@ -188,21 +185,28 @@ fn Cursor.begin_message(edit self, mail: Mail) {
 }
 
 // Returns a bit for each of `count` positions from `first` where there might be a match.
-inline fn Cursor.worth_a_look(self, text: [u8], part: Findings, first: Size, count: Size) -> u64 {
+inline fn Cursor.worth_a_look(
+  self,
+  text: [u8],
+  key: HashKey,
+  part: Findings,
+  first: Size,
+  count: Size,
+) -> u64 {
   require count <= sample_step
 
   var positions = part.open_from(first)
   if count == sample_step {
     ahead = text[first..first + sample_step + window_size - 1]
     for k in 0..sample_step {
-      positions |= u64(Int(@recent.may_have(@recent.key.hash(ahead, k)))) << k
+      positions |= u64(Int(@recent.may_have(key.hash(ahead, k)))) << k
     }
 
     return positions
   }
 
   for k in 0..count {
-    positions |= u64(Int(@recent.may_have(@recent.key.hash(text, first + k)))) << k
+    positions |= u64(Int(@recent.may_have(key.hash(text, first + k)))) << k
   }
 
   positions & ((u64(1) << count) - 1)
@@ -219,8 +223,9 @@ inline fn Cursor.best_match(
 ) -> Reference? {
   text = mail.text[..]
   var best = try @extend(mail, try @find(mail, windows, part, at))
-  @sample_before(text, part, at)
-  var rivals = @worth_a_look(text, part, at, min(sample_step, @end - window_size + 1 - at)) & ~1
+  @sample_before(text, windows.key, part, at)
+  var rivals =
+    @worth_a_look(text, windows.key, part, at, min(sample_step, @end - window_size + 1 - at)) & ~1
   while rivals != 0 {
     next = at + rivals.trailing_zeros()
     rivals &= rivals - 1
@@ -243,7 +248,7 @@ inline fn Cursor.find(edit self, mail: Mail, windows: Windows, part: Findings, a
   }
 
   text = mail.text[..]
-  code = @recent.key.hash(text, at)
+  code = windows.key.hash(text, at)
   old_source = if is_open { find_unscouted(text, windows, code, at) } else { none }
   source = try (old_source else @recent.find(text, code, at))
   if not (@source_message.0 <= source < @source_message.1) {
@@ -312,7 +317,7 @@ simd fn Cursor.extend_slowly(self, mail: Mail, at: Size, source: Size) -> Refere
   Reference { start: at - back, source: source - back, size: back + forward }
 }
 
-inline fn Cursor.add(edit self, text: [u8], part: Findings, reference: Reference) {
+inline fn Cursor.add(edit self, text: [u8], key: HashKey, part: Findings, reference: Reference) {
   claim @chains.settled() == (old @chains).settled()
 
   // Earlier references give way to this one, and become fresh text if too little of them is left.
@@ -324,18 +329,18 @@ inline fn Cursor.add(edit self, text: [u8], part: Findings, reference: Reference
   @chains.push(reference)
 
   // The windows that lie wholly inside a reference have been seen before, and are skipped.
-  @sample_before(text, part, reference.start + window_size - 1)
+  @sample_before(text, key, part, reference.start + window_size - 1)
   @next_sample = max(@next_sample, reference.end() - window_size + 1)
 }
 
 // Samples the windows that end by `end`, apart from any that can't be a source.
-inline fn Cursor.sample_before(edit self, text: [u8], part: Findings, end: Size) {
+inline fn Cursor.sample_before(edit self, text: [u8], key: HashKey, part: Findings, end: Size) {
   while @next_sample + window_size <= end {
     at = @next_sample
     window = text[at..at + window_size]
     if not part.is_in_table(at) and @chains.shallow_after(at, window_size) == window_size {
-      code = @recent.key.hash(window, 0)
-      if @recent.add(text, code, at) { @new_samples.push(Sample { code, at }) }
+      code = key.hash(window, 0)
+      if @recent.add(text, key, code, at) { @new_samples.push(Sample { code, at }) }
     }
 
     newlines = masks.bitmask_x16(k => window[k] == '\n')

@@ -1,4 +1,7 @@
 // The windows that were sampled in the last two rounds of the parse, in a table that fits a cache.
+//
+// The parser hashes a window once, to look in both this table and `Windows`. So this has no key of
+// its own, and is passed the one that `Windows` holds.
 import ./windows { HashKey, are_same }
 
 // A slot is 0 if it's empty. Otherwise it has an offset from `base` in its low bits, and some of
@@ -12,7 +15,6 @@ const first_slot_bits = 4
 const filter_bits = 13
 
 pub type Recent {
-  pub readonly key: HashKey,
   // Three bits of one word are set for each window, which rules out nearly all others at once.
   filter: List<u64> = List.filled(1 << filter_bits, 0),
   slots: List<u32> = List.filled(1 << first_slot_bits, 0),
@@ -22,28 +24,28 @@ pub type Recent {
   carried: Size = 0,  // How many of the samples are from the round before.
 }
 
-pub fn Recent.new(key: HashKey) -> Recent { Recent { key } }
+pub fn Recent.new() -> Recent { Recent {} }
 
 // Forgets all but the last round's samples. Those that follow will be at `next_sample` or later.
-pub fn Recent.start_round(edit self, text: [u8], next_sample: Size) {
+pub fn Recent.start_round(edit self, text: [u8], key: HashKey, next_sample: Size) {
   @samples.remove_range(0, @carried)
   @carried = @samples.size
   @base = @samples.first() else next_sample
-  @refill(text)
+  @refill(text, key)
 }
 
-fn Recent.grow(edit self, text: [u8]) {
+fn Recent.grow(edit self, text: [u8], key: HashKey) {
   @slot_bits += 1
-  @refill(text)
+  @refill(text, key)
 }
 
-simd fn Recent.refill(edit self, text: [u8]) {
+simd fn Recent.refill(edit self, text: [u8], key: HashKey) {
   @filter.fill(0)
   @slots.clear()
   @slots.grow_by(1 << @slot_bits, 0)
   for i in 0..@samples.size {
     at = @samples[i]
-    @put(@key.hash(text, at), at)
+    @put(key.hash(text, at), at)
   }
 }
 
@@ -70,9 +72,9 @@ pub inline fn Recent.find(self, text: [u8], code: u64, at: Size) -> Size? {
 }
 
 // Adds the window at `at`, and returns true, unless an equal one is there already.
-pub inline fn Recent.add(edit self, text: [u8], code: u64, at: Size) -> Bool {
+pub inline fn Recent.add(edit self, text: [u8], key: HashKey, code: u64, at: Size) -> Bool {
   if @may_have(code) and @find(text, code, at) is not none { return false }
-  if @samples.size * 2 >= 1 << @slot_bits { @grow(text) }
+  if @samples.size * 2 >= 1 << @slot_bits { @grow(text, key) }
   @samples.push(at)
   @put(code, at)
   true
