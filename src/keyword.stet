@@ -4,7 +4,8 @@
 // some case. That's found as a plain phrase is, and only the text around it needs to be read.
 import ./archive { Archive, Phrase }
 import ./copies { Place }
-import ./originals { Plan, Readers, Span, are_apart, is_rising }
+import ./matches { is_rising }
+import ./originals { Plan, Readers, Span, are_apart }
 import ./stored_text { TextReader }
 import ./unreadable { Unreadable }
 import ./words { LoosePhrase, is_solid }

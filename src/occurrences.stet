@@ -1,7 +1,8 @@
 // The occurrences of a loose phrase. They're found by reading the text itself, so their places
 // don't depend on how it's stored. Only then are the references asked which one copies which.
 import ./copies { Place }
-import ./originals { Span, are_matches }
+import ./matches { matches_in }
+import ./originals { Span }
 import ./stored_text { TextReader }
 import ./unreadable { Unreadable }
 import ./words { LoosePhrase, Words }
@@ -55,22 +56,6 @@ pub fn Occurrences.search(
       words.keep_last(phrase.text.size - 1)
     }
   }
-}
-
-// Returns each place where a text has the phrase, in order.
-fn matches_in(text: [u8], phrase: [u8]) -> List<Size> {
-  require not phrase.is_empty()
-  claim are_matches(result, text, phrase, 0, text.size)
-
-  var found = List<Size>(), searched = 0
-  while text[searched..].find_bytes(phrase) is some(distance) {
-    invariant 0 <= searched <= text.size and are_matches(found, text, phrase, 0, searched)
-
-    found.push(searched + distance)
-    searched += distance + 1
-  }
-
-  found
 }
 
 // Adds a match whose bytes are at these positions, unless it runs from one message into another.

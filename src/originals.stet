@@ -11,6 +11,7 @@ import ./excerpts { Nearby }
 import ./format3/fresh_seams as old_seams
 import ./fresh_seams { Query }
 import ./joints { Candidate }
+import ./matches { are_matches, is_rising, matches_in }
 import ./pages { Cache, Run, page_size }
 import ./stored_text { TextReader }
 import ./text_page { Step }
@@ -208,12 +209,6 @@ fn Plan.pages_between(self, first: Size, end: Size) -> List<Size> {
   copy pages[pages.partition_point(page => page < first)..pages.partition_point(page => page < end)]
 }
 
-pub spec fn is_rising(numbers: [Size]) -> Bool {
-  every i in 0..numbers.size {
-    every k in 0..i { numbers[k] < numbers[i] }
-  }
-}
-
 // Returns how many pages to read at once, from the first that's wanted.
 fn run_size(archive: Archive, wanted: [Size]) -> Size {
   var last = wanted[0]
@@ -272,14 +267,6 @@ simd fn find_all(page: [u8], start: Size, end: Size, phrase: [u8], edit offsets:
   }
 }
 
-// These are all the places from `start` up to `end` where the phrase starts, once each and in
-// order.
-pub spec fn are_matches(offsets: [Size], page: [u8], phrase: [u8], start: Int, end: Int) -> Bool {
-  is_rising(offsets)
-    and (every at in offsets { start <= at < end and appears_at(page, phrase, at) })
-    and every at in start..end { not appears_at(page, phrase, at) or offsets.has(at) }
-}
-
 // A range of positions in the text.
 pub data Span { start: Size, end: Size }
 
@@ -304,10 +291,8 @@ fn Plan.crossing_joints(
       chunk.grow_to(min(scan_size + phrase.size - 1, span.end - from), 0)
       readers.text.read(from, edit chunk)
       if @ignores_case { make_lower_case(edit chunk) }
-      var searched = 0
-      while chunk[searched..].find_bytes(phrase) is some(distance) {
-        at = from + searched + distance
-        searched += distance + 1
+      for offset in matches_in(chunk, phrase) {
+        at = from + offset
         if at >= high { break }
         step = readers.text.step_at(at)
         if at + phrase.size <= piece_around(step, at).1 { continue }
