@@ -24,7 +24,7 @@ pub type Highlight { words: List<u8> = [], shown: Buffer = Buffer.new() }
 
 pub fn Highlight.new() -> Highlight { Highlight {} }
 
-pub inline fn Highlight.set(edit self, take words: List<u8>) {
+pub fn Highlight.set(edit self, take words: List<u8>) {
   @shown.truncate(0)
   @shown.add("[")
   add_printable(edit @shown, words)
