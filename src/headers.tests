@@ -23,18 +23,18 @@ test "the body isn't taken for the header" {
   expect not has_header_end("To: c\n")
 }
 
-// The plain version, which splits the whole message into lines and its values into words.
-fn plain_summarize(message: [u8]) -> Summary {
+// The model, which splits the whole message into lines and its values into words.
+fn model_summary_of(message: [u8]) -> Summary {
   lines = message.lines()
   header = lines.first_items(lines.find_where(line => line.is_empty()) else lines.size)
   Summary {
-    date: plain_day_of(plain_field(header, "date:")),
-    author: plain_name_of(plain_field(header, "from:")),
-    subject: plain_field(header, "subject:"),
+    date: model_day_of(model_field(header, "date:")),
+    author: model_name_of(model_field(header, "from:")),
+    subject: model_field(header, "subject:"),
   }
 }
 
-fn plain_field(header: [[u8]], name: Str) -> List<u8> {
+fn model_field(header: [[u8]], name: Str) -> List<u8> {
   first = header.find_where(line => line.starts_with_no_case_ascii(name)) else return []
   var value = copy header[first][name.size..]
   for line in header[first + 1..] {
@@ -45,7 +45,7 @@ fn plain_field(header: [[u8]], name: Str) -> List<u8> {
   value.words().list().join(" ")
 }
 
-fn plain_day_of(date: [u8]) -> List<u8> {
+fn model_day_of(date: [u8]) -> List<u8> {
   words = (date.cut(',').1 else date).words().list()
   if words is [day, _, year, ..] and day.to_u64() is not none and year.to_u64() is not none {
     words[..3].join(" ")
@@ -55,11 +55,11 @@ fn plain_day_of(date: [u8]) -> List<u8> {
 }
 
 // Reads a character or a whole quoted string at a time, and tries each quote afresh.
-fn plain_name_of(field: [u8]) -> List<u8> {
+fn model_name_of(field: [u8]) -> List<u8> {
   var size = 0
-  while size < field.size and field[size] != '<' { size += plain_string(field[size..])?.0 else 1 }
+  while size < field.size and field[size] != '<' { size += model_string(field[size..])?.0 else 1 }
   written = field[..size].trim()
-  name = if plain_string(written) is some((length, meaning)) and length == written.size {
+  name = if model_string(written) is some((length, meaning)) and length == written.size {
     meaning
   } else {
     copy written
@@ -69,7 +69,7 @@ fn plain_name_of(field: [u8]) -> List<u8> {
 }
 
 // Returns the size and the meaning of the quoted string that a text starts with.
-fn plain_string(text: [u8]) -> (Int, List<u8>)? {
+fn model_string(text: [u8]) -> (Int, List<u8>)? {
   var rest = try text.strip_prefix(`"`), meaning = List<u8>()
   while not rest.starts_with(`"`) {
     if rest.starts_with(`\"`) or rest.starts_with(`\\`) { rest = rest[1..] }
@@ -96,9 +96,9 @@ table Part  | text: Str {
   next_line | "y\n"
 }
 
-test "a summary is the plain version's" (parts: List<Part>) {
+test "a summary is the model's" (parts: List<Part>) {
   message = parts.map(part => part.text).join("")
-  expect summarize(message) == plain_summarize(message)
+  expect summarize(message) == model_summary_of(message)
 }
 
 fn author_of(field: [u8]) -> List<u8> { summarize(concat(["From: ", field, "\n"])).author }
@@ -110,10 +110,10 @@ fn numbered_text(number: Int) -> List<u8> {
   numbered_text((number - 1) / characters.size) + [characters[(number - 1) % characters.size]]
 }
 
-test "every short field gives the plain version's name" {
+test "every short field gives the model's name" {
   for number in 0..100_000 {
     field = numbered_text(number)
-    expect author_of(field) == plain_name_of(field.words().list().join(" "))
+    expect author_of(field) == model_name_of(field.words().list().join(" "))
   }
 }
 

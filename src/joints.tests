@@ -1,4 +1,4 @@
-import ./plain_parser
+import ./parser_model
 import ./samples { club_mail, phrases_from, positions_of, sealed_pages, tangled_mail }
 
 fn expect_all_crossings(text: [u8], references: [Reference], phrases: [List<u8>], span: Size) {
@@ -25,13 +25,13 @@ fn expect_all_crossings(text: [u8], references: [Reference], phrases: [List<u8>]
 
 test "every joint that an occurrence crosses is found" (seed: u16, span: u8) {
   mail = tangled_mail(seed)
-  references = plain_parser.find_references(mail, 3)
+  references = parser_model.find_references(mail, 3)
   expect_all_crossings(mail.text, references, phrases_from(mail.text, seed), 100 + 9 * Int(span))
 }
 
 test "so it is among quotation marks, for each length of tail" {
   mail = club_mail(25)
-  references = plain_parser.find_references(mail, 16)
+  references = parser_model.find_references(mail, 16)
   deepest = mail.text.find_bytes("\n> > > > ") else panic("some thread is that deep")
   phrases = List.filled_by(30, size => copy mail.text[deepest - 6..deepest + size])
   expect_all_crossings(mail.text, references, phrases, usual_span)

@@ -36,11 +36,15 @@ fn add_field(edit out: Buffer, field: [u8]) {
   out.add("…")
 }
 
-const plain = ascii_set_where(c => c is ' '..='~')
+const printable_ascii = ascii_set_where(c => c is ' '..='~')
 
 // Anyone could write to the list, so nothing that they wrote may control the terminal.
 pub inline fn add_printable(edit out: Buffer, bytes: [u8]) {
-  if bytes.skip(0, plain) == bytes.size { out.add(bytes) } else { out.add(printable(bytes)) }
+  if bytes.skip(0, printable_ascii) == bytes.size {
+    out.add(bytes)
+  } else {
+    out.add(printable(bytes))
+  }
 }
 
 fn printable(bytes: [u8]) -> Text {

@@ -19,17 +19,17 @@ fn label_of(message: [u8]) -> Text {
   out.contents().utf8_lossy()
 }
 
-fn plain_label_of(message: [u8]) -> Text {
+fn model_label_of(message: [u8]) -> Text {
   summary = headers.summarize(message)
   fields = [summary.date, summary.author, summary.subject].filter(field => not field.is_empty())
   fields.map(field => " · {field.utf8_lossy()}").join("")
 }
 
 // The label of each message that an mbox reader finds, once a mark at the very start is set aside.
-fn plain_labels_of(file: Str) -> List<Text> {
+fn model_labels_of(file: Str) -> List<Text> {
   rest = file.trim_prefix(Line.mark.text)
   messages = mbox.parse(rest).map(message => message.bytes) catch _ { [copy rest.bytes] }
-  messages.map(message => plain_label_of(message))
+  messages.map(message => model_label_of(message))
 }
 
 fn labels_of(files: [Text]) -> List<Text> {
@@ -43,7 +43,7 @@ test "each message is labeled from the header that an mbox reader finds" (lines:
     + each("", "\n", "\r\n\n", " \n\n")
     + each("", Line.separator.text)
   file = lead + lines.first_items(12).map(line => line.text).join("")
-  expected = plain_labels_of(file)
+  expected = model_labels_of(file)
   expect labels_of([file]).first_items(expected.size) == expected
 
   // It makes no difference that an input isn't the first.

@@ -1,7 +1,7 @@
-// The rules of a loose search, as slowly and plainly as they can be put, and mail to try them on.
+// The rules of a loose search, as slowly and simply as they can be put, and mail to try them on.
 import random
 import ./mail { Mail }
-import ./plain_parser
+import ./parser_model
 import ./samples { phrases_from }
 
 const blanks = " \t\r\n"
@@ -52,7 +52,7 @@ pub fn matches_in(mail: Mail, phrase: [u8]) -> List<Match> {
 // Returns the index of each match's parent, in an archive of this depth.
 pub fn parents_of(matches: [Match], mail: Mail, max_depth: u8) -> List<Size?> {
   var sources = Map<Size, Size>(), owners = Map<(Size, Size), Size>(), parents = List<Size?>()
-  for reference in plain_parser.find_references(mail, max_depth) {
+  for reference in parser_model.find_references(mail, max_depth) {
     for k in 0..reference.size { sources[reference.start + k] = reference.source + k }
   }
 

@@ -54,8 +54,8 @@ test "the messages always make up the file" (lines: List<Line>) {
   expect not messages.has("")
 }
 
-// The plain version, which reads the file from start to end, but for a mark at its very start.
-fn plain_borders(file: Str) -> List<Size> {
+// The model, which reads the file from start to end, but for a mark at its very start.
+fn model_borders(file: Str) -> List<Size> {
   unmarked = file.trim_prefix(Line.mark.text)
   var reader = mbox.Reader.new(), rest = some(copy unmarked.bytes), borders = List<Size>()
   loop {
@@ -73,13 +73,13 @@ fn borders_of(file: Str, part_size: Size) -> List<Size> {
 test "a file is cut at the same places, in parts of any size" (lines: List<Line>, size: u8) {
   lead = Line.mark.text.repeat(each(0, 1, 2)) + each("", Line.separator.text)
   file = lead + lines.map(line => line.text).join("")
-  expect borders_of(file, 1 + size / 2) == plain_borders(file)
+  expect borders_of(file, 1 + size / 2) == model_borders(file)
 }
 
 test "a separator inside a body of a stated length doesn't start a part" {
   file = "{Line.separator.text}{Line.skip_next.text}{Line.separator.text}\n".repeat(4)
-  expect plain_borders(file).size == 3
-  expect borders_in(file, each(1..100)) == plain_borders(file)
+  expect model_borders(file).size == 3
+  expect borders_in(file, each(1..100)) == model_borders(file)
 }
 
 fn scraps_of(edit rng: random.Rng, scraps: [Str], most: Int) -> Text {
@@ -117,6 +117,6 @@ test "odd separators and lengths that nearly fit are judged as an mbox reader do
   var rng = random.new(u64(seed))
   for _ in 0..100 {
     file = odd_mbox(edit rng)
-    expect borders_of(file, 1 + rng.below(200)) == plain_borders(file)
+    expect borders_of(file, 1 + rng.below(200)) == model_borders(file)
   }
 }

@@ -10,7 +10,7 @@
 // Each choice depends on the ones before it, so one core makes them all, a round of text at a time.
 // Meanwhile the others look up the next round's windows in the table of old samples. The parser
 // itself only searches the recent samples, which weren't in that table yet. The references are
-// exactly those of src/plain_parser.tests, whatever the size of a round or the number of cores.
+// exactly those of src/parser_model.tests, whatever the size of a round or the number of cores.
 import masks
 import parallel
 import ./chains { Chains, max_look }

@@ -1,4 +1,4 @@
-import ./plain_parser
+import ./parser_model
 import ./samples { club_mail, mail_of, noise, tangled_mail }
 
 const line = "the tape drive eats every third backup\n"
@@ -19,22 +19,18 @@ test "the references are sound, and stay within messages" (seed: u16, depth: u8)
   }
 }
 
-fn expect_plain_references(mail: Mail, max_depth: Depth, part_size: Size) {
+fn expect_model_references(mail: Mail, max_depth: Depth, part_size: Size) {
   var parser = Parser.new(mail, max_depth, part_size)
   parser.parse_past(mail, mail.text.size)
-  expect parser.references() == plain_parser.find_references(mail, max_depth)
+  expect parser.references() == parser_model.find_references(mail, max_depth)
 }
 
-test "the references are the plain parser's, in rounds of any size" (
-  seed: u16,
-  depth: u8,
-  size: u8,
-) {
-  expect_plain_references(tangled_mail(seed), depth % 5, 1 + size / 4)
+test "the references are the model's, in rounds of any size" (seed: u16, depth: u8, size: u8) {
+  expect_model_references(tangled_mail(seed), depth % 5, 1 + size / 4)
 }
 
 test "they are in a club's mail too, as the tables grow" {
-  expect_plain_references(club_mail(60), each(Depth(1), 3, 16), each(50, 700))
+  expect_model_references(club_mail(60), each(Depth(1), 3, 16), each(50, 700))
 }
 
 test "a quotation of a quotation refers to the quotation" {

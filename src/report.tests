@@ -1,7 +1,7 @@
 import ./buffer { Buffer }
 import ./builder { Division }
 import ./excerpts { context_size }
-import ./format1/report as plain_report
+import ./format1/report as old_report
 import ./format1/writer
 import ./loose_report { loose_output_of }
 import ./pieces { Depth }
@@ -47,28 +47,28 @@ fn output_of(archive: Archive, phrase: Phrase, draws: Bool, pages_per_part: Size
   concat([trees, totals.line()])
 }
 
-// The first format's code is the plain version. Its own tests compare it with a look at every byte.
-fn expect_plain_output(mail: Mail, max_depth: Depth, phrases: [List<u8>]) {
+// The first format's code is the model. Its own tests compare it with a look at every byte.
+fn expect_format1_output(mail: Mail, max_depth: Depth, phrases: [List<u8>]) {
   (division, pages_per_part) = each((Division {}, 1000), (tiny_division, 1))
   archive = archive_of(mail, max_depth, division)
-  var plain_archive = writer.archive_of(mail, max_depth)
+  var old_archive = writer.archive_of(mail, max_depth)
   for phrase in phrases {
     var expected = List<u8>()
-    totals = plain_report.search(edit plain_archive, phrase, true, line => expected.extend(line))
+    totals = old_report.search(edit old_archive, phrase, true, line => expected.extend(line))
     expect output_of(archive, phrase, true, pages_per_part) == concat([expected, totals.line()])
     expect output_of(archive, phrase, false, pages_per_part)[..] == totals.line().bytes
   }
 }
 
-test "a search prints what the plain version does" (seed: u16, depth: u8) {
+test "a search prints what the first format's code does" (seed: u16, depth: u8) {
   mail = tangled_mail(seed)
-  expect_plain_output(mail, depth % 5, phrases_from(mail.text, seed))
+  expect_format1_output(mail, depth % 5, phrases_from(mail.text, seed))
 }
 
 test "so it does in a club's mail" {
   mail = club_mail(30)
   phrases = ["fire", "é", "Ann", "tape drive", "again\n", "\n> > the", "machines"]
-  expect_plain_output(mail, each(2, 16), phrases.map(phrase => copy phrase.bytes))
+  expect_format1_output(mail, each(2, 16), phrases.map(phrase => copy phrase.bytes))
 }
 
 test "so it does where trees reach across many messages" {
@@ -80,7 +80,7 @@ test "so it does where trees reach across many messages" {
     )
   }
 
-  expect_plain_output(mail, 16, [copy "tape".bytes])
+  expect_format1_output(mail, 16, [copy "tape".bytes])
 }
 
 test "a repeat of a repeat is found, however far the next original is" {
@@ -90,7 +90,7 @@ test "a repeat of a repeat is found, however far the next original is" {
     if i % 100 == 0 { line = "> {line}" }
   }
 
-  expect_plain_output(mail, 16, [copy "tape".bytes])
+  expect_format1_output(mail, 16, [copy "tape".bytes])
 }
 
 test "an excerpt is cut at the same place, wherever a reference or a line is" {
@@ -100,7 +100,7 @@ test "an excerpt is cut at the same place, wherever a reference or a line is" {
   var mail = mail_of([quoted])
   mail.add_message(concat([quoted, filler, "key", filler.reversed(), quoted]))
   mail.add_message(concat([filler.reversed(), "key", filler]))
-  expect_plain_output(mail, 3, [copy "key".bytes])
+  expect_format1_output(mail, 3, [copy "key".bytes])
 }
 
 test "so it is in mail with CR LF, whichever of those a reference has" {
@@ -111,7 +111,7 @@ test "so it is in mail with CR LF, whichever of those a reference has" {
     "{line}\r\n{quoted}\r\nthe{line}\r\n{quoted}-",
     "{quoted}\r\nthe{line}\r\n",
   ])
-  expect_plain_output(mail, 3, [copy "the".bytes, copy "\nthe".bytes, copy "\r\nthe".bytes])
+  expect_format1_output(mail, 3, [copy "the".bytes, copy "\nthe".bytes, copy "\r\nthe".bytes])
 }
 
 test "an archive of the third format prints what one that's built today does" (seed: u16) {
@@ -192,12 +192,12 @@ fn excerpts_in(output: [u8]) -> List<Text> {
 fn excerpts_of(message: Str, words: Str) -> List<List<Text>> {
   (mail, phrase) = (mail_of([message]), Phrase(copy words.bytes))
   archive = archive_of(mail, 0)
-  var plain_archive = writer.archive_of(mail, 0), plain_output = List<u8>()
-  _ = plain_report.search(edit plain_archive, phrase, true, line => plain_output.extend(line))
+  var old_archive = writer.archive_of(mail, 0), old_output = List<u8>()
+  _ = old_report.search(edit old_archive, phrase, true, line => old_output.extend(line))
   [
     excerpts_in(output_of(archive, phrase, true, 1)),
     excerpts_in(loose_output_of(archive, phrase)),
-    excerpts_in(plain_output),
+    excerpts_in(old_output),
   ]
 }
 

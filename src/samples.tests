@@ -124,7 +124,7 @@ pub fn phrases_from(text: [u8], seed: u16) -> List<List<u8>> {
   })
 }
 
-// The plain search, which looks at every position.
+// The model of a search, which looks at every position.
 pub fn positions_of(text: [u8], phrase: [u8]) -> List<Size> {
   var found = List<Size>()
   for at in 0..text.size {

@@ -1,6 +1,6 @@
 import ./mail { Mail }
 import ./pieces { Reference }
-import ./plain_parser
+import ./parser_model
 import ./samples { club_mail, mail_of, noise, sealed_pages, tangled_mail }
 
 fn store(mail: Mail, references: [Reference], max_depth: Depth) -> (Pages, StoredText) {
@@ -13,7 +13,7 @@ fn store(mail: Mail, references: [Reference], max_depth: Depth) -> (Pages, Store
 }
 
 fn expect_reads_back(mail: Mail, max_depth: Depth) {
-  (pages, text) = store(mail, plain_parser.find_references(mail, max_depth), max_depth)
+  (pages, text) = store(mail, parser_model.find_references(mail, max_depth), max_depth)
   var reader = TextReader.new(pages, text, 16)
   expect reader.bytes(0, text.size) == mail.text
   for index in 0..mail.message_count() {

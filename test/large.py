@@ -1,5 +1,5 @@
 #!/usr/bin/env python3
-"""Compares the built program with a plain search, on a club's mail and on awkward texts."""
+"""Compares the built program with models of its searches, on a club's mail and on awkward texts."""
 import os
 import random
 import re
@@ -15,7 +15,7 @@ MARGIN = re.compile(rb"^[ \t\r>|]+", re.MULTILINE)
 BLANKS = bytes.maketrans(b"\t\r\n", b"   ")
 
 
-def plain_search(messages, phrase):
+def plain_model(messages, phrase):
     for number, message in enumerate(messages, 1):
         at = message.find(phrase)
         while at >= 0:
@@ -23,7 +23,7 @@ def plain_search(messages, phrase):
             at = message.find(phrase, at + 1)
 
 
-def loose_search(messages, phrase):
+def loose_model(messages, phrase):
     words = MARGIN.sub(b" ", phrase).translate(BLANKS).split(b" ")
     pattern = re.compile(b"(?=%s)" % b" +".join(re.escape(word) for word in words if word), re.I)
     for number, message in enumerate(messages, 1):
@@ -42,7 +42,7 @@ def trees(phrase, *options, exit_code=0):
 
 def check_loose(messages, phrases):
     for phrase in phrases:
-        expected = list(loose_search(messages, phrase))
+        expected = list(loose_model(messages, phrase))
         loose = list(trees(phrase, "--loose", exit_code=0 if expected else 1))
         assert sorted(place for place, _ in loose) == expected, phrase
         if phrase == phrase.strip(b" \t\r\n>|") and any(phrase in message for message in messages):
@@ -56,7 +56,7 @@ def check(messages, depth, phrases):
     summary = run("build", "mail", "-o", "archive", "--depth", str(depth))
     assert run("show", "archive") == mail
     for phrase in phrases:
-        expected = list(plain_search(messages, phrase))
+        expected = list(plain_model(messages, phrase))
         output = run("search", "archive", "--", phrase, exit_code=0 if expected else 1)
         lines = PLACE.findall(output.decode())
         assert sorted((int(number), int(at)) for _, number, at in lines) == expected, phrase

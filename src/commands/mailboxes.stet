@@ -12,7 +12,7 @@ const huge_page_size = 1 << 21
 pub fn read_mail(mailboxes: [cli.FileOrDash]) -> Mail {
   claim if succeeds { result.text.size > 0 }
 
-  sizes = mailboxes.map(mailbox => size_if_plain_file(mailbox))
+  sizes = mailboxes.map(mailbox => size_if_regular_file(mailbox))
   var text = List.filled(sizes.sum(size => size else 0), u8(0)), ends = List<Size>(), used = 0
 
   // The system takes longer to provide the memory than to fill it, so all cores ask for some.
@@ -61,7 +61,7 @@ fn why_not_mail(input: [u8]) -> Text? {
 }
 
 // Any problem with the file is reported when it's opened.
-fn size_if_plain_file(mailbox: cli.FileOrDash) -> Size? {
+fn size_if_regular_file(mailbox: cli.FileOrDash) -> Size? {
   stat = try (io.stat(try mailbox.path()) catch _ { none })
   if stat.kind == :file { stat.size } else { none }
 }

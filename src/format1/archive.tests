@@ -1,7 +1,7 @@
 import /src/mail { Mail }
 import ./writer { archive_of, file_of, seal }
 import /src/pieces { Reference }
-import /src/plain_parser
+import /src/parser_model
 import /src/samples { mail_of, noise, phrases_from, positions_of, tangled_mail, thread }
 
 fn Archive.forest(edit self, phrase: Phrase) -> List<Occurrence> {
@@ -9,7 +9,7 @@ fn Archive.forest(edit self, phrase: Phrase) -> List<Occurrence> {
 }
 
 // What the spec asks for: a look at every position of every message.
-fn plain_search(mail: Mail, phrase: [u8]) -> List<Size> {
+fn model_search(mail: Mail, phrase: [u8]) -> List<Size> {
   var found = List<Size>()
   for i in 0..mail.message_count() {
     for at in positions_of(mail.text[mail.bounds[i]..mail.bounds[i + 1]], phrase) {
@@ -25,8 +25,8 @@ test "every occurrence is reported exactly once, and nothing else is" (seed: u16
   var archive = archive_of(mail, depth % 5)
   for phrase in phrases_from(mail.text, seed) {
     forest = archive.forest(phrase)
-    expect forest.map(node => node.at).sorted() == plain_search(mail, phrase)
-    expect forest.first()?.at == plain_search(mail, phrase).first()
+    expect forest.map(node => node.at).sorted() == model_search(mail, phrase)
+    expect forest.first()?.at == model_search(mail, phrase).first()
     expect forest.all(node => node.depth <= depth % 5)
   }
 }
@@ -39,7 +39,7 @@ fn source_of(references: [Reference], at: Size, size: Size) -> Size? {
 
 test "each repeat is under the occurrence that it's stored as a copy of" (seed: u16, depth: u8) {
   mail = tangled_mail(seed)
-  references = plain_parser.find_references(mail, depth % 5)
+  references = parser_model.find_references(mail, depth % 5)
   var archive = archive_of(mail, depth % 5)
   for phrase in phrases_from(mail.text, seed) {
     var path = List<Size>()

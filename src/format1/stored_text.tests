@@ -1,6 +1,6 @@
 import /src/mail { Mail }
 import ./writer { first_column, pages_of, write_text }
-import /src/plain_parser
+import /src/parser_model
 import /src/samples { mail_of, tangled_mail }
 
 fn store(mail: Mail, references: [Reference], max_depth: Depth) -> (StoredText, Pages) {
@@ -18,7 +18,7 @@ fn read_all(text: StoredText, edit pages: Pages, start: Size, end: Size) -> List
 
 test "every message and every reference reads back" (seed: u16, depth: u8) {
   mail = tangled_mail(seed)
-  references = plain_parser.find_references(mail, depth % 5)
+  references = parser_model.find_references(mail, depth % 5)
   var (text, pages) = store(mail, references, depth % 5)
   expect List.filled_by(text.reference_count(), i => text.reference(edit pages, i)) == references
   expect text.fresh_size() == mail.text.size - references.sum(reference => Int(reference.size))

@@ -1,9 +1,9 @@
 // The first format's writer. Only tests need it now, to try that format's reader, and to have a
-// plain version to compare the current format with.
+// model to compare the current format with.
 import parallel
 import /src/mail { Mail }
 import /src/pieces { Depth, Reference }
-import /src/plain_parser
+import /src/parser_model
 import ./archive { Archive }
 import ./copies { fanout }
 import ./pages { Pages, checksum, page_size, signature }
@@ -11,7 +11,7 @@ import ./seams { Key, fresh_piece_size, head_key, tail_key }
 import ./columns { packed_size, spare_size }
 
 pub fn file_of(mail: Mail, max_depth: Depth) -> List<u8> {
-  references = plain_parser.find_references(mail, max_depth)
+  references = parser_model.find_references(mail, max_depth)
   var file = copy signature.bytes
   write_text(edit file, mail, references, max_depth)
   _ = write_seams(edit file, mail.text, references)
