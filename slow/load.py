@@ -1,5 +1,5 @@
 #!/usr/bin/env python3
-"""Times the load in TICKET.md:  python3 slow/load.py PROGRAM FOLDER [PART...]
+"""Takes the times in README.md's table:  python3 slow/load.py PROGRAM FOLDER [PART...]
 
 The mail and the commands are made once, and kept in FOLDER. Output is read through a pipe and
 dropped. With the part `digest`, it's hashed instead, so that two programs' answers can be compared.

@@ -157,7 +157,9 @@ pub fn Archive.open(take pages: Pages) -> Archive {
   (list, start) = read_list(pages)
   [pages_before, size, depth, directory, message_count, records, by_message, segment_count, ..] =
     list else fail Unreadable.damaged
-  has_format3_tables = list.size % 3 == 2
+
+  // After those 8 numbers come rows of 3. Only the current format has one more, which is `format`.
+  has_format3_tables = (list.size - 8) % 3 == 0
   if not has_format3_tables and list.last() != format { fail Unreadable.damaged }
   rest = if has_format3_tables { list[8..] } else { list[8..list.size - 1] }
   if not (0 <= start / page_size - pages_before <= 1)

@@ -102,11 +102,15 @@ pub fn build<E>(
   finish(take draft, mail, parser.into_chains(), max_depth, write)
 }
 
+// A release that writes other pages for the same mail and depth has to raise this, or the pages of
+// its archives could be mixed with an earlier release's unnoticed. That has happened three times.
+// It isn't the format's version.
+const stamp_seed = 3
+
 // Tells this archive's pages from another's. It's a checksum of all that decides them, so that the
-// same mail and depth still give the same file. A release that writes other pages for those has to
-// change the seed.
+// same mail and depth still give the same file.
 fn stamp_for(mail: Mail, max_depth: Depth) -> u32 {
-  var sum = crc.crc32c(3, mail.text)
+  var sum = crc.crc32c(stamp_seed, mail.text)
   for bound in mail.bounds { sum = crc.crc32c(sum, u64(bound).le_bytes()) }
   crc.crc32c(sum, [max_depth])
 }

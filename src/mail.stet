@@ -41,6 +41,7 @@ pub fn mark_size(file: [u8]) -> Size {
   if file.starts_with(byte_order_mark) { byte_order_mark.size } else { 0 }
 }
 
+// Only tests call this, to choose their own borders. The commands use `of_files` and `after`.
 pub fn Mail.add_message(edit self, message: [u8]) {
   @text.extend(message)
   @end_message(@text.size)

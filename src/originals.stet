@@ -295,7 +295,7 @@ fn Plan.crossing_joints(
         at = from + offset
         if at >= high { break }
         step = readers.text.step_at(at)
-        if at + phrase.size <= piece_around(step, at).1 { continue }
+        if at + phrase.size <= run_or_reference_around(step, at).1 { continue }
         place = Place { message: step.message, offset: at - step.message_start }
         if place.offset + phrase.size <= readers.copies.record(place.message).size {
           found.push((at, place))
@@ -322,10 +322,10 @@ fn Plan.spans_to_search(
     if joint.at > high { break }
 
     // Only an occurrence's first joint is needed, so its head is within one run or reference.
-    (piece_start, _) = piece_around(text.step_at(joint.at - 1), joint.at - 1)
-    if joint.at - joint.least < piece_start { continue }
+    (earliest, _) = run_or_reference_around(text.step_at(joint.at - 1), joint.at - 1)
+    if joint.at - joint.least < earliest { continue }
     spans.push(Span {
-      start: max(joint.at - joint.most, piece_start),
+      start: max(joint.at - joint.most, earliest),
       end: min(joint.at - joint.least + phrase.size, text_size),
     })
   }
@@ -333,8 +333,9 @@ fn Plan.spans_to_search(
   spans
 }
 
-// Returns the bounds of the step's run or of its reference, whichever has the byte at `at`.
-fn piece_around(step: Step, at: Size) -> (Int, Int) {
+// Returns the bounds of the step's whole run of fresh text or of its reference, whichever has the
+// byte at `at`.
+fn run_or_reference_around(step: Step, at: Size) -> (Int, Int) {
   if at < step.middle() { (step.start, step.middle()) } else { (step.middle(), step.end()) }
 }
 

@@ -169,6 +169,7 @@ pub fn Pages.through(self, take other: io.File) -> Pages? {
   }
 }
 
+// Only tests call this.
 pub fn Pages.in_memory(take sealed: List<u8>) -> Pages {
   (start, size) = (copy sealed.first_items(signature.size + 4), sealed.size)
   Pages.on(:memory(sealed), start, size)

@@ -14,10 +14,10 @@
 import masks
 import parallel
 import ./chains { Chains, max_look }
+import ./hits { Hit, same_after }
 import ./mail { Mail }
 import ./pieces { Depth, Reference }
 import ./recent { Recent }
-import ./repeats { Hit, same_after }
 import ./scout { Findings }
 import ./windows { HashKey, NewSamples, Sample, Windows, window_size }
 
@@ -69,15 +69,6 @@ pub fn Parser.new(mail: Mail, max_depth: Depth, part_size: Size = usual_part_siz
   if max_depth == 0 { parser.round_start = mail.text.size }
   parser
 }
-
-// Parses all of the mail at once.
-pub fn parse(mail: Mail, max_depth: Depth) -> Chains {
-  var parser = Parser.new(mail, max_depth)
-  parser.parse_past(mail, mail.text.size)
-  parser.into_chains()
-}
-
-pub fn Parser.references(self) -> [Reference] { @cursor.chains.references }
 
 pub spec fn Parser.settled(self) -> [Reference] { @cursor.chains.settled() }
 

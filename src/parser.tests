@@ -3,6 +3,13 @@ import ./samples { club_mail, mail_of, noise, tangled_mail }
 
 const line = "the tape drive eats every third backup\n"
 
+// Parses all of the mail at once.
+fn parse(mail: Mail, max_depth: Depth) -> Chains {
+  var parser = Parser.new(mail, max_depth)
+  parser.parse_past(mail, mail.text.size)
+  parser.into_chains()
+}
+
 fn find_references(mail: Mail, max_depth: Depth) -> List<Reference> {
   parse(mail, max_depth).references
 }
@@ -22,7 +29,7 @@ test "the references are sound, and stay within messages" (seed: u16, depth: u8)
 fn expect_model_references(mail: Mail, max_depth: Depth, part_size: Size) {
   var parser = Parser.new(mail, max_depth, part_size)
   parser.parse_past(mail, mail.text.size)
-  expect parser.references() == parser_model.find_references(mail, max_depth)
+  expect parser.into_chains().references == parser_model.find_references(mail, max_depth)
 }
 
 test "the references are the model's, in rounds of any size" (seed: u16, depth: u8, size: u8) {

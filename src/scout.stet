@@ -2,8 +2,8 @@
 // memory.
 //
 // It has to guess which positions the parser will ask about. A wrong guess only costs time.
+import ./hits { Hit }
 import ./mail { Mail }
-import ./repeats { Hit }
 import ./windows { Sample, Windows, window_size }
 
 // The parser looks this far past the position that it has reached.
@@ -71,7 +71,7 @@ pub simd fn Findings.scout(edit self, mail: Mail, windows: Windows) {
       @open[offset >> 3] |= u8(1) << (offset & 7)
       live.push((probe.at, source))
       mail.prefetch_cell(source)
-      text.prefetch(source - repeats.max_back)
+      text.prefetch(source - hits.max_back)
       text.prefetch(source + 64)
       text.prefetch(source + 127)
     }

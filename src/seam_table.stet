@@ -135,6 +135,8 @@ pub fn Table.find(
   }
 }
 
+// Only archives of the second and third formats reach this. Their tables of fresh seams have
+// entries of 4 bytes, and a joint's has 7.
 simd fn find_narrow(
   entries: [u8],
   known: u32,

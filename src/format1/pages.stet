@@ -35,6 +35,7 @@ pub fn Pages.open(take file: io.File) -> Pages {
   Pages.on(:file(file), size)
 }
 
+// Only tests call this.
 pub fn Pages.in_memory(take sealed: List<u8>) -> Pages {
   if not sealed.starts_with(signature) { fail Unreadable.not_archive }
   size = sealed.size

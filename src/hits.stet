@@ -1,4 +1,5 @@
-// Measures how far two places in the text have the same bytes.
+// The parser's hits, each of which is a window that was seen before. This measures how far the two
+// places have the same bytes.
 import masks
 
 // The most that `Hit.measure` compares in each direction.
